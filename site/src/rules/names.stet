@@ -1,0 +1,24 @@
+// Decides when two names that someone typed mean the same thing.
+import unicode
+
+// Returns the name with single spaces between its words, and none around them.
+pub fn tidy(typed: Str) -> Text { unicode.trim(typed).words().list().join(" ") }
+
+// Phones type a curly apostrophe where keyboards type a straight one.
+pub fn key(name: Str) -> Text { unicode.name_key(tidy(name)).replace("’", "'") }
+
+// Like `key`, but a regular English plural also matches its singular. Otherwise cider from "apple"
+// would miss what the grower has said about "apples".
+pub fn stem(name: Str) -> Text {
+  whole = key(name)
+  singular = whole.strip_suffix("s") else whole
+  root = singular.strip_suffix("e") else singular
+  if root.strip_suffix("y") is some(start) { "{start}i" } else { root }
+}
+
+expect tidy("  Dunmore   Farm ") == "Dunmore Farm"
+expect key("Kessler’s  MILL") == key("kessler's mill")
+expect stem("Apples") == stem("apple")
+expect stem("peaches") == stem("Peach")
+expect stem("sour cherries") == stem("Sour cherry")
+expect stem("pears") != stem("peas")
