@@ -1,0 +1,100 @@
+// Follows a product back to its source.
+//
+// No answer is ever erased. A trail starts at the product's first question and goes where the
+// answers lead, and the result is worked out from trails alone. So an answer that a trail no longer
+// reaches has no effect, and is still there if the trail comes back to it.
+import ./leads { Lead, lead }
+import ./questions { Answer, Blank, Question }
+
+// Everything that has been typed, whether or not a trail now reaches it.
+pub type Answers = Map<Blank, Answer>
+
+pub data Step { blank: Blank, answer: Answer }
+
+// `next` is the question that the trail is waiting on, or else what it found.
+pub data Trail { steps: List<Step>, next: Lead }
+
+pub fn first_blank(product: Int) -> Blank { Blank { subject: :product(product), question: :route } }
+
+pub fn Trail.open_blank(self) -> Blank? {
+  :ask(blank) = @next else return none
+  blank
+}
+
+pub fn Trail.reaches(self, blank: Blank) -> Bool {
+  @next == :ask(blank) or @steps.any(step => step.blank == blank)
+}
+
+pub fn follow(answers: Answers, product: Int) -> Trail {
+  claim is_trail(result, answers, product)
+  claim terminates
+
+  var steps = List<Step>(), next = Lead.ask(first_blank(product))
+  while next is :ask(blank) {
+    invariant is_chain(steps, answers, product) and lead_after(steps, steps.size, product) == next
+
+    decreases questions_left(next)
+
+    answer = answers.get(blank) else break
+    onward = lead(product, blank, answer) else break
+    steps.push(Step { blank, answer })
+    next = onward
+  }
+
+  Trail { steps, next }
+}
+
+spec fn questions_left(next: Lead) -> Int {
+  :ask(blank) = next else return 0
+  Question.all.size - Int(blank.question)
+}
+
+// Where the first `count` steps lead.
+spec fn lead_after(steps: [Step], count: Int, product: Int) -> Lead? {
+  step = steps.get(count - 1) else return Lead.ask(first_blank(product))
+  lead(product, step.blank, step.answer)
+}
+
+// Each step is the question that the one before led to, with the answer that was given there.
+spec fn is_chain(steps: [Step], answers: Answers, product: Int) -> Bool {
+  every i in 0..steps.size {
+    lead_after(steps, i, product) == Lead.ask(steps[i].blank)
+      and answers.get(steps[i].blank) == steps[i].answer
+  }
+}
+
+// A trail skips no question, and stops only at its end or where it has no usable answer.
+pub spec fn is_trail(trail: Trail, answers: Answers, product: Int) -> Bool {
+  is_chain(trail.steps, answers, product)
+    and lead_after(trail.steps, trail.steps.size, product) == trail.next
+    and if trail.next is :ask(blank) and answers.get(blank) is some(answer) {
+      not blank.question.accepts(answer)
+    }
+}
+
+// Answers that are off a trail make no difference to it, whatever they are. So once the answers
+// along a trail are put back, the trail is as it was, whatever else was typed in between.
+pub proof fn only_its_own_answers_count(answers: Answers, others: Answers, product: Int) {
+  require every blank: Blank {
+    if follow(answers, product).reaches(blank) { others.get(blank) == answers.get(blank) }
+  }
+
+  claim follow(others, product) == follow(answers, product)
+
+  spec first = follow(answers, product)
+  spec second = follow(others, product)
+  prove is_trail(first, others, product)
+  spec common = min(first.steps.size, second.steps.size)
+  start_alike(first.steps, second.steps, others, product, common)
+  prove lead_after(first.steps, common, product) == lead_after(second.steps, common, product)
+  prove first.steps.size == second.steps.size
+  prove first.steps == second.steps
+}
+
+proof fn start_alike(a: [Step], b: [Step], answers: Answers, product: Int, count: Int) {
+  require is_chain(a, answers, product) and is_chain(b, answers, product)
+  require 0 <= count <= min(a.size, b.size)
+  claim every i in 0..count { a[i] == b[i] }
+
+  if count > 0 { start_alike(a, b, answers, product, count - 1) }
+}
