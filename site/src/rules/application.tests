@@ -1,0 +1,35 @@
+fn listed(application: Application) -> List<Text> {
+  application.products.map(product => product.name)
+}
+
+test "a product needs a name of its own" {
+  var application = Application()
+  _ = application.add(" Sweet  corn", 100)
+  plums = application.add("Plums", 100)
+  expect application.add("  ", 100) fails :blank
+  expect application.add("SWEET CORN", 100) fails :taken
+  expect application.rename(plums, "sweet corn") fails :taken
+  application.rename(plums, "plums")
+  expect listed(application) == ["Sweet corn", "plums"]
+}
+
+test "a removed product comes back once, in its place and with its trail" {
+  var application = Application()
+  plums = application.add("Plums", 100)
+  application.answer(trail.first_blank(plums), :choice(:bought))
+  removed = application.remove(plums) else panic("it was just added")
+
+  pears = application.add("Pears", 100)
+  expect application.trail(pears).steps.is_empty()
+
+  application.put_back(removed)
+  application.put_back(removed)
+  expect listed(application) == ["Plums", "Pears"]
+  expect application.trail(plums).steps.size == 1
+}
+
+test "a saved application that lists a product twice isn't read" {
+  plums = `{"id":1,"name":"Plums","sales":5}`
+  expect json.try_decode<Application>("\{\"products\":[{plums}],\"next_id\":2}") is not none
+  expect json.try_decode<Application>("\{\"products\":[{plums},{plums}],\"next_id\":2}") is none
+}
