@@ -1,0 +1,101 @@
+// The market's ruling on each product, and on the stall as a whole.
+import ./application { Application, Product }
+import ./leads { Lead }
+import ./shares { Origin, Resale, Shares, is_allowed }
+import ./trail { Trail }
+
+pub table Standing | label: Str {
+  approved         | "Approved"
+  unfinished       | "Unfinished"
+  waiting          | "On hold"
+  over_limit       | "Over the limit"
+  barred           | "Not allowed"
+}
+
+pub data Item { product: Product, trail: Trail, origin: Origin, standing: Standing }
+pub data Review { items: List<Item>, shares: Shares }
+
+pub fn review(application: Application) -> Review {
+  // Each product is ruled on once, by its own trail.
+  claim result.items.size == application.products.size
+  claim every i, item in result.items {
+    item.product == application.products[i]
+      and item.trail == application.trail(item.product.id)
+      and item.origin == origin_of(item.trail)
+  }
+
+  // Each product counts once in the shares, under its own origin.
+  claim result.shares.total() == application.products.sum(product => product.sales)
+  claim every origin: Origin {
+    result.shares.dollars(origin) == sales_from(application, application.products, origin)
+  }
+
+  // An unfinished trail is never approved, and is never credited to the grower.
+  claim every item in result.items {
+    if item.trail.next is :ask(_) { item.standing == :unfinished and item.origin == :untraced }
+  }
+
+  // Nothing is approved that could break the limit, however the unfinished trails turn out.
+  spec has_room = is_allowed(result.shares.bought + result.shares.untraced, result.shares.total())
+  claim every item in result.items {
+    (item.standing == :approved)
+      == (item.trail.next == :end(:own) or (item.trail.next == :end(:nearby) and has_room))
+  }
+
+  totals = add_up(application)
+  resale = totals.resale()
+  items =
+    application.products.map(product => rule_on(product, application.trail(product.id), resale))
+  Review { items, shares: totals }
+}
+
+fn rule_on(product: Product, trail: Trail, resale: Resale) -> Item {
+  Item { product, trail, origin: origin_of(trail), standing: standing_of(trail.next, resale) }
+}
+
+fn origin_of(trail: Trail) -> Origin {
+  // Whatever was bought counts as resale, even if the market won't allow it.
+  claim (result == :bought) == (trail.next is :end(finding) and finding != :own)
+
+  match trail.next {
+    :ask(_) => :untraced
+    :end(:own) => if trail.steps.first()?.answer == :choice(:made) { :made } else { :grown }
+    :end(:nearby | :too_far | :untraceable) => :bought
+  }
+}
+
+table standing_of(next: Lead, resale: Resale) -> Standing {
+  :ask(_)                              | _          => :unfinished
+  :end(:own)                           | _          => :approved
+  :end(:nearby)                        | :within    => :approved
+  :end(:nearby)                        | :unsettled => :waiting
+  :end(:nearby)                        | :over      => :over_limit
+  :end(:too_far) or :end(:untraceable) | _          => :barred
+}
+
+fn add_up(application: Application) -> Shares {
+  var totals = Shares {}
+  for at, product in application.products {
+    invariant totals.total() == application.products[..at].sum(done => done.sales)
+    invariant every origin: Origin {
+      totals.dollars(origin) == sales_from(application, application.products[..at], origin)
+    }
+
+    match origin_of(application.trail(product.id)) {
+      :grown => totals.grown += product.sales
+      :made => totals.made += product.sales
+      :untraced => totals.untraced += product.sales
+      :bought => totals.bought += product.sales
+    }
+  }
+
+  totals
+}
+
+spec fn sales_from(application: Application, products: [Product], origin: Origin) -> Int {
+  products.sum(product => if origin_of(application.trail(product.id)) == origin {
+    product.sales
+  } else {
+    0
+  })
+}

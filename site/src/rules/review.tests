@@ -1,0 +1,80 @@
+import ./questions { Answer, Blank, Question }
+import ./sample { enter, orchard }
+
+fn standings(form: Application) -> List<Standing> { review(form).items.map(item => item.standing) }
+
+test "the orchard's stall is over the limit" {
+  expect review(orchard()).shares
+    == Shares { grown: 14_000, made: 6_500, untraced: 15_500, bought: 12_000 }
+  expect standings(orchard()) == [
+    :approved, :unfinished, :approved, :unfinished, :over_limit, :over_limit, :unfinished, :barred,
+    :approved,
+  ]
+}
+
+test "one answer about the apples moves every product that's made from them" {
+  var form = orchard()
+  apples = form.trail(1).steps[3].blank
+  form.answer(apples, :choice(:other_land))
+  expect review(form).shares == Shares { untraced: 36_000, bought: 12_000 }
+  form.answer(Blank { ..apples, question: :seller }, :choice(:wholesaler))
+  expect review(form).shares == Shares { untraced: 15_500, bought: 32_500 }
+}
+
+test "resale is on hold until the open trails can't take it over the limit" {
+  var form = Application()
+  enter(edit form, "Corn", 200, [:choice(:bought), :choice(:farm), :name("Dunmore"), :number(5)])
+  enter(edit form, "Eggs", 800, [:choice(:grown), :choice(:from_animals), :name("hens")])
+  expect standings(form) == [:waiting, :unfinished]
+  form.answer(Blank { subject: :herd("hen"), question: :herd }, :choice(:own_herd))
+  expect standings(form) == [:approved, :approved]
+}
+
+// An answer of each kind that a question can tell apart.
+fn answers_to(question: Question) -> List<Answer> {
+  match question.entry {
+    :choice => question.choices().map(choice => Answer.choice(choice))
+    :name => [:name(question.name)]
+    :percent => [:number(10), :number(11)]
+    :miles => [:number(50), :number(51)]
+  }
+}
+
+// Every way to finish the trail of an application's first product.
+fn endings(form: Application) -> List<Application> {
+  blank = form.trail(1).open_blank() else return [form]
+  answers_to(blank.question).flat_map(answer => {
+    var answered = copy form
+    answered.answer(blank, answer)
+    endings(answered)
+  })
+}
+
+// This judges a trail by what the grower admitted, without knowing where any answer leads.
+test "on every route through the form, anything that was bought counts as resale" {
+  signs_of_buying: List<Answer> = [
+    :choice(:bought), :choice(:crop_pooled), :choice(:milk_pooled), :choice(:other_land),
+    :choice(:owners_work), :choice(:other_herd), :number(11),
+  ]
+  grounds_to_bar: List<Answer> = [:choice(:wholesaler), :choice(:top_up_wholesaler), :number(51)]
+
+  var form = Application(), asked = Set<Question>()
+  enter(edit form, "Anything", 100, [])
+  for ending in endings(form) {
+    item = review(ending).items[0]
+    said = item.trail.steps.map(step => step.answer)
+    expected: Origin = if said.any(answer => signs_of_buying.has(answer)) {
+      :bought
+    } else if said.has(:choice(:grown)) {
+      :grown
+    } else {
+      :made
+    }
+
+    expect item.origin == expected
+    expect (item.standing == :barred) == said.any(answer => grounds_to_bar.has(answer))
+    for step in item.trail.steps { asked.add(step.blank.question) }
+  }
+
+  expect asked.size == Question.all.size
+}

@@ -1,0 +1,101 @@
+// How a stall's expected sales divide by origin, and whether that's within the limit on resale.
+import ./market
+
+pub table Origin | label: Str {
+  grown          | "Grown here"
+  made           | "Made from own crop"
+  untraced       | "Not traced yet"
+  bought         | "Bought in"
+}
+
+// Expected sales, in dollars.
+pub data Shares { grown: Size = 0, made: Size = 0, untraced: Size = 0, bought: Size = 0 }
+
+// A stall is `unsettled` if it's within the limit so far, but its unfinished trails could take it
+// over.
+pub type Resale = within | unsettled | over
+
+pub fn Shares.total(self) -> Int { @grown + @made + @untraced + @bought }
+
+pub fn Shares.dollars(self, origin: Origin) -> Int {
+  match origin {
+    :grown => @grown
+    :made => @made
+    :untraced => @untraced
+    :bought => @bought
+  }
+}
+
+pub spec fn is_allowed(bought: Int, total: Int) -> Bool {
+  bought * 100 <= total * market.resale_limit
+}
+
+pub fn Shares.resale(self) -> Resale {
+  claim (result == :over) == not is_allowed(@bought, @total())
+  claim (result == :within) == is_allowed(@bought + @untraced, @total())
+
+  allowance = @total() * market.resale_limit / 100
+  if @bought > allowance { return :over }
+  if @bought + @untraced > allowance { :unsettled } else { :within }
+}
+
+// The fewest dollars of resale to give up to meet the limit. It's more than the amount that the
+// stall is over by, since giving them up shrinks the stall too.
+pub fn Shares.resale_to_drop(self) -> Int {
+  claim 0 <= result <= @bought and is_allowed(@bought - result, @total() - result)
+  claim every less in 0..result { not is_allowed(@bought - less, @total() - less) }
+
+  excess = @bought * 100 - @total() * market.resale_limit
+  max(0, excess).ceil_div(100 - market.resale_limit)
+}
+
+// An origin's share as a whole percentage. It's the running total that's rounded, so the four add
+// up to 100. Resale comes first and is rounded up, so 20.1% is never shown as a passing 20%.
+pub fn Shares.percent(self, origin: Origin) -> Int {
+  before = match origin {
+    :bought => 0
+    :untraced => @bought
+    :made => @bought + @untraced
+    :grown => @bought + @untraced + @made
+  }
+
+  @percent_rounded_up(before + @dollars(origin)) - @percent_rounded_up(before)
+}
+
+fn Shares.percent_rounded_up(self, dollars: Int) -> Int {
+  claim if @total() > 0 { (result - 1) * @total() < dollars * 100 <= result * @total() }
+
+  if @total() == 0 { 0 } else { (dollars * 100).ceil_div(@total()) }
+}
+
+pub proof fn percentages_are_honest(shares: Shares) {
+  require shares.total() > 0
+  claim shares.percent(:grown)
+      + shares.percent(:made)
+      + shares.percent(:untraced)
+      + shares.percent(:bought)
+    == 100
+  claim (shares.percent(:bought) > market.resale_limit) == (shares.resale() == :over)
+
+  prove shares.percent_rounded_up(0) == 0
+  prove shares.percent_rounded_up(shares.total()) == 100
+}
+
+expect Shares { grown: 800, bought: 200 }.resale() == :within
+expect Shares { grown: 800, bought: 201 }.resale() == :over
+expect Shares { grown: 799, untraced: 1, bought: 200 }.resale() == :unsettled
+expect Shares { grown: 800, bought: 300 }.resale_to_drop() == 100
+expect Shares { grown: 8000, bought: 2001 }.percent(:bought) == 21
+expect Shares {}.percent(:grown) == 0
+
+test "a percentage is less than a point from the truth" (
+  grown: u16,
+  made: u16,
+  untraced: u16,
+  bought: u16,
+  origin: Origin,
+) {
+  shares = Shares { grown, made, untraced, bought }
+  error = shares.percent(origin) * shares.total() - shares.dollars(origin) * 100
+  expect error.abs() < max(1, shares.total())
+}
