@@ -1,0 +1,72 @@
+// The papers that an applicant has to bring, and the answers that call for them.
+import ./review { Item }
+import ./trail { Step }
+
+pub table Paper       | title: Str                    | detail: Str {
+  farm_map            | "Farm map"                    | "With each crop's fields or blocks marked."
+  lease               | "Signed lease"                | "For this season, saying who does the work."
+  herd_record         | "Animal health record"        | "From a vet or the state inspector, within the last year."
+  boarding_agreement  | "Boarding agreement"          | "Showing that the animals are yours."
+  juice_license       | "Juice processor's license"   | "For your own press."
+  home_kitchen_permit | "Home kitchen permit"         | "One covers all that's cooked there."
+  kitchen_agreement   | "Kitchen rental agreement"    | "With that kitchen's latest inspection."
+  dairy_license       | "Dairy plant license"         | "For your own creamery."
+  processors_license  | "Your processor's license"    | "A copy from each business that makes something for you."
+  batch_record        | "Batch records"               | "Weights in and out, signed by the processor."
+  top_up_receipts     | "Receipts for the extra crop" | "Last season's will do."
+  growers_letter      | "Letter from the other farm"  | "One from each, saying what it produces for you."
+}
+
+pub data Requirement { key paper: Paper, reasons: List<Step> }
+
+pub fn to_bring(items: [Item]) -> List<Requirement> {
+  // A paper is listed just if some answer calls for it, and then with all such answers.
+  claim every paper: Paper {
+    result.any(listed => listed.paper == paper) == not reasons_for(paper, items).is_empty()
+  }
+
+  claim every listed in result { listed.reasons == reasons_for(listed.paper, items) }
+
+  Paper.all
+    .map(paper => Requirement { paper, reasons: reasons_for(paper, items) })
+    .filter(listed => not listed.reasons.is_empty())
+}
+
+// No paper would help a product that the market doesn't allow, so none is asked for.
+pub fn relies_on(item: Item, step: Step) -> Bool {
+  item.standing != :barred and item.trail.steps.has(step)
+}
+
+fn reasons_for(paper: Paper, items: [Item]) -> List<Step> {
+  claim every step: Step {
+    result.has(step) == (paper_for(step) == paper and items.any(item => relies_on(item, step)))
+  }
+
+  var reasons = List<Step>()
+  for item in items {
+    if item.standing == :barred { continue }
+    for step in item.trail.steps {
+      if paper_for(step) == paper and not reasons.has(step) { reasons.push(step) }
+    }
+  }
+
+  reasons
+}
+
+fn paper_for(step: Step) -> Paper? {
+  match (step.blank.question, step.answer) {
+    (_, :choice(:own_land)) => :farm_map
+    (_, :choice(:leased_land)) => :lease
+    (_, :choice(:own_herd)) => :herd_record
+    (_, :choice(:boarded_herd)) => :boarding_agreement
+    (_, :choice(:own_press)) => :juice_license
+    (_, :choice(:home_kitchen)) => :home_kitchen_permit
+    (_, :choice(:rented_kitchen)) => :kitchen_agreement
+    (_, :choice(:own_creamery)) => :dairy_license
+    (_, :choice(:crop_apart | :milk_apart)) => :batch_record
+    (_, :choice(:some_top_up)) => :top_up_receipts
+    (:mill_name | :packer_name | :creamery_name, _) => :processors_license
+    (:farm_name | :landowner_name | :top_up_farm_name, _) => :growers_letter
+    else => none
+  }
+}
