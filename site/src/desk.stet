@@ -1,0 +1,11 @@
+// The application that's on the manager's desk. It's saved in the browser at each change.
+import storage
+import ./rules/review
+import ./rules/sample
+
+live saved = storage.slot("application", sample.orchard())
+
+pub live form = @saved.value
+live ruling = review.review(@form)
+pub live items = @ruling.items
+pub live shares = @ruling.shares

@@ -1,0 +1,30 @@
+import ./rules/market
+
+pub view MarketRules() {
+  <footer>
+    <h2 class="kicker">"The market's rules"</h2>
+    <ol>
+      <Rule title="Sell what you grow.">
+        "A crop is yours if you tend it, on land that you own or lease. You may buy in up to "
+        "{market.top_up_limit}% of it. Any more, and everything from that crop is resale."
+      </Rule>
+      <Rule title="Made goods follow their crop.">
+        "A mill, a kitchen or a creamery may do the work, as long as it keeps your crop or your "
+        "own herd's milk apart. A pooled batch is resale."
+      </Rule>
+      <Rule title="Resale stops at {market.resale_limit}%.">
+        "That's of the stall's expected sales, counting all that's listed. Resale is on hold while "
+        "unfinished trails could still take the stall over."
+      </Rule>
+      <Rule title="Resale has a name on it.">
+        "It comes from a named place within {market.radius} miles of the market, and never from a "
+        "wholesaler or an auction."
+      </Rule>
+    </ol>
+    <small>"The market and the orchard are invented. What you type stays in this browser."</small>
+  </footer>
+}
+
+view Rule(title: Str, children: view()) {
+  <li><h3>{title}</h3> <p>children()</p></li>
+}
