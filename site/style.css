@@ -49,3 +49,8 @@ h1, h2, h3, p { margin: 0 }
 }
 
 .shade-untraced { background: #ebe6d9 }
+
+.is-approved { --tone: var(--green) }
+.is-unfinished { --tone: var(--faint-ink) }
+.is-waiting { --tone: var(--ochre) }
+.is-over_limit, .is-barred { --tone: var(--red) }

@@ -32,3 +32,19 @@ test "on the screen, a crate and the bar are to scale" {
   expect bought.x == bar.x and (bought.width / bar.width - 0.25).abs() < 0.002
   expect ((tab.bounding_box(css(".limit")).x - bar.x) / bar.width - 0.2).abs() < 0.002
 }
+
+test "a note points to each crate that breaks a rule, and says why" {
+  tab = open_tab("/")
+  expect tab.texts(css(".notes h3")) == ["1 Sour cherries", "2 Maple syrup", "3 Sweet corn"]
+  expect tab.texts(css(".notes p")) == [
+    "Over the limit. The landowner tends the cherries. From Voss Farm, 9 miles away.",
+    "Not allowed. Bought ready to sell. The trail goes cold at a wholesaler.",
+    "Over the limit. Bought ready to sell. From Dunmore Farm, 14 miles away.",
+  ]
+
+  crate = tab.bounding_box("Sweet corn, $6,000. Bought in. Over the limit.")
+  line = tab.bounding_box(css(".pointer:last-child path"))
+  note = tab.bounding_box(css(".notes li:last-child"))
+  expect crate.x < line.x < crate.x + crate.width and crate.y < line.y < crate.y + crate.height
+  expect note.x < line.x + line.width and note.y < line.y + line.height < note.y + note.height
+}

@@ -23,7 +23,7 @@ pub table Question | entry: Entry | prompt: Str {
   top_up           | :choice      | "Do you buy in any # to fill out your own?"
   top_up_share     | :percent     | "What percentage of the # do you buy in?"
   top_up_seller    | :choice      | "Who sells you the extra #?"
-  herd             | :choice      | "Whose herd, flock or hives are the # from?"
+  herd             | :choice      | "Whose # are they?"
   seller           | :choice      | "Who do you buy from?"
   landowner_name   | :name        | "Which farm do you lease from?"
   top_up_farm_name | :name        | "Which farm grew the extra #?"

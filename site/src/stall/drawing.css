@@ -2,7 +2,7 @@
   /* This is how far the pile is from each side of the stall. */
   --inset: 1.6rem;
   display: grid;
-  grid-template: "awning ." auto "bay notes" 1fr "counter ." auto / minmax(0, 1fr) 13rem;
+  grid-template: "awning ." auto "bay notes" 1fr "counter ." auto / minmax(0, 1fr) 15rem;
 }
 
 .awning {

@@ -2,15 +2,19 @@
 import ../desk
 import ../words { dollars }
 import ./crates { Crate, stack }
+import ./margin { Margin, Pointers }
+import ./notes { annotate }
 
 pub view Drawing() {
   live pile = stack(desk.items)
+  live remarks = annotate(@pile)
 
   <div class="scene">
     <Awning/>
     <div class="bay">
       <div class="pile" role="group" aria-label="Crates">
         for crate in @pile key crate.item.product.id { <CrateFront crate={crate}/> }
+        <Pointers notes={@remarks}/>
       </div>
     </div>
     <div class="counter">
@@ -18,6 +22,7 @@ pub view Drawing() {
         if desk.form.farm.is_blank() { "Your farm" } else { {desk.form.farm} }
       </p>
     </div>
+    <Margin notes={@remarks}/>
   </div>
 }
 

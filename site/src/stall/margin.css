@@ -1,0 +1,55 @@
+.pointer { position: absolute; inset: 0; pointer-events: none }
+.pointer svg { width: 100%; height: 100%; overflow: visible }
+.pointer .pin { position: absolute; z-index: 1; translate: -50% -50% }
+
+path {
+  fill: none;
+  stroke: var(--tone);
+  stroke-width: 1.5;
+  vector-effect: non-scaling-stroke;
+}
+
+.pin {
+  display: inline-block;
+  width: 1.1rem;
+  border-radius: 50%;
+  outline: 1.5px solid var(--paper);
+  background: var(--tone);
+  color: white;
+  font: 700 0.7rem / 1.1rem var(--font-sans);
+  text-align: center;
+  vertical-align: 0.12em;
+}
+
+/* The rows are equal, so each line knows its note's height. The background hides the lines' ends. */
+.notes {
+  grid-area: notes;
+  position: relative;
+  display: grid;
+  grid-template-columns: minmax(0, 1fr);
+  grid-auto-rows: 1fr;
+  align-items: center;
+  margin: 0.6rem 0 0 2.2rem;
+  padding: 0;
+  background: var(--paper);
+  list-style: none;
+}
+
+li { margin-block: 0.3rem; padding-left: 0.5rem; border-left: 1.5px solid var(--tone) }
+h3 { font: 700 1.05rem / 1.25 var(--serif) }
+li p { font-size: 0.78rem; line-height: 1.25 }
+strong { color: var(--tone) }
+
+.no-notes {
+  grid-area: notes;
+  align-self: center;
+  margin-left: 2.2rem;
+  color: var(--faint-ink);
+  font: italic 1rem / 1.3 var(--serif);
+}
+
+/* On a phone the notes go under the stall, and their numbers do the pointing. */
+@media (max-width: 38rem) {
+  .pointer svg { display: none }
+  .notes, .no-notes { grid-auto-rows: auto; margin: 0.6rem 0 0 }
+}

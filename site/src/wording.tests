@@ -1,0 +1,40 @@
+import ./rules/application { Application }
+import ./rules/questions { Answer }
+import ./rules/review { review }
+import ./rules/sample { enter }
+
+fn traced(answers: [Answer]) -> Item {
+  var form = Application()
+  enter(edit form, "Sweet cider", 100, answers)
+  review(form).items[0]
+}
+
+fn next_prompt(answers: [Answer]) -> Text? {
+  item = traced(answers)
+  prompt(item, try item.trail.open_blank())
+}
+
+const milled: List<Answer> = [:choice(:made), :choice(:pressed), :choice(:mill), :name("Kessler's")]
+
+const plums: List<Answer> = [
+  :choice(:grown), :choice(:from_crop), :name("Plums"), :choice(:own_land),
+]
+
+test "a question names the product, the mill or the crop that it's about" {
+  expect next_prompt(milled[..2]) == "Who pressed the sweet cider?"
+  expect next_prompt(milled) == "Does Kessler's keep your crop apart?"
+  expect next_prompt(milled + [:choice(:crop_apart), :name("Pears")])
+    == "Whose land grew the pears?"
+}
+
+test "a finding gives the answer that decided it, and the source" {
+  expect finding_text(traced(milled + [:choice(:crop_pooled), :number(1)]))
+    == "Pooled with other growers' crops. From Kessler's, 1 mile away."
+  expect finding_text(traced([:choice(:bought), :choice(:farm), :name("Far Farm"), :number(80)]))
+    == "Bought ready to sell. Far Farm is 80 miles away, and the limit is 50."
+  expect finding_text(traced(plums + [:choice(:some_top_up), :number(10)]))
+    == "The trail ends at the farm's own plums."
+  expect finding_text(
+    traced(plums + [:choice(:some_top_up), :number(40), :choice(:top_up_wholesaler)])
+  ) == "The farm buys in 40% of its plums. The trail goes cold at a wholesaler."
+}
