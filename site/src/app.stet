@@ -1,4 +1,5 @@
 import widgets/tooltips
+import ./form/trails { Trails }
 import ./market_rules { MarketRules }
 import ./rules/market
 import ./stall/figure { StallFigure }
@@ -10,7 +11,7 @@ view Page() {
       <p><span class="kicker">{market.name}</span> <i>"Every product, traced to its source"</i></p>
     </header>
     <main>
-      <div></div>
+      <div><Trails/></div>
       <StallFigure/>
     </main>
     <MarketRules/>

@@ -1,5 +1,6 @@
 // Draws the stall: an awning, the pile of crates, and a table with the farm's name on it.
 import ../desk
+import ../place
 import ../words { dollars }
 import ./crates { Crate, stack }
 import ./margin { Margin, Pointers }
@@ -39,6 +40,8 @@ view CrateFront(crate: Crate) {
     style.top="{crate.top}%"
     style.width="{crate.width}%"
     style.height="{crate.height}%"
+    aria-current={place.item?.product.id == @item.product.id}
+    on.click={place.go_to(@item.product.id)}
   >
     <span class="label"><b>{@item.product.name}</b> <span class="sales">{@sales}</span></span>
   </button>

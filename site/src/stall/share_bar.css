@@ -29,4 +29,3 @@ dt { display: flex; align-items: center; gap: 0.35rem; color: var(--ink); font-s
 dd { margin: 0; color: var(--faint-ink) }
 b { color: var(--ink); font: 700 1.45rem / 1.2 var(--serif) }
 .over b { color: var(--red) }
-.swatch { flex: none; width: 0.9rem; height: 0.9rem; border: 1px solid var(--ink) }

@@ -1,0 +1,47 @@
+// The one question that's being put to the grower.
+import ../place
+import ../rules/questions { Answer, Blank, Choice }
+import ../rules/review { Item }
+import ../wording { prompt }
+import ./typed_answer { TypedAnswer }
+
+// `given` is the answer that a reopened question already has.
+pub view QuestionCard(item: Item, blank: Blank, given: Answer?) {
+  live asked = prompt(item, blank)
+
+  fn answer(chosen: Answer) { place.answer(item.product.id, blank, chosen) }
+
+  <div class="question">
+    <h3 id="prompt">{@asked}</h3>
+    if blank.question.entry == :choice {
+      <div class="choices" id="current" role="group" aria-labelledby="prompt" tabindex="-1">
+        for choice in blank.question.choices() {
+          <ChoiceButton
+            choice={choice}
+            is_chosen={given == :choice(choice)}
+            on.choose={answer(:choice(choice))}
+          />
+        }
+      </div>
+    } else {
+      <TypedAnswer blank={blank} label={@asked} given={given} on.answer={answer(value)}/>
+    }
+    if given is not none {
+      <button class="link" on.click={place.go_to(item.product.id)}>"Leave it as it was"</button>
+    }
+  </div>
+}
+
+view ChoiceButton(choice: Choice, is_chosen: Bool, on.choose) {
+  // The second half of a double click lands on the next question, which nobody has read yet.
+  <button
+    class="plain choice"
+    aria-label={choice.label}
+    aria-description={choice.hint}
+    aria-pressed={is_chosen}
+    on.click={if event.click_count < 2 { on.choose() }}
+  >
+    <b>{choice.label}</b>
+    <small>{choice.hint}</small>
+  </button>
+}

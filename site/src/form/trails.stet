@@ -1,0 +1,101 @@
+// The interview: one product at a time, with its answers so far and its next question.
+import widgets/tabs
+import ../desk
+import ../place
+import ../rules/market
+import ../rules/review { Item }
+import ../rules/trail { Step }
+import ../wording { answer_text, finding_text, prompt }
+import ../words { dollars, mid_sentence }
+import ./question_card { QuestionCard }
+import ./stamp { Stamp }
+
+pub view Trails() {
+  item = place.item else return
+
+  <tabs.Tabs
+    id="products"
+    class="picker"
+    aria-label="Product to trace"
+    items={desk.items.map(it => it.product.id)}
+    selected={item.product.id}
+    on.select={place.choose(value)}
+  >
+    view label(id) {
+      listed = desk.items.first_where(it => it.product.id == id) else return
+      <span class="swatch shade-{listed.origin.name}"></span>
+      {listed.product.name}
+    }
+  </tabs.Tabs>
+  <tabs.Panel id="products"><ProductTrail key={item.product.id} item={item}/></tabs.Panel>
+}
+
+view ProductTrail(item: Item) {
+  <header>
+    <h2 class="product">{item.product.name}</h2>
+    <span>"{dollars(item.product.sales)} a season"</span>
+    <Stamp standing={item.standing}/>
+  </header>
+  <ol class="trail">
+    for step in item.trail.steps key step.blank.question {
+      <li>
+        if place.asking == step.blank {
+          <QuestionCard item={item} blank={step.blank} given={step.answer}/>
+        } else {
+          <Answered item={item} step={step}/>
+        }
+      </li>
+    }
+    <li class="last is-{item.standing.name}">
+      match item.trail.next {
+        :ask(blank) if place.asking == blank => <QuestionCard
+          key={blank.question}
+          item={item}
+          blank={blank}
+          given={none}
+        />
+        :ask(blank) => <p class="asked">{prompt(item, blank)}</p>
+        :end(_) => <Ruling item={item}/>
+      }
+    </li>
+  </ol>
+}
+
+view Answered(item: Item, step: Step) {
+  live asked = prompt(item, step.blank)
+
+  <div class="answered">
+    <p><span class="asked">{@asked}</span>" "<b class="answer">{answer_text(step)}</b></p>
+    <button
+      class="link"
+      aria-label="Change: {@asked}"
+      on.click={place.go_to(item.product.id, blank: step.blank)}
+    >
+      "Change"
+    </button>
+  </div>
+}
+
+view Ruling(item: Item) {
+  <div class="ruling" id={if place.asking is none { "current" } else { "ruling" }} tabindex="-1">
+    <h3>{item.origin.label}</h3>
+    <p>"{finding_text(item)} {consequence(item)}"</p>
+    if place.first_unfinished is some(next) {
+      <button class="primary" on.click={place.go_to(next.product.id)}>
+        "Next, trace the {mid_sentence(next.product.name)}"
+      </button>
+    }
+  </div>
+}
+
+fn consequence(item: Item) -> Text {
+  limit = "the {market.resale_limit}% limit"
+  match item.standing {
+    :approved if item.origin == :bought => "That's resale, and the stall is within {limit}."
+    :approved => "It doesn't count as resale."
+    :waiting => "That's resale, and the unfinished trails could still take the stall over {limit}."
+    :over_limit => "That's resale, and the stall is over {limit}."
+    :barred => "It can't be sold here, and counts as resale for as long as it's listed."
+    :unfinished => ""
+  }
+}

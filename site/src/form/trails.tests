@@ -1,0 +1,82 @@
+import test_tabs { css, open_tab, role }
+import ../reading { answers_shown, pick, reply, shares_shown, text_of }
+
+with test_tabs
+
+test "the cider is traced through its mill to the orchard's own apples" {
+  tab = open_tab("/")
+  expect text_of(tab, "#prompt") == "Who pressed the sweet cider?"
+  tab.click("A cider mill")
+  expect tab.is_focused(css("input#current"))
+  reply(tab, "Kessler's Mill")
+  tab.click("Yes, ours is its own batch")
+  expect text_of(tab, ".stamp") == "Unfinished"
+
+  reply(tab, "Apple")
+  expect text_of(tab, ".stamp") == "Approved"
+  expect text_of(tab, ".ruling h3") == "Made from own crop"
+  expect shares_shown(tab) == ["25% $12,000", "16% $7,500", "30% $14,500", "29% $14,000"]
+
+  tab.click("Next, trace the peaches")
+  expect text_of(tab, "#prompt") == "Do you buy in any peaches to fill out your own?"
+}
+
+test "cider from a pooled batch is resale, and gets a note" {
+  tab = open_tab("/")
+  tab.click("A cider mill")
+  reply(tab, "Kessler's Mill")
+  tab.click("No, it's pooled")
+  reply(tab, "12")
+  expect text_of(tab, ".stamp") == "Over the limit"
+  expect shares_shown(tab)[0] == "42% $20,000"
+  expect tab.texts(css(".notes h3")).last() == "4 Sweet cider"
+}
+
+test "a changed answer takes its trail out of the result, and going back restores it" {
+  tab = open_tab("/")
+  before = shares_shown(tab)
+  tab.click("Sweet corn, $6,000. Bought in. Over the limit.")
+  tab.click("Change: How do you come by the sweet corn?")
+  tab.click("Grown on our land")
+  expect answers_shown(tab) == ["Grown on our land"]
+  expect shares_shown(tab)[..2] == ["13% $6,000", "45% $21,500"]
+  expect text_of(tab, ".notes strong") == "On hold. | Not allowed."
+
+  tab.reload()
+  pick(tab, "Sweet corn")
+  tab.click("Change: How do you come by the sweet corn?")
+  tab.click("Bought in")
+  expect answers_shown(tab)
+    == ["Bought in", "The farm that produced it", "Dunmore Farm", "14 miles"]
+  expect shares_shown(tab) == before
+}
+
+test "a number that makes no sense is refused, and the old answer can be kept" {
+  tab = open_tab("/")
+  pick(tab, "Sweet corn")
+  tab.click("Change: How many miles is Dunmore Farm from the market?")
+  expect tab.value(css("#current")) == "14"
+  reply(tab, "-3")
+  expect text_of(tab, ".problem") == "Give a whole number of miles, rounding up."
+  tab.click("Leave it as it was")
+  expect answers_shown(tab).last() == "14 miles"
+}
+
+test "a half-typed name outlasts a look at another product" {
+  tab = open_tab("/")
+  tab.click("A cider mill")
+  tab.type(css("#current"), "Kessl")
+  pick(tab, "Apples")
+  pick(tab, "Sweet cider")
+  expect tab.value(css("#current")) == "Kessl"
+}
+
+test "two tabs that answer at once keep each other's answers" {
+  (first, second) = (open_tab("/"), open_tab("/"))
+  pick(first, "Peaches")
+  pick(second, "Cheddar")
+  first.click("No, it's all ours")
+  second.click("Ours, on our farm")
+  expect shares_shown(first) == ["25% $12,000", "17% $8,000", "20% $9,500", "38% $18,500"]
+  expect shares_shown(second) == shares_shown(first)
+}

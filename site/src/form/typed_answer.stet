@@ -1,0 +1,72 @@
+// The field for a question that's answered with a name or a number.
+import ../rules/names
+import ../rules/questions { Answer, Blank, Entry, Question }
+
+// What's been typed for an unanswered question is kept while the person looks at something else.
+var drafts = Map<Blank, Text>()
+
+pub view TypedAnswer(blank: Blank, label: Str, given: Answer?, on.answer: Answer) {
+  var typed = as_typed(given) else @drafts.get(blank) else ""
+  var is_refused = false
+
+  fn set_typed(text: Str) {
+    (@typed, @is_refused) = (text, false)
+    @drafts[blank] = text
+  }
+
+  fn submit() {
+    if read_answer(blank.question, @typed) is some(answer) {
+      on.answer(answer)
+    } else {
+      @is_refused = true
+    }
+  }
+
+  <form on.submit={submit()}>
+    <input
+      id="current"
+      aria-label={label}
+      aria-invalid={@is_refused}
+      autocomplete="off"
+      inputmode={if blank.question.entry == :name { "text" } else { "numeric" }}
+      value={@typed}
+      on.input={set_typed(value)}
+    />
+    <button class="primary">"Continue"</button>
+  </form>
+  if @is_refused {
+    <p class="problem" role="alert">{advice(blank.question.entry)}</p>
+  }
+}
+
+fn as_typed(answer: Answer?) -> Text? {
+  match try answer {
+    :name(name) => name
+    :number(number) => "{number}"
+    :choice(_) => none
+  }
+}
+
+// Returns none if the text doesn't answer the question. A number may be followed by its unit.
+fn read_answer(question: Question, typed: Str) -> Answer? {
+  text = names.tidy(typed)
+  unit = if question.entry == :percent { "%" } else { "miles" }
+  answer = if question.entry == :name {
+    Answer.name(text)
+  } else {
+    Answer.number(try (text.strip_suffix(unit) else text).trim().to_int())
+  }
+
+  if question.accepts(answer) { answer } else { none }
+}
+
+table advice(entry: Entry) -> Str {
+  :percent         => "Give a whole percentage, from 1 to 100."
+  :miles           => "Give a whole number of miles, rounding up."
+  :name or :choice => "Give a name, so that the trail can go on."
+}
+
+expect read_answer(:top_up_share, " 40 %") == :number(40)
+expect read_answer(:distance, "14 miles") == :number(14)
+expect read_answer(:distance, "50.5") is none
+expect read_answer(:farm_name, "  ") is none

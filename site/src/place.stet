@@ -1,0 +1,33 @@
+// Where in the form the manager and the grower are.
+import ./desk
+import ./rules/questions { Answer, Blank }
+
+var chosen_id: Int? = none
+var reopened: Blank? = none
+
+pub live first_unfinished = desk.items.first_where(it => it.standing == :unfinished)
+
+// The product whose trail is showing.
+pub live item = desk.items.first_where(it => it.product.id == @chosen_id)
+  else @first_unfinished
+  else desk.items.first()
+
+// The question that's being put: one that was reopened, or else the first that has no answer.
+pub live asking = if @reopened is some(blank) and @item?.trail.reaches(blank) == true {
+  some(blank)
+} else {
+  @item?.trail.open_blank()
+}
+
+pub fn choose(product: Int) { (@chosen_id, @reopened) = (product, none) }
+
+// Shows a product's trail, with the focus on the given question or else on where the trail stops.
+pub fn go_to(product: Int, blank: Blank? = none) {
+  (@chosen_id, @reopened) = (product, blank)
+  Window.focus("current")
+}
+
+pub fn answer(product: Int, blank: Blank, given: Answer) {
+  desk.answer(blank, given)
+  go_to(product)
+}

@@ -1,0 +1,17 @@
+// Helpers for the page tests, which read back what the page shows.
+import test_tabs { BrowserTab, css }
+
+// Bought in, not traced, made and grown, in that order.
+pub fn shares_shown(tab: BrowserTab) -> List<Text> { tab.texts(css(".shares dd")) }
+
+pub fn answers_shown(tab: BrowserTab) -> List<Text> { tab.texts(css(".trail .answer")) }
+
+pub fn text_of(tab: BrowserTab, selector: Str) -> Text { tab.texts(css(selector)).join(" | ") }
+
+pub fn pick(tab: BrowserTab, product: Str) { tab.click(css(".picker [role=tab]", text: product)) }
+
+// Answers the question that's showing by typing.
+pub fn reply(tab: BrowserTab, text: Str) {
+  tab.type(css("#current"), text)
+  tab.press("enter")
+}
