@@ -43,8 +43,11 @@ test "a note points to each crate that breaks a rule, and says why" {
   ]
 
   crate = tab.bounding_box("Sweet corn, $6,000. Bought in. Over the limit.")
-  line = tab.bounding_box(css(".pointer:last-child path"))
+  line = tab.bounding_box(css(".pointer:last-child .level path"))
+  slant = tab.bounding_box(css(".pointer:last-child .gutter path"))
   note = tab.bounding_box(css(".notes li:last-child"))
   expect crate.x < line.x < crate.x + crate.width and crate.y < line.y < crate.y + crate.height
-  expect note.x < line.x + line.width and note.y < line.y + line.height < note.y + note.height
+  expect (line.x + line.width - slant.x).abs() < 2.0 and (line.y - slant.y).abs() < 2.0
+  expect (slant.x + slant.width - note.x).abs() < 2.0
+  expect note.y < slant.y + slant.height < note.y + note.height
 }

@@ -1,6 +1,7 @@
 .scene {
-  /* This is how far the pile is from each side of the stall. */
+  /* These are how far the pile is from each side of the stall, and the stall from the notes. */
   --inset: 1.6rem;
+  --gutter: 2.2rem;
   display: grid;
   grid-template: "awning ." auto "bay notes" 1fr "counter ." auto / minmax(0, 1fr) 15rem;
 }
@@ -87,7 +88,10 @@
 .is-unfinished::before { border: 1.5px dashed var(--faint-ink) }
 .is-unfinished b::after { content: "?" }
 .is-over_limit::before, .is-barred::before { border: 2.5px solid var(--red) }
-.is-barred b { text-decoration: line-through 1.5px var(--red) }
+.is-barred .sales { text-decoration: line-through }
+
+/* This keeps the label clear of a note's pin. */
+:is(.is-over_limit, .is-barred, .is-waiting) .label { top: 10cqh; max-height: 72cqh }
 
 .label {
   position: relative;

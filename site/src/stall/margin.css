@@ -1,5 +1,6 @@
 .pointer { position: absolute; inset: 0; pointer-events: none }
-.pointer svg { width: 100%; height: 100%; overflow: visible }
+.pointer svg { position: absolute; width: 100%; height: 100%; overflow: visible }
+.pointer .gutter { left: 100%; width: calc(var(--inset) + var(--gutter)) }
 .pointer .pin { position: absolute; z-index: 1; translate: -50% -50% }
 
 path {
@@ -21,17 +22,15 @@ path {
   vertical-align: 0.12em;
 }
 
-/* The rows are equal, so each line knows its note's height. The background hides the lines' ends. */
+/* The rows are equal, so each line knows its note's height. */
 .notes {
   grid-area: notes;
-  position: relative;
   display: grid;
   grid-template-columns: minmax(0, 1fr);
   grid-auto-rows: 1fr;
   align-items: center;
-  margin: 0.6rem 0 0 2.2rem;
+  margin: 0.6rem 0 0 var(--gutter);
   padding: 0;
-  background: var(--paper);
   list-style: none;
 }
 
@@ -43,7 +42,7 @@ strong { color: var(--tone) }
 .no-notes {
   grid-area: notes;
   align-self: center;
-  margin-left: 2.2rem;
+  margin-left: var(--gutter);
   color: var(--faint-ink);
   font: italic 1rem / 1.3 var(--serif);
 }
