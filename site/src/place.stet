@@ -5,6 +5,9 @@ import ./rules/questions { Answer, Blank }
 var chosen_id: Int? = none
 var reopened: Blank? = none
 
+// What's been typed for an unanswered question is kept while the person looks at something else.
+pub var drafts = Map<Blank, Text>()
+
 pub live first_unfinished = desk.items.first_where(it => it.standing == :unfinished)
 
 // The product whose trail is showing.
@@ -31,3 +34,5 @@ pub fn answer(product: Int, blank: Blank, given: Answer) {
   desk.answer(blank, given)
   go_to(product)
 }
+
+pub fn keep_draft(blank: Blank, text: Str) { @drafts[blank] = text }

@@ -59,3 +59,19 @@ li.is-unfinished::after { background: var(--paper) }
 .ruling h3 { color: var(--tone); font: 700 1.4rem / 1.3 var(--serif) }
 .ruling p { font: 1.05rem / 1.35 var(--serif) }
 .ruling button { max-width: 100%; margin-top: 0.8rem; white-space: normal; overflow-wrap: anywhere }
+
+.shared {
+  display: flex;
+  align-items: center;
+  gap: 0.35rem;
+  width: fit-content;
+  margin-bottom: 0.3rem;
+  padding: 0.15rem 0.5rem;
+  background: #dfe8d3;
+  color: var(--green);
+  font-size: 0.78rem;
+  font-weight: 700;
+}
+
+.set-aside { margin: 0.6rem 0 0 1.4rem; padding: 0.7rem 1rem; border: 1px dashed #a79e8c; color: var(--faint-ink) }
+.set-aside p { display: flex; flex-wrap: wrap; gap: 0 1rem; font: 1.05rem / 1.6 var(--serif) }

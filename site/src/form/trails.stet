@@ -1,12 +1,15 @@
 // The interview: one product at a time, with its answers so far and its next question.
+import icons { Icon }
 import widgets/tabs
 import ../desk
 import ../place
 import ../rules/market
+import ../rules/questions { Blank }
 import ../rules/review { Item }
+import ../rules/sharing
 import ../rules/trail { Step }
 import ../wording { answer_text, finding_text, prompt }
-import ../words { dollars, mid_sentence }
+import ../words { dollars, mid_sentence, series }
 import ./question_card { QuestionCard }
 import ./stamp { Stamp }
 
@@ -37,8 +40,9 @@ view ProductTrail(item: Item) {
     <Stamp standing={item.standing}/>
   </header>
   <ol class="trail">
-    for step in item.trail.steps key step.blank.question {
+    for i, step in item.trail.steps key step.blank.question {
       <li>
+        <SharedWith item={item} blank={step.blank} previous={item.trail.steps.get(i - 1)?.blank}/>
         if place.asking == step.blank {
           <QuestionCard item={item} blank={step.blank} given={step.answer}/>
         } else {
@@ -47,6 +51,9 @@ view ProductTrail(item: Item) {
       </li>
     }
     <li class="last is-{item.standing.name}">
+      if item.trail.next is :ask(blank) {
+        <SharedWith item={item} blank={blank} previous={item.trail.steps.last()?.blank}/>
+      }
       match item.trail.next {
         :ask(blank) if place.asking == blank => <QuestionCard
           key={blank.question}
@@ -59,6 +66,30 @@ view ProductTrail(item: Item) {
       }
     </li>
   </ol>
+  <SetAside steps={sharing.set_aside(desk.form.answers, item)}/>
+}
+
+// Marks the first of a run of answers that other products rely on too.
+view SharedWith(item: Item, blank: Blank, previous: Blank?) {
+  live others = sharing.shared_with(desk.items, item.product.id, blank)
+
+  if previous?.subject != blank.subject and not @others.is_empty() {
+    <p class="shared">
+      <Icon name={icons.merge}/>"Shared with the {series(@others.map(name => mid_sentence(name)))}"
+    </p>
+  }
+}
+
+view SetAside(steps: List<Step>) {
+  if steps.is_empty() { return }
+
+  <aside class="set-aside">
+    <h3 class="kicker">"Set aside"</h3>
+    <p>
+      for step in steps key step.blank.question { <s>{answer_text(step)}</s> }
+    </p>
+    <small>"These don't count now. They return if the trail goes back their way."</small>
+  </aside>
 }
 
 view Answered(item: Item, step: Step) {

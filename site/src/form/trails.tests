@@ -80,3 +80,25 @@ test "two tabs that answer at once keep each other's answers" {
   expect shares_shown(first) == ["25% $12,000", "17% $8,000", "20% $9,500", "38% $18,500"]
   expect shares_shown(second) == shares_shown(first)
 }
+
+test "buying in too many apples turns all that's made from them into resale" {
+  tab = open_tab("/")
+  pick(tab, "Apple butter")
+  expect text_of(tab, ".shared") == "Shared with the apples and apple pies"
+  tab.click("Change: Do you buy in any apples to fill out your own?")
+  tab.click("Yes, some")
+  expect tab.count(css(".crate.is-approved")) == 0
+
+  reply(tab, "40%")
+  tab.click("The farm that grew it")
+  expect text_of(tab, ".known").starts_with("Already on this form: Voss Farm, Dunmore Farm.")
+  tab.type(css("#current"), "dun")
+  tab.click(role(:option, "Dunmore Farm"))
+  expect answers_shown(tab).last() == "14 miles"
+  expect shares_shown(tab) == ["68% $32,500", "32% $15,500", "0% $0", "0% $0"]
+
+  tab.click("Change: Do you buy in any apples to fill out your own?")
+  tab.click("No, it's all ours")
+  expect text_of(tab, ".set-aside s") == "40% | The farm that grew it | Dunmore Farm"
+  expect tab.count(css(".crate.is-approved")) == 3
+}

@@ -1,17 +1,19 @@
 // The field for a question that's answered with a name or a number.
+import widgets/combobox
+import ../desk
+import ../place
 import ../rules/names
 import ../rules/questions { Answer, Blank, Entry, Question }
-
-// What's been typed for an unanswered question is kept while the person looks at something else.
-var drafts = Map<Blank, Text>()
+import ../rules/sharing
 
 pub view TypedAnswer(blank: Blank, label: Str, given: Answer?, on.answer: Answer) {
-  var typed = as_typed(given) else @drafts.get(blank) else ""
+  var typed = as_typed(given) else place.drafts.get(blank) else ""
   var is_refused = false
+  live known = sharing.names_in_use(desk.items, blank.question, "")
 
   fn set_typed(text: Str) {
     (@typed, @is_refused) = (text, false)
-    @drafts[blank] = text
+    place.keep_draft(blank, text)
   }
 
   fn submit() {
@@ -23,19 +25,39 @@ pub view TypedAnswer(blank: Blank, label: Str, given: Answer?, on.answer: Answer
   }
 
   <form on.submit={submit()}>
-    <input
-      id="current"
-      aria-label={label}
-      aria-invalid={@is_refused}
-      autocomplete="off"
-      inputmode={if blank.question.entry == :name { "text" } else { "numeric" }}
-      value={@typed}
-      on.input={set_typed(value)}
-    />
+    if blank.question.entry == :name {
+      <combobox.Combobox
+        id="current"
+        aria-label={label}
+        aria-invalid={@is_refused}
+        text={@typed}
+        options={sharing.names_in_use(desk.items, blank.question, @typed)}
+        no_options=""
+        on.input={set_typed(value)}
+        on.pick={on.answer(:name(value))}
+      >
+        view row(name) { {name} }
+      </combobox.Combobox>
+    } else {
+      <input
+        id="current"
+        aria-label={label}
+        aria-invalid={@is_refused}
+        autocomplete="off"
+        inputmode="numeric"
+        value={@typed}
+        on.input={set_typed(value)}
+      />
+    }
     <button class="primary">"Continue"</button>
   </form>
   if @is_refused {
     <p class="problem" role="alert">{advice(blank.question.entry)}</p>
+  }
+  if not @known.is_empty() {
+    <small class="known">
+      "Already on this form: {@known.join(", ")}. Use the same name to share its answers."
+    </small>
   }
 }
 

@@ -1,0 +1,46 @@
+// What a trail has in common with the others, and what it has left behind.
+import ./names
+import ./questions { Blank, Question, Subject }
+import ./review { Item }
+import ./trail { Answers, Step }
+
+// The names of the other products whose trails pass through this blank.
+pub fn shared_with(items: [Item], product: Int, blank: Blank) -> List<Text> {
+  items
+    .filter(other => other.product.id != product and other.trail.reaches(blank))
+    .map(other => other.product.name)
+}
+
+// The answers about a product, its crop or its herd that its trail no longer reaches. Those about
+// another business are left out, since they may belong to some other product's trail.
+pub fn set_aside(answers: Answers, item: Item) -> List<Step> {
+  subjects = item.trail.steps.map(step => step.blank.subject)
+  var steps = List<Step>()
+  for blank, answer in answers {
+    if blank.subject is :business(_) or item.trail.reaches(blank) { continue }
+    if subjects.has(blank.subject) { steps.push(Step { blank, answer }) }
+  }
+
+  steps.sorted_by(step => Int(step.blank.question))
+}
+
+// The names that trails already use for this sort of question, and that contain what's been typed.
+pub fn names_in_use(items: [Item], question: Question, typed: Str) -> List<Text> {
+  var found = Map<Text, Text>()
+  for step in items.flat_map(item => item.trail.steps) {
+    :name(name) = step.answer else continue
+    if sort_of_name(step.blank.question) == sort_of_name(question) {
+      _ = found.get_or_insert(names.key(name), name)
+    }
+  }
+
+  found.values().filter(name => names.key(name).contains(names.key(typed)))
+}
+
+fn sort_of_name(question: Question) -> Question {
+  match question {
+    :landowner_name | :top_up_farm_name => :farm_name
+    :milk_name => :animal_name
+    else => question
+  }
+}
