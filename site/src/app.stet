@@ -1,5 +1,6 @@
+import widgets/toasts
 import widgets/tooltips
-import ./form/trails { Trails }
+import ./form/stages { Stages }
 import ./market_rules { MarketRules }
 import ./rules/market
 import ./stall/figure { StallFigure }
@@ -11,10 +12,11 @@ view Page() {
       <p><span class="kicker">{market.name}</span> <i>"Every product, traced to its source"</i></p>
     </header>
     <main>
-      <div><Trails/></div>
+      <Stages/>
       <StallFigure/>
     </main>
     <MarketRules/>
+    <toasts.ToastList/>
     <tooltips.Tooltips/>
   </div>
 }

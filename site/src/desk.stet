@@ -1,10 +1,14 @@
 // The application that's on the manager's desk. It's saved in the browser at each change.
 import storage
+import widgets/toasts
+import ./rules/application { Sales }
 import ./rules/questions { Answer, Blank }
 import ./rules/review
 import ./rules/sample
 
-live saved = storage.slot("application", sample.orchard())
+// Another tab may have begun another farm's application, where an Undo from this one doesn't
+// belong.
+live saved = storage.slot("application", sample.orchard(), on.outside_change: remove.stop())
 
 pub live form = @saved.value
 live ruling = review.review(@form)
@@ -12,3 +16,22 @@ pub live items = @ruling.items
 pub live shares = @ruling.shares
 
 pub fn answer(blank: Blank, given: Answer) { @saved.change(it => it.answer(blank, given)) }
+
+pub fn set_farm(name: Str) { @saved.change(it => it.farm = name) }
+
+pub fn add(name: Str, sales: Sales) { _ = @saved.change(it => it.add(name, sales)) }
+
+pub fn rename(id: Int, name: Str) { @saved.change(it => it.rename(id, name)) }
+
+pub fn set_sales(id: Int, sales: Sales) { @saved.change(it => it.set_sales(id, sales)) }
+
+pub action remove(id: Int) {
+  overlap if running
+
+  product = @saved.change(it => it.remove(id)) else return
+  if await toasts.show_with_button("Removed {product.name}.", "Undo") {
+    @saved.change(it => it.put_back(product)) catch _ {
+      toasts.show("Another product is now called {product.name}.", kind: :warning)
+    }
+  }
+}

@@ -2,6 +2,12 @@
 import ./desk
 import ./rules/questions { Answer, Blank }
 
+pub table Stage | label: Str {
+  products      | "Products"
+  trails        | "Trails"
+}
+
+pub var stage = Stage.trails
 var chosen_id: Int? = none
 var reopened: Blank? = none
 
@@ -22,12 +28,19 @@ pub live asking = if @reopened is some(blank) and @item?.trail.reaches(blank) ==
   @item?.trail.open_blank()
 }
 
+pub fn show(next: Stage) { @stage = next }
+
 pub fn choose(product: Int) { (@chosen_id, @reopened) = (product, none) }
 
 // Shows a product's trail, with the focus on the given question or else on where the trail stops.
 pub fn go_to(product: Int, blank: Blank? = none) {
-  (@chosen_id, @reopened) = (product, blank)
+  (@stage, @chosen_id, @reopened) = (:trails, product, blank)
   Window.focus("current")
+}
+
+pub fn go_on() {
+  next = @first_unfinished else @item else return
+  go_to(next.product.id)
 }
 
 pub fn answer(product: Int, blank: Blank, given: Answer) {

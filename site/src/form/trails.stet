@@ -10,10 +10,13 @@ import ../rules/sharing
 import ../rules/trail { Step }
 import ../wording { answer_text, finding_text, prompt }
 import ../words { dollars, mid_sentence, series }
+import ./products { NothingListed }
 import ./question_card { QuestionCard }
 import ./stamp { Stamp }
 
 pub view Trails() {
+  if desk.items.is_empty() { <NothingListed/> }
+
   item = place.item else return
 
   <tabs.Tabs

@@ -1,0 +1,52 @@
+import ../desk
+import ../rules/application { NameProblem, Sales, max_sales }
+import ../words { dollars }
+
+pub const sales_advice = "Give the sales in whole dollars, from $1 to {dollars(max_sales)}."
+
+pub table name_advice(problem: NameProblem) -> Str {
+  :blank => "Give the product a name."
+  :taken => "That product is already listed."
+}
+
+pub view NewProduct() {
+  var name = ""
+  var typed_sales = ""
+  var problem: Text? = none
+
+  fn refuse(advice: Str, field: Str) {
+    @problem = advice
+    Window.focus(field)
+  }
+
+  fn submit() {
+    if @name.is_blank() { return refuse(name_advice(:blank), "new-name") }
+    sales = read_sales(@typed_sales) else return refuse(sales_advice, "new-sales")
+    desk.add(@name, sales) catch refusal { return refuse(name_advice(refusal), "new-name") }
+    (@name, @typed_sales, @problem) = ("", "", none)
+    Window.focus("new-name")
+  }
+
+  <form on.submit={submit()}>
+    <label>"New product" <input id="new-name" autocomplete="off" value={edit @name}/></label>
+    <label>
+      "Season's sales, $"
+      <input id="new-sales" autocomplete="off" inputmode="numeric" value={edit @typed_sales}/>
+    </label>
+    <button>"Add"</button>
+    if @problem is some(advice) { <p class="problem" role="alert">{advice}</p> }
+  </form>
+}
+
+// Reads "1500" or "$1,500". A comma anywhere else may be a decimal mark, so it's refused.
+pub fn read_sales(typed: Str) -> Sales? {
+  figure = typed.trim().strip_prefix("$") else typed.trim()
+  amount = try figure.replace(",", "").to_int()
+  if figure.has(',') and figure != amount.with_commas() { return none }
+  Sales.of(amount)
+}
+
+expect read_sales(" $1,500") == 1500
+expect read_sales("15,50") is none
+expect read_sales("0") is none
+expect read_sales("1000001") is none
