@@ -5,6 +5,7 @@ import ./rules/questions { Answer, Blank }
 pub table Stage | label: Str {
   products      | "Products"
   trails        | "Trails"
+  papers        | "Papers"
 }
 
 pub var stage = Stage.trails
@@ -29,6 +30,12 @@ pub live asking = if @reopened is some(blank) and @item?.trail.reaches(blank) ==
 }
 
 pub fn show(next: Stage) { @stage = next }
+
+// Like `show`, for a button that goes away with its step, and so has to hand on the focus.
+pub fn turn_to(next: Stage) {
+  @stage = next
+  Window.focus("current")
+}
 
 pub fn choose(product: Int) { (@chosen_id, @reopened) = (product, none) }
 

@@ -1,4 +1,4 @@
-#farm { width: 100%; max-width: none; font: 700 1.2rem var(--serif) }
+.farm { width: 100%; max-width: none; font: 700 1.2rem var(--serif) }
 .products { --row-background: var(--paper); border-radius: 0; border-inline: 0 }
 .products :global(:is(td, th)) { height: auto; padding: 0.15rem 0.25rem }
 

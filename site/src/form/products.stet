@@ -8,6 +8,7 @@ import ../place
 import ../rules/application { Product }
 import ../rules/review { Standing }
 import ../words { dollars }
+import ./button { Button }
 import ./new_product { NewProduct, name_advice, read_sales, sales_advice }
 import ./stamp { Stamp }
 
@@ -26,7 +27,8 @@ pub view Products() {
 
   <div class="stack">
     <label>
-      "Farm's name" <input id="farm" value={desk.form.farm} on.input={desk.set_farm(value)}/>
+      "Farm's name"
+      <input id="current" class="farm" value={desk.form.farm} on.input={desk.set_farm(value)}/>
     </label>
     <NewProduct/>
     <data_table.Table
@@ -84,13 +86,13 @@ view Cell(row: Row, field: Str) {
     >
       <Stamp standing={row.standing}/>
     </button>
-    else => <button
+    else => <Button
       class="ghost icon small"
       aria-label="Remove {@product.name}"
-      on.click={if event.click_count < 2 { desk.remove(@product.id) }}
+      on.press={desk.remove(@product.id)}
     >
       <Icon name={icons.x}/>
-    </button>
+    </Button>
   }
 }
 
@@ -98,6 +100,6 @@ view Cell(row: Row, field: Str) {
 pub view NothingListed() {
   <div class="empty">
     <p class="lede">"There's nothing on the stall yet."</p>
-    <button class="primary" on.click={place.show(:products)}>"List the products"</button>
+    <Button class="primary" on.click={place.turn_to(:products)}>"List the products"</Button>
   </div>
 }

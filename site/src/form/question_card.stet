@@ -3,6 +3,7 @@ import ../place
 import ../rules/questions { Answer, Blank, Choice }
 import ../rules/review { Item }
 import ../wording { prompt }
+import ./button { Button }
 import ./typed_answer { TypedAnswer }
 
 // `given` is the answer that a reopened question already has.
@@ -33,15 +34,14 @@ pub view QuestionCard(item: Item, blank: Blank, given: Answer?) {
 }
 
 view ChoiceButton(choice: Choice, is_chosen: Bool, on.choose) {
-  // The second half of a double click lands on the next question, which nobody has read yet.
-  <button
+  <Button
     class="plain choice"
     aria-label={choice.label}
     aria-description={choice.hint}
     aria-pressed={is_chosen}
-    on.click={if event.click_count < 2 { on.choose() }}
+    on.press={on.choose()}
   >
     <b>{choice.label}</b>
     <small>{choice.hint}</small>
-  </button>
+  </Button>
 }

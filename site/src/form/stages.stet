@@ -1,6 +1,7 @@
 // The form's steps, as tabs.
 import widgets/tabs
 import ../place { Stage }
+import ./checklist { Checklist }
 import ./products { Products }
 import ./trails { Trails }
 
@@ -20,6 +21,7 @@ pub view Stages() {
       match place.stage {
         :products => <Products/>
         :trails => <Trails/>
+        :papers => <Checklist/>
       }
     </tabs.Panel>
   </section>

@@ -47,19 +47,6 @@ li.is-unfinished::after { background: var(--paper) }
 .asked { margin-right: 0.2rem; color: var(--faint-ink); font-size: 0.85rem }
 .answer { display: inline-block; max-width: 100%; font: 700 1.05rem / 1.4 var(--serif) }
 
-.ruling {
-  padding: 0.8rem 1rem 1rem;
-  border: 1px solid var(--hairline);
-  border-top: 3px solid var(--tone);
-  outline: 0;
-  background: var(--white);
-  scroll-margin: 2rem;
-}
-
-.ruling h3 { color: var(--tone); font: 700 1.4rem / 1.3 var(--serif) }
-.ruling p { font: 1.05rem / 1.35 var(--serif) }
-.ruling button { max-width: 100%; margin-top: 0.8rem; white-space: normal; overflow-wrap: anywhere }
-
 .shared {
   display: flex;
   align-items: center;

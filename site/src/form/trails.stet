@@ -3,15 +3,15 @@ import icons { Icon }
 import widgets/tabs
 import ../desk
 import ../place
-import ../rules/market
 import ../rules/questions { Blank }
 import ../rules/review { Item }
 import ../rules/sharing
 import ../rules/trail { Step }
-import ../wording { answer_text, finding_text, prompt }
+import ../wording { answer_text, prompt }
 import ../words { dollars, mid_sentence, series }
 import ./products { NothingListed }
 import ./question_card { QuestionCard }
+import ./ruling { Ruling }
 import ./stamp { Stamp }
 
 pub view Trails() {
@@ -108,28 +108,4 @@ view Answered(item: Item, step: Step) {
       "Change"
     </button>
   </div>
-}
-
-view Ruling(item: Item) {
-  <div class="ruling" id={if place.asking is none { "current" } else { "ruling" }} tabindex="-1">
-    <h3>{item.origin.label}</h3>
-    <p>"{finding_text(item)} {consequence(item)}"</p>
-    if place.first_unfinished is some(next) {
-      <button class="primary" on.click={place.go_to(next.product.id)}>
-        "Next, trace the {mid_sentence(next.product.name)}"
-      </button>
-    }
-  </div>
-}
-
-fn consequence(item: Item) -> Text {
-  limit = "the {market.resale_limit}% limit"
-  match item.standing {
-    :approved if item.origin == :bought => "That's resale, and the stall is within {limit}."
-    :approved => "It doesn't count as resale."
-    :waiting => "That's resale, and the unfinished trails could still take the stall over {limit}."
-    :over_limit => "That's resale, and the stall is over {limit}."
-    :barred => "It can't be sold here, and counts as resale for as long as it's listed."
-    :unfinished => ""
-  }
 }

@@ -102,3 +102,11 @@ test "buying in too many apples turns all that's made from them into resale" {
   expect text_of(tab, ".set-aside s") == "40% | The farm that grew it | Dunmore Farm"
   expect tab.count(css(".crate.is-approved")) == 3
 }
+
+test "a double click answers only one question" {
+  tab = open_tab("/")
+  pick(tab, "Sweet corn")
+  tab.click("Change: How do you come by the sweet corn?")
+  tab.double_click("Made from our crop")
+  expect answers_shown(tab) == ["Made from our crop"]
+}

@@ -1,0 +1,59 @@
+header { display: flex; align-items: center; justify-content: space-between; margin-bottom: 0.7rem }
+h2 { outline: 0; font: 700 1.8rem / 1.2 var(--serif) }
+.caution { margin-bottom: 0.7rem; padding: 0.6rem 0.8rem; background: #f5e4bb; font-size: 0.88rem }
+.papers { margin: 0 0 1.2rem; padding: 0; list-style: none }
+
+.paper {
+  position: relative;
+  margin: 0;
+  padding: 0.7rem 0 0.8rem 1.8rem;
+  border-bottom: 1px solid var(--hairline);
+  break-inside: avoid;
+  counter-increment: paper;
+}
+
+.paper::before {
+  content: counter(paper);
+  position: absolute;
+  left: 0;
+  color: var(--green);
+  font: 700 1.4rem / 1.1 var(--serif);
+}
+
+.paper h3 { font: 700 1.2rem / 1.3 var(--serif) }
+.detail { font: 1rem / 1.3 var(--serif) }
+
+.reason {
+  display: block;
+  width: 100%;
+  margin-top: 0.45rem;
+  padding-left: 0.6rem;
+  border-left: 2px solid var(--hairline);
+  border-radius: 0;
+  color: var(--faint-ink);
+  font-size: 0.82rem;
+  text-align: left;
+  white-space: normal;
+}
+
+.reason:hover { border-color: var(--green) }
+.reason b { color: var(--green); text-decoration: underline 1px; text-underline-offset: 2px }
+.reason i { display: block }
+
+.standings {
+  display: grid;
+  grid-template-columns: auto minmax(0, 1fr);
+  align-items: baseline;
+  gap: 0.4rem 0.8rem;
+  margin: 0.6rem 0 0;
+  break-inside: avoid;
+}
+
+dt { font-size: inherit }
+dd { margin: 0; font: 1.05rem / 1.3 var(--serif) }
+
+/* On paper, each number becomes a box to tick. */
+@media print {
+  header button, .link { display: none }
+  .paper::before { content: ""; top: 0.95rem; width: 1rem; height: 1rem; border: 1.5px solid var(--ink) }
+}

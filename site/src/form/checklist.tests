@@ -1,0 +1,63 @@
+import test_tabs { css, open_tab }
+import ../reading { pick, reply, text_of }
+
+with test_tabs
+
+test "each paper is listed with the answers that called for it" {
+  tab = open_tab("/")
+  tab.click("3. Papers")
+  expect tab.texts(css(".paper h3")) == [
+    "Farm map",
+    "Signed lease",
+    "Home kitchen permit",
+    "Dairy plant license",
+    "Letter from the other farm",
+  ]
+  expect tab.texts(css(".paper:first-child .reason")) == [
+    "Whose land grew the apples? “Land that we own” For the apples, apple butter and apple pies.",
+  ]
+  expect tab.texts(css(".paper:last-child .reason")) == [
+    "Which farm do you lease from? “Voss Farm” For the sour cherries.",
+    "Which farm do you buy from? “Dunmore Farm” For the sweet corn.",
+  ]
+  expect tab.has_text(css(".caution"), "the sweet cider, peaches and cheddar.")
+  expect text_of(tab, ".standings dt") == "Approved | Unfinished | Over the limit | Not allowed"
+  expect tab.texts(css(".standings dd")) == [
+    "Apples, Apple butter, Apple pies",
+    "Sweet cider, Peaches, Cheddar",
+    "Sour cherries, Sweet corn",
+    "Maple syrup",
+  ]
+}
+
+test "a reason leads to its answer, and changing that takes the paper off the list" {
+  tab = open_tab("/")
+  tab.click("3. Papers")
+  tab.click(css(".paper:nth-child(4) .reason"))
+  expect text_of(tab, "#prompt") == "Who made the cheddar?"
+  tab.click("Another creamery")
+  reply(tab, "Two Rivers")
+  tab.click("3. Papers")
+  expect tab.texts(css(".paper h3"))[2..]
+    == ["Home kitchen permit", "Your processor's license", "Letter from the other farm"]
+}
+
+test "the orchard's application can be settled in one sitting" {
+  tab = open_tab("/")
+  tab.click("We did, on our own press")
+  reply(tab, "apples")
+  tab.click("Next, trace the peaches")
+  tab.click("No, it's all ours")
+  tab.click("Next, trace the cheddar")
+  tab.click("Ours, boarded elsewhere")
+  pick(tab, "Maple syrup")
+  tab.click("Take it off the stall")
+  expect tab.has_text(css(".summary"), "Dropping $500 of it")
+  pick(tab, "Sweet corn")
+  tab.click("Cut it to $5,500")
+
+  expect text_of(tab, ".headline") == "Every crate is traced and approved"
+  expect tab.count(css(".crate.is-approved")) == 8 and tab.count(css(".notes li")) == 0
+  tab.click("See the papers to bring")
+  expect tab.count(css(".paper")) == 7 and tab.count(css(".caution")) == 0
+}

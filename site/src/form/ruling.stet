@@ -1,0 +1,50 @@
+// The end of a trail: what it found, what the market makes of that, and what to do next.
+import ../desk
+import ../place
+import ../rules/application { Sales }
+import ../rules/market
+import ../rules/review { Item }
+import ../wording { finding_text }
+import ../words { dollars, mid_sentence }
+import ./button { Button }
+
+pub view Ruling(item: Item) {
+  <div class="ruling" id={if place.asking is none { "current" } else { "ruling" }} tabindex="-1">
+    <h3>{item.origin.label}</h3>
+    <p>"{finding_text(item)} {consequence(item)}"</p>
+    <div class="row">
+      if place.first_unfinished is some(next) {
+        <Button class="primary" on.press={place.go_on()}>
+          "Next, trace the {mid_sentence(next.product.name)}"
+        </Button>
+      } else {
+        <Button class="primary" on.press={place.turn_to(:papers)}>"See the papers to bring"</Button>
+      }
+      <Remedies item={item}/>
+    </div>
+  </div>
+}
+
+view Remedies(item: Item) {
+  // This is none if even giving up the whole product wouldn't leave room.
+  live sales_that_fit = Sales.of(item.product.sales - desk.shares.resale_to_drop())
+
+  if item.standing == :over_limit and @sales_that_fit is some(sales) {
+    <Button on.press={desk.set_sales(item.product.id, sales)}>"Cut it to {dollars(sales)}"</Button>
+  }
+  if item.standing is :over_limit | :barred {
+    <Button on.press={desk.remove(item.product.id)}>"Take it off the stall"</Button>
+  }
+}
+
+fn consequence(item: Item) -> Text {
+  limit = "the {market.resale_limit}% limit"
+  match item.standing {
+    :approved if item.origin == :bought => "That's resale, and the stall is within {limit}."
+    :approved => "It doesn't count as resale."
+    :waiting => "That's resale, and the unfinished trails could still take the stall over {limit}."
+    :over_limit => "That's resale, and the stall is over {limit}."
+    :barred => "It can't be sold here, and counts as resale for as long as it's listed."
+    :unfinished => ""
+  }
+}
