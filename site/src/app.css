@@ -28,3 +28,8 @@ main {
 @media screen and (min-width: 66rem) {
   main { grid-template-columns: minmax(0, 5fr) minmax(0, 6.5fr) }
 }
+
+@media print {
+  header .row { display: none }
+  main { display: block }
+}

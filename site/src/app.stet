@@ -1,22 +1,56 @@
+import widgets/dialog
 import widgets/toasts
 import widgets/tooltips
+import ./desk
 import ./form/stages { Stages }
 import ./market_rules { MarketRules }
+import ./place
+import ./rules/application { Application }
 import ./rules/market
+import ./rules/sample
 import ./stall/figure { StallFigure }
 
 view Page() {
   <div class="page light">
     <header>
       <h1>"Who Grew It"</h1>
-      <p><span class="kicker">{market.name}</span> <i>"Every product, traced to its source"</i></p>
+      <p>
+        <span class="kicker">{market.name}</span> <i>
+          "A vendor's application, traced to the source"
+        </i>
+      </p>
+      <div class="row end">
+        <button class="ghost small" on.click={start_over(sample.orchard())}>
+          "Load the example"
+        </button>
+        <button class="small" on.click={start_over(Application())}>"New application"</button>
+      </div>
     </header>
+    if desk.is_unreadable {
+      <p class="alert warning" role="alert">
+        "The saved application couldn't be read, so this is the example."
+      </p>
+    }
     <main>
-      <Stages/>
+      <Stages key={place.sitting}/>
       <StallFigure/>
     </main>
     <MarketRules/>
+    <dialog.ConfirmDialog/>
     <toasts.ToastList/>
     <tooltips.Tooltips/>
   </div>
+}
+
+action start_over(next: Application) {
+  skip if running
+
+  is_sure = desk.items.is_empty()
+    or await dialog.confirm(
+      "Replace this application?",
+      detail: "Its products and answers will be erased. To keep a record, print it from the last step first.",
+      accept: "Replace it",
+      is_destructive: true,
+    )
+  if is_sure { place.begin(next) }
 }

@@ -1,4 +1,5 @@
 import test_tabs { css, open_tab }
+import ./reading { shares_shown, text_of }
 
 with test_tabs
 
@@ -50,4 +51,55 @@ test "a note points to each crate that breaks a rule, and says why" {
   expect (line.x + line.width - slant.x).abs() < 2.0 and (line.y - slant.y).abs() < 2.0
   expect (slant.x + slant.width - note.x).abs() < 2.0
   expect note.y < slant.y + slant.height < note.y + note.height
+}
+
+test "a new application asks first, and keeps nothing of the last" {
+  tab = open_tab("/")
+  tab.click("New application")
+  tab.click("Cancel")
+  expect tab.count(css(".crate")) == 9
+
+  tab.click("Maple syrup, $2,500. Bought in. Not allowed.")
+  tab.click("Take it off the stall")
+  expect tab.is_visible("Undo")
+  tab.click("New application")
+  tab.click("Replace it")
+  expect not tab.is_visible("Undo")
+  expect text_of(tab, ".headline") == "An empty stall, so far"
+  expect shares_shown(tab) == ["0% $0", "0% $0", "0% $0", "0% $0"]
+  for stage in ["2. Trails", "3. Papers"] {
+    tab.click(stage)
+    tab.click("List the products")
+  }
+
+  tab.type("Farm's name", "Two Goats")
+  tab.type("New product", "Apples")
+  tab.type("Season's sales, $", "900")
+  tab.click("Add")
+  tab.click("Trace them")
+  expect text_of(tab, ".sign") == "Two Goats"
+  expect text_of(tab, ".headline") == "1 trail is still to be followed"
+  expect text_of(tab, "#prompt") == "How do you come by the apples?"
+}
+
+test "a damaged save isn't passed off as the grower's" {
+  tab = open_tab("/")
+  tab.store(:local, "application", "damaged")
+  tab.reload()
+  expect tab.is_visible("The saved application couldn't be read, so this is the example.")
+}
+
+test "every step fits a phone" {
+  tab = open_tab("/")
+  tab.resize(360, 740)
+  for stage in ["1. Products", "2. Trails", "3. Papers"] {
+    tab.click(stage)
+    expect not tab.overflows_horizontally(css("html"))
+  }
+}
+
+test "random use doesn't break the page" {
+  set_time_limit(120s)
+  tab = open_tab("/")
+  tab.run_random_steps(80)
 }

@@ -1,7 +1,7 @@
 // The application that's on the manager's desk. It's saved in the browser at each change.
 import storage
 import widgets/toasts
-import ./rules/application { Sales }
+import ./rules/application { Application, Sales }
 import ./rules/questions { Answer, Blank }
 import ./rules/review
 import ./rules/sample
@@ -11,9 +11,15 @@ import ./rules/sample
 live saved = storage.slot("application", sample.orchard(), on.outside_change: remove.stop())
 
 pub live form = @saved.value
+pub live is_unreadable = @saved.is_unreadable
 live ruling = review.review(@form)
 pub live items = @ruling.items
 pub live shares = @ruling.shares
+
+pub fn begin(next: Application) {
+  remove.stop()
+  @saved.set(next)
+}
 
 pub fn answer(blank: Blank, given: Answer) { @saved.change(it => it.answer(blank, given)) }
 

@@ -1,5 +1,6 @@
 // Where in the form the manager and the grower are.
 import ./desk
+import ./rules/application { Application }
 import ./rules/questions { Answer, Blank }
 
 pub table Stage | label: Str {
@@ -15,6 +16,9 @@ var reopened: Blank? = none
 // What's been typed for an unanswered question is kept while the person looks at something else.
 pub var drafts = Map<Blank, Text>()
 
+// The form is keyed by this, so that one applicant's half-filled fields aren't left for the next.
+pub var sitting = 0
+
 pub live first_unfinished = desk.items.first_where(it => it.standing == :unfinished)
 
 // The product whose trail is showing.
@@ -27,6 +31,13 @@ pub live asking = if @reopened is some(blank) and @item?.trail.reaches(blank) ==
   some(blank)
 } else {
   @item?.trail.open_blank()
+}
+
+pub fn begin(next: Application) {
+  desk.begin(next)
+  (@chosen_id, @reopened, @drafts) = (none, none, Map())
+  @sitting += 1
+  turn_to(if next.products.is_empty() { :products } else { :trails })
 }
 
 pub fn show(next: Stage) { @stage = next }
