@@ -5,6 +5,7 @@
 :root {
   --paper: #f8f4ea;
   --white: #fffdf7;
+  --tint: #ebe4d2;
   --ink: #1f1c18;
   --faint-ink: #635c51;
   --hairline: #d3cab8;
@@ -14,6 +15,11 @@
   --serif: "Iowan Old Style", Georgia, "Liberation Serif", serif;
 
   --background: var(--paper);
+  --secondary: var(--tint);
+  --muted: var(--tint);
+  --accent: var(--tint);
+  --primary-text: var(--green);
+  --border: var(--hairline);
   --font-heading: var(--serif);
   --font-sans: "Libre Franklin", "Helvetica Neue", Arial, sans-serif;
   --font-size: 0.9375rem;

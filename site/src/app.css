@@ -26,7 +26,7 @@ main {
 }
 
 @media screen and (min-width: 66rem) {
-  main { grid-template-columns: minmax(0, 5fr) minmax(0, 6.5fr) }
+  main { grid-template-columns: minmax(0, 5fr) minmax(36.5rem, 6.5fr) }
 }
 
 @media print {

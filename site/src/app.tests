@@ -96,6 +96,10 @@ test "every step fits a phone" {
     tab.click(stage)
     expect not tab.overflows_horizontally(css("html"))
   }
+
+  tab.click("1. Products")
+  remove = tab.bounding_box("Remove Apples")
+  expect remove.x + remove.width <= 360.0
 }
 
 test "random use doesn't break the page" {

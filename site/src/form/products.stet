@@ -20,7 +20,7 @@ pub view Products() {
     data_table.column("product.name", "Product"),
     data_table.column("product.sales", "Sales, $"),
     data_table.column("standing", "Standing"),
-    data_table.actions_column("Remove"),
+    data_table.actions_column("Remove", width: 48),
   ]
   live rows = desk.items.map(item => Row { product: item.product, standing: item.standing })
   live table = data_table.table(@rows, row => "{row.product.id}", @columns, is_paged: false)

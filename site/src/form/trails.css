@@ -1,3 +1,5 @@
+.lede { margin-bottom: 0.6rem; font-style: italic }
+
 .picker { display: flex; flex-wrap: wrap; gap: 0.35rem; overflow: visible; border: 0; box-shadow: none }
 
 .picker :global([role="tab"]) {

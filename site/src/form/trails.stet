@@ -19,6 +19,7 @@ pub view Trails() {
 
   item = place.item else return
 
+  <p class="lede">"Follow each product back until you reach whoever grew it."</p>
   <tabs.Tabs
     id="products"
     class="picker"

@@ -3,7 +3,7 @@
   --inset: 1.6rem;
   --gutter: 2.2rem;
   display: grid;
-  grid-template: "awning ." auto "bay notes" 1fr "counter ." auto / minmax(0, 1fr) 15rem;
+  grid-template: "awning ." auto "bay notes" 1fr "counter ." auto / minmax(0, 1fr) min(15rem, 36%);
 }
 
 .awning {
@@ -87,7 +87,7 @@
 .is-unfinished { --edge: #a79e8c }
 .is-unfinished::before { border: 1.5px dashed var(--faint-ink) }
 .is-unfinished b::after { content: "?" }
-.is-over_limit::before, .is-barred::before { border: 2.5px solid var(--red) }
+.is-over_limit::before, .is-barred::before { border: 2px solid var(--red) }
 .is-barred .sales { text-decoration: line-through }
 
 /* This keeps the label clear of a note's pin. */
@@ -96,6 +96,7 @@
 .label {
   position: relative;
   display: grid;
+  grid-template-rows: minmax(0, 1fr) auto;
   max-width: 90cqw;
   max-height: 85cqh;
   overflow: hidden;
@@ -115,6 +116,10 @@
 /* A crate that's too small for its label still has its tooltip. */
 @container (height < 3.2rem) or (width < 3.2rem) {
   .sales { font-size: 0 }
+}
+
+@container (height < 2.4rem) {
+  .label { white-space: nowrap }
 }
 
 @container (height < 1.4rem) or (width < 2.4rem) {

@@ -12,6 +12,7 @@ figure {
   letter-spacing: -0.015em;
 }
 
+.summary { max-width: none; font-size: 1.02rem }
 small { color: var(--faint-ink); font-size: 0.72rem }
 
 @media screen and (min-width: 66rem) {
@@ -22,4 +23,8 @@ small { color: var(--faint-ink); font-size: 0.72rem }
     margin-left: -0.5rem;
     border-left: 1px solid var(--hairline);
   }
+}
+
+@media print {
+  figure { margin-top: 2rem }
 }

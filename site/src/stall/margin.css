@@ -1,6 +1,9 @@
 .pointer { position: absolute; inset: 0; pointer-events: none }
 .pointer svg { position: absolute; width: 100%; height: 100%; overflow: visible }
 .pointer .gutter { left: 100%; width: calc(var(--inset) + var(--gutter)) }
+
+/* A pale edge keeps a line visible where it crosses another crate. */
+.pointer .level { filter: drop-shadow(0 1.5px var(--white)) drop-shadow(0 -1.5px var(--white)) }
 .pointer .pin { position: absolute; z-index: 1; translate: -50% -50% }
 
 path {

@@ -19,7 +19,7 @@
 
 .shares {
   display: grid;
-  grid-template-columns: repeat(auto-fit, minmax(8.5rem, 1fr));
+  grid-template-columns: repeat(auto-fit, minmax(8.25rem, 1fr));
   gap: 0.5rem;
   margin: 0;
   font-size: 0.8rem;
