@@ -26,6 +26,10 @@
   --radius: 2px;
 }
 
+@media print {
+  :root { --paper: white }
+}
+
 body {
   color: var(--ink);
   overflow-wrap: break-word;

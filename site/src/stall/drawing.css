@@ -109,7 +109,10 @@
   white-space: normal;
 }
 
-.crate:hover .label, .crate[aria-current="true"] .label { background: var(--ink); color: var(--white) }
+@media screen {
+  .crate:is(:hover, [aria-current="true"]) .label { background: var(--ink); color: var(--white) }
+}
+
 .label b { overflow: hidden; overflow-wrap: normal; text-overflow: ellipsis }
 .sales { font: 0.7rem / 1.3 var(--font-sans) }
 

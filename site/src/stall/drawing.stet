@@ -40,7 +40,7 @@ view CrateFront(crate: Crate) {
     style.top="{crate.top}%"
     style.width="{crate.width}%"
     style.height="{crate.height}%"
-    aria-current={place.item?.product.id == @item.product.id}
+    aria-current={place.stage == :trails and place.item?.product.id == @item.product.id}
     on.click={place.go_to(@item.product.id)}
   >
     <span class="label"><b>{@item.product.name}</b> <span class="sales">{@sales}</span></span>
