@@ -50,6 +50,9 @@ test "the orchard's application can be settled in one sitting" {
   tab.click("No, it's all ours")
   tab.click("Next, trace the cheddar")
   tab.click("Ours, boarded elsewhere")
+  pick(tab, "Sweet corn")
+  expect text_of(tab, ".ruling button") == "See the papers to bring | Take it off the stall"
+
   pick(tab, "Maple syrup")
   tab.click("Take it off the stall")
   expect tab.has_text(css(".summary"), "Dropping $500 of it")
@@ -57,6 +60,10 @@ test "the orchard's application can be settled in one sitting" {
   tab.click("Cut it to $5,500")
 
   expect text_of(tab, ".headline") == "Every crate is traced and approved"
+  expect text_of(tab, ".summary")
+    == "Resale is $9,000 of $45,000 in expected sales, which is within the 20% limit."
+  expect text_of(tab, ".ruling p")
+    .ends_with("That's resale, and the stall is within the 20% limit.")
   expect tab.count(css(".crate.is-approved")) == 8 and tab.count(css(".notes li")) == 0
   tab.click("See the papers to bring")
   expect tab.count(css(".paper")) == 7 and tab.count(css(".caution")) == 0

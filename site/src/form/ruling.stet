@@ -29,7 +29,10 @@ view Remedies(item: Item) {
   // This is none if even giving up the whole product wouldn't leave room.
   live sales_that_fit = Sales.of(item.product.sales - desk.shares.resale_to_drop())
 
-  if item.standing == :over_limit and @sales_that_fit is some(sales) {
+  // What isn't allowed has to go anyway, and cutting before it has gone would cut too much.
+  live has_barred = desk.items.any(other => other.standing == :barred)
+
+  if item.standing == :over_limit and not @has_barred and @sales_that_fit is some(sales) {
     <Button on.press={desk.set_sales(item.product.id, sales)}>"Cut it to {dollars(sales)}"</Button>
   }
   if item.standing is :over_limit | :barred {
