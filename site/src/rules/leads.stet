@@ -78,6 +78,21 @@ fn after_number(blank: Blank, number: Int) -> Lead {
   }
 }
 
+// Two products that name the same crop go on to the same blank, and their trails never part again.
+pub proof fn one_crop_has_one_trail(
+  first: Int,
+  second: Int,
+  name: Text,
+  blank: Blank,
+  answer: Answer,
+) {
+  claim lead(first, Blank { subject: :product(first), question: :crop_name }, :name(name))
+    == lead(second, Blank { subject: :product(second), question: :crop_name }, :name(name))
+  claim if Int(blank.question) > Int(Question.crop_name) {
+    lead(first, blank, answer) == lead(second, blank, answer)
+  }
+}
+
 test "a limit is met by a number that's exactly on it" {
   distance = Blank { subject: :business("dunmore"), question: :distance }
   expect lead(1, distance, :number(50)) == some(:end(:nearby))

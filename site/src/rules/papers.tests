@@ -28,3 +28,26 @@ test "a product that isn't allowed needs no papers" {
   enter(edit form, "Limes", 100, [:choice(:bought), :choice(:farm), :name("Far"), :number(900)])
   expect listed(form) == []
 }
+
+test "a mill, a rented kitchen, an extra crop and a herd each call for their own papers" {
+  var form = Application()
+  enter(edit form, "Perry", 100, [
+    :choice(:made), :choice(:pressed), :choice(:mill), :name("Kessler's"), :choice(:crop_apart),
+  ])
+  expect listed(form) == [(:processors_license, 1), (:batch_record, 1)]
+
+  form = Application()
+  enter(edit form, "Jam", 100, [
+    :choice(:made), :choice(:cooked), :choice(:rented_kitchen), :name("plums"), :choice(:own_land),
+    :choice(:some_top_up),
+  ])
+  expect listed(form) == [(:farm_map, 1), (:kitchen_agreement, 1), (:top_up_receipts, 1)]
+
+  form = Application()
+  enter(edit form, "Eggs", 100, [
+    :choice(:grown), :choice(:from_animals), :name("hens"), :choice(:own_herd),
+  ])
+  expect listed(form) == [(:herd_record, 1)]
+  form.answer(form.trail(1).steps[3].blank, :choice(:boarded_herd))
+  expect listed(form) == [(:boarding_agreement, 1)]
+}
