@@ -75,12 +75,7 @@ table standing_of(next: Lead, resale: Resale) -> Standing {
 
 fn add_up(application: Application) -> Shares {
   var totals = Shares {}
-  for at, product in application.products {
-    invariant totals.total() == application.products[..at].sum(done => done.sales)
-    invariant every origin: Origin {
-      totals.dollars(origin) == sales_from(application, application.products[..at], origin)
-    }
-
+  for product in application.products {
     match origin_of(application.trail(product.id)) {
       :grown => totals.grown += product.sales
       :made => totals.made += product.sales

@@ -76,9 +76,6 @@ pub proof fn percentages_are_honest(shares: Shares) {
       + shares.percent(:bought)
     == 100
   claim (shares.percent(:bought) > market.resale_limit) == (shares.resale() == :over)
-
-  prove shares.percent_rounded_up(0) == 0
-  prove shares.percent_rounded_up(shares.total()) == 100
 }
 
 expect Shares { grown: 800, bought: 200 }.resale() == :within

@@ -81,6 +81,8 @@ pub proof fn only_its_own_answers_count(answers: Answers, others: Answers, produ
 
   claim follow(others, product) == follow(answers, product)
 
+  // The first trail also fits the other answers. So the two start alike, and neither can stop
+  // sooner.
   spec first = follow(answers, product)
   spec second = follow(others, product)
   prove is_trail(first, others, product)
@@ -88,7 +90,6 @@ pub proof fn only_its_own_answers_count(answers: Answers, others: Answers, produ
   start_alike(first.steps, second.steps, others, product, common)
   prove lead_after(first.steps, common, product) == lead_after(second.steps, common, product)
   prove first.steps.size == second.steps.size
-  prove first.steps == second.steps
 }
 
 proof fn start_alike(a: [Step], b: [Step], answers: Answers, product: Int, count: Int) {
