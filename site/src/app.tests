@@ -47,6 +47,8 @@ test "a note points to each crate that breaks a rule, and says why" {
   line = tab.bounding_box(css(".pointer:last-child .level path"))
   slant = tab.bounding_box(css(".pointer:last-child .gutter path"))
   note = tab.bounding_box(css(".notes li:last-child"))
+  pin = tab.bounding_box(css(".pointer:last-child .pin"))
+  expect pin.x < line.x < pin.x + pin.width and pin.y < line.y < pin.y + pin.height
   expect crate.x < line.x < crate.x + crate.width and crate.y < line.y < crate.y + crate.height
   expect (line.x + line.width - slant.x).abs() < 2.0 and (line.y - slant.y).abs() < 2.0
   expect (slant.x + slant.width - note.x).abs() < 2.0

@@ -70,3 +70,13 @@ test "a product keeps its trail when it's renamed, or removed and put back" {
   tab.click("Over the limit: trace Corn")
   expect answers_shown(tab)[2..] == ["Dunmore Farm", "14 miles"]
 }
+
+test "Undo can't put a product into an application that another tab has begun" {
+  (first, second) = (open_tab("/"), open_tab("/"))
+  first.click("1. Products")
+  first.click("Remove Peaches")
+  expect first.is_visible("Undo")
+  second.click("New application")
+  second.click("Replace it")
+  expect first.count(css(".crate")) == 0 and not first.is_visible("Undo")
+}

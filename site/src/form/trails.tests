@@ -5,6 +5,8 @@ with test_tabs
 
 test "the cider is traced through its mill to the orchard's own apples" {
   tab = open_tab("/")
+  expect tab.is_visible("$8,000 a season")
+  expect text_of(tab, ".picker [role=tab]:has(.shade-made)") == "Apple butter | Apple pies"
   expect text_of(tab, "#prompt") == "Who pressed the sweet cider?"
   tab.click("A cider mill")
   expect tab.is_focused(css("input#current"))
@@ -62,13 +64,18 @@ test "a number that makes no sense is refused, and the old answer can be kept" {
   expect answers_shown(tab).last() == "14 miles"
 }
 
-test "a half-typed name outlasts a look at another product" {
+test "a half-typed name outlasts a look at another product, but not the application" {
   tab = open_tab("/")
   tab.click("A cider mill")
   tab.type(css("#current"), "Kessl")
   pick(tab, "Apples")
   pick(tab, "Sweet cider")
   expect tab.value(css("#current")) == "Kessl"
+
+  tab.click("Load the example")
+  tab.click("Replace it")
+  tab.click("A cider mill")
+  expect tab.value(css("#current")) == ""
 }
 
 test "two tabs that answer at once keep each other's answers" {
@@ -105,8 +112,9 @@ test "buying in too many apples turns all that's made from them into resale" {
 
 test "a double click answers only one question" {
   tab = open_tab("/")
-  pick(tab, "Sweet corn")
-  tab.click("Change: How do you come by the sweet corn?")
+  tab.click("Change: How do you come by the sweet cider?")
+
+  // The first click puts one of the next question's choices under the pointer.
   tab.double_click("Made from our crop")
-  expect answers_shown(tab) == ["Made from our crop"]
+  expect answers_shown(tab) == ["Made from our crop", "Cider or juice"]
 }
