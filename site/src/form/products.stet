@@ -8,7 +8,6 @@ import ../place
 import ../rules/application { Product }
 import ../rules/review { Standing }
 import ../words { dollars }
-import ./button { Button }
 import ./new_product { NewProduct, name_advice, read_sales, sales_advice }
 import ./stamp { Stamp }
 
@@ -86,13 +85,13 @@ view Cell(row: Row, field: Str) {
     >
       <Stamp standing={row.standing}/>
     </button>
-    else => <Button
+    else => <button
       class="ghost icon small"
       aria-label="Remove {@product.name}"
-      on.press={desk.remove(@product.id)}
+      on.click={desk.remove(@product.id)}
     >
       <Icon name={icons.x}/>
-    </Button>
+    </button>
   }
 }
 
@@ -100,6 +99,6 @@ view Cell(row: Row, field: Str) {
 pub view NothingListed() {
   <div class="empty">
     <p class="lede">"There's nothing on the stall yet."</p>
-    <Button class="primary" on.click={place.turn_to(:products)}>"List the products"</Button>
+    <button class="primary" on.click={place.turn_to(:products)}>"List the products"</button>
   </div>
 }

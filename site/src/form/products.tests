@@ -80,3 +80,10 @@ test "Undo can't put a product into an application that another tab has begun" {
   second.click("Replace it")
   expect first.count(css(".crate")) == 0 and not first.is_visible("Undo")
 }
+
+test "a double click removes only one product" {
+  tab = open_tab("/")
+  tab.click("1. Products")
+  tab.double_click("Remove Peaches")
+  expect text_of(tab, ".total") == "8 products, $43,500 in all"
+}

@@ -3,7 +3,6 @@ import ../place
 import ../rules/questions { Answer, Blank, Choice }
 import ../rules/review { Item }
 import ../wording { prompt }
-import ./button { Button }
 import ./typed_answer { TypedAnswer }
 
 // `given` is the answer that a reopened question already has.
@@ -34,14 +33,14 @@ pub view QuestionCard(item: Item, blank: Blank, given: Answer?) {
 }
 
 view ChoiceButton(choice: Choice, is_chosen: Bool, on.choose) {
-  <Button
+  <button
     class="plain choice"
     aria-label={choice.label}
     aria-description={choice.hint}
     aria-pressed={is_chosen}
-    on.press={on.choose()}
+    on.click={on.choose()}
   >
     <b>{choice.label}</b>
     <small>{choice.hint}</small>
-  </Button>
+  </button>
 }

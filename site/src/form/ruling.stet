@@ -6,7 +6,6 @@ import ../rules/market
 import ../rules/review { Item }
 import ../wording { finding_text }
 import ../words { dollars, mid_sentence }
-import ./button { Button }
 
 pub view Ruling(item: Item) {
   <div class="ruling" id={if place.asking is none { "current" } else { "ruling" }} tabindex="-1">
@@ -14,11 +13,11 @@ pub view Ruling(item: Item) {
     <p>"{finding_text(item)} {consequence(item)}"</p>
     <div class="row">
       if place.first_unfinished is some(next) {
-        <Button class="primary" on.press={place.go_on()}>
+        <button class="primary" on.click={place.go_on()}>
           "Next, trace the {mid_sentence(next.product.name)}"
-        </Button>
+        </button>
       } else {
-        <Button class="primary" on.press={place.turn_to(:papers)}>"See the papers to bring"</Button>
+        <button class="primary" on.click={place.turn_to(:papers)}>"See the papers to bring"</button>
       }
       <Remedies item={item}/>
     </div>
@@ -33,10 +32,10 @@ view Remedies(item: Item) {
   live has_barred = desk.items.any(other => other.standing == :barred)
 
   if item.standing == :over_limit and not @has_barred and @sales_that_fit is some(sales) {
-    <Button on.press={desk.set_sales(item.product.id, sales)}>"Cut it to {dollars(sales)}"</Button>
+    <button on.click={desk.set_sales(item.product.id, sales)}>"Cut it to {dollars(sales)}"</button>
   }
   if item.standing is :over_limit | :barred {
-    <Button on.press={desk.remove(item.product.id)}>"Take it off the stall"</Button>
+    <button on.click={desk.remove(item.product.id)}>"Take it off the stall"</button>
   }
 }
 
