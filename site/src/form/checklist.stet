@@ -40,7 +40,7 @@ view PaperEntry(requirement: Requirement) {
   <li class="paper">
     <h3>{requirement.paper.title}</h3>
     <p class="detail">{requirement.paper.detail}</p>
-    for step in requirement.reasons key step.blank { <Reason step={step}/> }
+    for step in requirement.reasons { <Reason step={step}/> }
   </li>
 }
 

@@ -90,7 +90,7 @@ view SetAside(steps: List<Step>) {
   <aside class="set-aside">
     <h3 class="kicker">"Set aside"</h3>
     <p>
-      for step in steps key step.blank.question { <s>{answer_text(step)}</s> }
+      for step in steps { <s>{answer_text(step)}</s> }
     </p>
     <small>"These don't count now. They return if the trail goes back their way."</small>
   </aside>

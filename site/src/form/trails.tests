@@ -118,3 +118,26 @@ test "a double click answers only one question" {
   tab.double_click("Made from our crop")
   expect answers_shown(tab) == ["Made from our crop", "Cider or juice"]
 }
+
+test "a product and its crop can each have an answer to one question set aside" {
+  tab = open_tab("/")
+  pick(tab, "Sweet corn")
+  tab.click("Change: How do you come by the sweet corn?")
+  tab.click("Grown on our land")
+  tab.click("A crop")
+  reply(tab, "corn")
+  tab.click("Someone else's")
+  tab.click("The farm that produced it")
+  reply(tab, "Voss Farm")
+  expect text_of(tab, ".set-aside s") == "The farm that produced it | Dunmore Farm"
+
+  tab.click("Change: Whose land grew the corn?")
+  tab.click("Land that we own")
+  expect tab.texts(css(".set-aside s"))
+    == ["The farm that produced it", "The farm that produced it", "Dunmore Farm", "Voss Farm"]
+
+  tab.click("Change: Whose land grew the corn?")
+  tab.click("Someone else's")
+  expect answers_shown(tab)[4..] == ["The farm that produced it", "Voss Farm", "9 miles"]
+  expect text_of(tab, ".set-aside s") == "The farm that produced it | Dunmore Farm"
+}

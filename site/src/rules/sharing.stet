@@ -14,6 +14,16 @@ pub fn shared_with(items: [Item], product: Int, blank: Blank) -> List<Text> {
 // The answers about a product, its crop or its herd that its trail no longer reaches. Those about
 // another business are left out, since they may belong to some other product's trail.
 pub fn set_aside(answers: Answers, item: Item) -> List<Step> {
+  // Each was really typed, and none is on the trail.
+  claim every step in result {
+    answers.get(step.blank) == step.answer and not item.trail.reaches(step.blank)
+  }
+
+  // No two have the same key.
+  claim every later in 0..result.size {
+    every earlier in 0..later { result[earlier].blank != result[later].blank }
+  }
+
   subjects = item.trail.steps.map(step => step.blank.subject)
   var steps = List<Step>()
   for blank, answer in answers {

@@ -9,7 +9,8 @@ import ./questions { Answer, Blank, Question }
 // Everything that has been typed, whether or not a trail now reaches it.
 pub type Answers = Map<Blank, Answer>
 
-pub data Step { blank: Blank, answer: Answer }
+// A question alone won't do as a key, since a product and its crop can both be asked who sells them.
+pub data Step { key blank: Blank, answer: Answer }
 
 // `next` is the question that the trail is waiting on, or else what it found.
 pub data Trail { steps: List<Step>, next: Lead }
