@@ -78,3 +78,20 @@ test "on every route through the form, anything that was bought counts as resale
 
   expect asked.size == Question.all.size
 }
+
+test "on every route, what counts as the grower's own was asked about its land or its herd" {
+  var form = Application()
+  enter(edit form, "Anything", 100, [])
+  items = endings(form).map(ending => review(ending).items[0])
+  own = items.filter(item => item.origin is :grown | :made)
+
+  // Six routes reach a crop, which has four ways to be yours, and three a herd, which has two.
+  expect own.size == 6 * 4 + 3 * 2
+  for item in own {
+    said = item.trail.steps.map(step => step.answer)
+    asked = item.trail.steps.map(step => step.blank.question)
+    is_from_animals = said.has(:choice(:from_animals)) or said.has(:choice(:cultured))
+    expect asked.has(if is_from_animals { :herd } else { :land })
+    expect item.standing == :approved
+  }
+}

@@ -9,7 +9,7 @@ import ./questions { Answer, Blank, Question }
 // Everything that has been typed, whether or not a trail now reaches it.
 pub type Answers = Map<Blank, Answer>
 
-// A question alone won't do as a key, since a product and its crop can both be asked who sells them.
+// A question alone won't do as a key, since a product and its crop can each have a seller.
 pub data Step { key blank: Blank, answer: Answer }
 
 // `next` is the question that the trail is waiting on, or else what it found.
@@ -51,13 +51,13 @@ spec fn questions_left(next: Lead) -> Int {
 }
 
 // Where the first `count` steps lead.
-spec fn lead_after(steps: [Step], count: Int, product: Int) -> Lead? {
+pub spec fn lead_after(steps: [Step], count: Int, product: Int) -> Lead? {
   step = steps.get(count - 1) else return Lead.ask(first_blank(product))
   lead(product, step.blank, step.answer)
 }
 
 // Each step is the question that the one before led to, with the answer that was given there.
-spec fn is_chain(steps: [Step], answers: Answers, product: Int) -> Bool {
+pub spec fn is_chain(steps: [Step], answers: Answers, product: Int) -> Bool {
   every i in 0..steps.size {
     lead_after(steps, i, product) == Lead.ask(steps[i].blank)
       and answers.get(steps[i].blank) == steps[i].answer
@@ -71,6 +71,26 @@ pub spec fn is_trail(trail: Trail, answers: Answers, product: Int) -> Bool {
     and if trail.next is :ask(blank) and answers.get(blank) is some(answer) {
       not blank.question.accepts(answer)
     }
+}
+
+// Returns none if the blank has no usable answer.
+pub spec fn lead_from(answers: Answers, product: Int, blank: Blank) -> Lead? {
+  lead(product, blank, try answers.get(blank))
+}
+
+// A trail that reaches a blank goes on to wherever the answer there leads.
+pub proof fn goes_on_from(trail: Trail, answers: Answers, product: Int, blank: Blank) {
+  require is_trail(trail, answers, product) and trail.reaches(blank)
+  claim match lead_from(answers, product, blank) {
+    some(:ask(next)) => trail.reaches(next)
+    some(:end(finding)) => trail.next == :end(finding)
+    none => trail.next == :ask(blank)
+  }
+
+  if trail.steps.find_where(step => step.blank == blank) is some(i) {
+    prove lead_after(trail.steps, i + 1, product) == lead_from(answers, product, blank)
+    prove if i + 1 < trail.steps.size { trail.reaches(trail.steps[i + 1].blank) }
+  }
 }
 
 // Answers that are off a trail make no difference to it, whatever they are. So once the answers

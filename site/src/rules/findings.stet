@@ -1,0 +1,138 @@
+// The market's rules on whose a product is, stated without regard to where any answer leads, and
+// the proof that trails keep them. Nothing here runs. Keep it apart from leads.stet, which it
+// checks.
+import ./leads { Lead }
+import ./market
+import ./names
+import ./questions { Blank, Choice, Question, Subject }
+import ./trail {
+  Answers, Step, Trail, follow, goes_on_from, is_chain, is_trail, lead_after, lead_from,
+}
+
+part proofs/findings
+
+// Nothing counts as the grower's own until they've been asked whose land or herd it came from.
+pub proof fn own_has_been_asked_about(answers: Answers, product: Int) {
+  spec trail = follow(answers, product)
+  claim if trail.next == :end(:own) {
+    any step in trail.steps { claims_land_or_herd(step) }
+  }
+
+  source_comes_first(trail.steps, answers, product, trail.steps.size)
+}
+
+pub spec fn claims_land_or_herd(step: Step) -> Bool {
+  (step.blank.question == :land and step.answer is :choice(:own_land | :leased_land))
+    or (step.blank.question == :herd and step.answer is :choice(:own_herd | :boarded_herd))
+}
+
+// Resale is only allowed if its trail names a place, and ends by putting that within the radius.
+pub proof fn nearby_is_named_and_near(answers: Answers, product: Int) {
+  spec trail = follow(answers, product)
+  claim if trail.next == :end(:nearby) {
+    trail.steps.last() is some(last)
+      and last.blank.question == :distance
+      and last.answer is :number(miles)
+      and 0 <= miles <= market.radius
+      and any step in trail.steps { names_business(step, last.blank.subject) }
+  }
+
+  if trail.steps.size > 0 {
+    name_comes_first(trail.steps, answers, product, trail.steps.size - 1)
+  }
+}
+
+spec fn names_business(step: Step, business: Subject) -> Bool {
+  step.answer is :name(name) and business == :business(names.key(name))
+}
+
+// A product is found to be the grower's own exactly when the market's rules say that it is.
+pub proof fn own_is_what_the_rules_say(answers: Answers, product: Int) {
+  claim (follow(answers, product).next == :end(:own)) == is_own(answers, :product(product))
+
+  from_route(Walk { trail: follow(answers, product), answers, product })
+}
+
+spec fn is_own(answers: Answers, product: Subject) -> Bool {
+  if chosen(answers, product, :route) == :grown {
+    (chosen(answers, product, :harvest) == :from_crop and names_own_crop(answers, product))
+      or (chosen(answers, product, :harvest) == :from_animals
+        and names_own_herd(answers, product, :animal_name))
+  } else {
+    chosen(answers, product, :route) == :made
+      and ((chosen(answers, product, :process) == :pressed and is_own_cider(answers, product))
+        or (chosen(answers, product, :process) == :cooked and is_own_cooking(answers, product))
+        or (chosen(answers, product, :process) == :cultured and is_own_cheese(answers, product)))
+  }
+}
+
+spec fn is_own_cider(answers: Answers, product: Subject) -> Bool {
+  is_unmixed = chosen(answers, product, :press) == :own_press
+    or (chosen(answers, product, :press) == :mill
+      and keeps_crop_apart(answers, product, :mill_name))
+  is_unmixed and names_own_crop(answers, product)
+}
+
+spec fn is_own_cooking(answers: Answers, product: Subject) -> Bool {
+  is_unmixed = chosen(answers, product, :kitchen) == :home_kitchen
+    or chosen(answers, product, :kitchen) == :rented_kitchen
+    or (chosen(answers, product, :kitchen) == :packer
+      and keeps_crop_apart(answers, product, :packer_name))
+  is_unmixed and names_own_crop(answers, product)
+}
+
+spec fn is_own_cheese(answers: Answers, product: Subject) -> Bool {
+  is_unmixed = chosen(answers, product, :creamery) == :own_creamery
+    or (chosen(answers, product, :creamery) == :other_creamery
+      and keeps_milk_apart(answers, product))
+  is_unmixed and names_own_herd(answers, product, :milk_name)
+}
+
+spec fn names_own_crop(answers: Answers, product: Subject) -> Bool {
+  name = name_given(answers, product, :crop_name) else return false
+  is_own_crop(answers, :crop(names.stem(name)))
+}
+
+spec fn is_own_crop(answers: Answers, crop: Subject) -> Bool {
+  is_tended = chosen(answers, crop, :land) == :own_land
+    or (chosen(answers, crop, :land) == :leased_land
+      and chosen(answers, crop, :tending) == :own_work)
+  is_tended and is_little_bought(answers, crop)
+}
+
+spec fn is_little_bought(answers: Answers, crop: Subject) -> Bool {
+  share = answers.get(Blank { subject: crop, question: :top_up_share })
+  chosen(answers, crop, :top_up) == :no_top_up
+    or (chosen(answers, crop, :top_up) == :some_top_up
+      and share is some(:number(percent))
+      and 1 <= percent <= market.top_up_limit)
+}
+
+spec fn names_own_herd(answers: Answers, product: Subject, question: Question) -> Bool {
+  name = name_given(answers, product, question) else return false
+  is_own_herd(answers, :herd(names.stem(name)))
+}
+
+spec fn is_own_herd(answers: Answers, herd: Subject) -> Bool {
+  chosen(answers, herd, :herd) == :own_herd or chosen(answers, herd, :herd) == :boarded_herd
+}
+
+spec fn keeps_crop_apart(answers: Answers, product: Subject, question: Question) -> Bool {
+  name = name_given(answers, product, question) else return false
+  chosen(answers, :business(names.key(name)), :crop_batch) == :crop_apart
+}
+
+spec fn keeps_milk_apart(answers: Answers, product: Subject) -> Bool {
+  name = name_given(answers, product, :creamery_name) else return false
+  chosen(answers, :business(names.key(name)), :milk_batch) == :milk_apart
+}
+
+spec fn chosen(answers: Answers, subject: Subject, question: Question) -> Choice? {
+  some(:choice(choice)) = answers.get(Blank { subject, question }) else return none
+  choice
+}
+
+spec fn name_given(answers: Answers, subject: Subject, question: Question) -> Text? {
+  some(:name(name)) = answers.get(Blank { subject, question }) else return none
+  if name.is_blank() { none } else { name }
+}
