@@ -46,6 +46,40 @@ spec fn names_business(step: Step, business: Subject) -> Bool {
   step.answer is :name(name) and business == :business(names.key(name))
 }
 
+// Two products of one crop or herd end with the same finding, or else wait on the same question.
+pub proof fn one_source_has_one_finding(
+  answers: Answers,
+  first: Int,
+  second: Int,
+  first_naming: Step,
+  second_naming: Step,
+  source: Subject,
+) {
+  spec a = follow(answers, first)
+  spec b = follow(answers, second)
+
+  require a.steps.has(first_naming) and source_named(first_naming) == source
+  require b.steps.has(second_naming) and source_named(second_naming) == source
+
+  claim a.next == b.next
+
+  spec question = if source is :crop(_) { Question.land } else { Question.herd }
+  spec one = Walk { trail: a, answers, product: first }
+  spec other = Walk { trail: b, answers, product: second }
+  advance(one, first_naming.blank.subject, first_naming.blank.question)
+  advance(other, second_naming.blank.subject, second_naming.blank.question)
+  never_part(one, other, source, question)
+}
+
+spec fn source_named(step: Step) -> Subject? {
+  :name(name) = step.answer else return none
+  match step.blank.question {
+    :crop_name => Subject.crop(names.stem(name))
+    :milk_name | :animal_name => Subject.herd(names.stem(name))
+    else => none
+  }
+}
+
 // A product is found to be the grower's own exactly when the market's rules say that it is.
 pub proof fn own_is_what_the_rules_say(answers: Answers, product: Int) {
   claim (follow(answers, product).next == :end(:own)) == is_own(answers, :product(product))

@@ -40,6 +40,19 @@ test "products from one crop share its answers, and those from another don't" {
   expect follow(answers, 3).open_blank()?.question == :land
 }
 
+test "cheese and meat from one herd share its answers, however its name is typed" {
+  var answers = Answers()
+  give(edit answers, 1, [
+    :choice(:made), :choice(:cultured), :choice(:other_creamery), :name("Two Rivers"),
+    :choice(:milk_apart), :name("Nubian  goats"),
+  ])
+  give(edit answers, 2, [:choice(:grown), :choice(:from_animals), :name("nubian goat")])
+  expect follow(answers, 1).open_blank()?.question == :herd
+
+  give(edit answers, 2, [:choice(:other_herd), :choice(:farm), :name("Far Farm"), :number(80)])
+  expect follow(answers, 1).next == :end(:too_far)
+}
+
 test "a changed answer drops what followed from it, and changing back restores that" {
   var answers = milled_cider()
   answers[first_blank(1)] = :choice(:bought)

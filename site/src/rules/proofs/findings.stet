@@ -43,6 +43,19 @@ proof fn advance(walk: Walk, subject: Subject, question: Question) {
   goes_on_from(walk.trail, walk.answers, walk.product, Blank { subject, question })
 }
 
+proof fn never_part(one: Walk, other: Walk, subject: Subject, question: Question) {
+  require identical(one.answers, other.answers) and Int(question) >= Int(Question.land)
+  require one.is_at(subject, question) and other.is_at(subject, question)
+  claim one.trail.next == other.trail.next
+  decreases Question.all.size - Int(question)
+
+  advance(one, subject, question)
+  advance(other, subject, question)
+  spec onward = lead_from(one.answers, one.product, Blank { subject, question })
+  prove onward == lead_from(other.answers, other.product, Blank { subject, question })
+  if onward is some(:ask(next)) { never_part(one, other, next.subject, next.question) }
+}
+
 // Each lemma from here on says how a trail ends, once it has reached one question.
 proof fn from_route(walk: Walk) {
   spec product = Subject.product(walk.product)
