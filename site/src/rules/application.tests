@@ -1,3 +1,5 @@
+import ./sample { orchard }
+
 fn listed(application: Application) -> List<Text> {
   application.products.map(product => product.name)
 }
@@ -26,6 +28,24 @@ test "a removed product comes back once, in its place and with its trail" {
   application.put_back(removed)
   expect listed(application) == ["Plums", "Pears"]
   expect application.trail(plums).steps.size == 1
+}
+
+test "a product can't come back once another has taken its name" {
+  var application = orchard()
+  removed = application.remove(1) else panic("the orchard sells apples")
+  _ = application.add("APPLES", 100)
+  expect application.put_back(removed) fails :taken
+}
+
+test "two removals can be undone in either order, and the result can be saved and read" {
+  (first, second) = (each(1, 5, 9), each(2, 8))
+  var application = orchard()
+  removed = [application.remove(first), application.remove(second)].filter_map(product => product)
+  for product in if each(true, false) { removed } else { removed.reversed() } {
+    application.put_back(product)
+  }
+
+  expect json.try_decode<Application>(json.encode(application)) == orchard()
 }
 
 test "a saved application that lists a product twice isn't read" {
