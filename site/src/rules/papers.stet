@@ -1,4 +1,5 @@
 // The papers that an applicant has to bring, and the answers that call for them.
+import ./findings { claims_land_or_herd }
 import ./review { Item }
 import ./trail { Step }
 
@@ -69,4 +70,22 @@ fn paper_for(step: Step) -> Paper? {
     (:farm_name | :landowner_name | :top_up_farm_name, _) => :growers_letter
     else => none
   }
+}
+
+// The market doesn't take these on the grower's word: that land or animals are theirs, that a batch
+// is kept apart, or anything about another business.
+pub proof fn nothing_is_taken_on_trust(items: [Item], item: Item, step: Step) {
+  spec question = step.blank.question
+  spec is_business =
+    question.entry == :name and question is not :crop_name | :milk_name | :animal_name
+
+  require items.has(item) and item.standing != :barred and item.trail.steps.has(step)
+  require claims_land_or_herd(step)
+    or step.answer is :choice(:crop_apart | :milk_apart)
+    or is_business
+
+  claim any listed in to_bring(items) { listed.reasons.has(step) }
+
+  prove paper_for(step) is not none
+  if paper_for(step) is some(paper) { prove reasons_for(paper, items).has(step) }
 }

@@ -1,5 +1,7 @@
 import ./application { Application }
+import ./questions { Answer }
 import ./review { review }
+import ./routes { every_route }
 import ./sample { enter, orchard }
 import ./trail { first_blank }
 
@@ -50,4 +52,46 @@ test "a mill, a rented kitchen, an extra crop and a herd each call for their own
   expect listed(form) == [(:herd_record, 1)]
   form.answer(form.trail(1).steps[3].blank, :choice(:boarded_herd))
   expect listed(form) == [(:boarding_agreement, 1)]
+}
+
+// The answers that should call for each paper. On these routes, a name is that of its question.
+fn called_for_by(paper: Paper) -> List<Answer> {
+  match paper {
+    :farm_map => [:choice(:own_land)]
+    :lease => [:choice(:leased_land)]
+    :herd_record => [:choice(:own_herd)]
+    :boarding_agreement => [:choice(:boarded_herd)]
+    :juice_license => [:choice(:own_press)]
+    :home_kitchen_permit => [:choice(:home_kitchen)]
+    :kitchen_agreement => [:choice(:rented_kitchen)]
+    :dairy_license => [:choice(:own_creamery)]
+    :processors_license => [:name("mill_name"), :name("packer_name"), :name("creamery_name")]
+    :batch_record => [:choice(:crop_apart), :choice(:milk_apart)]
+    :top_up_receipts => [:choice(:some_top_up)]
+    :growers_letter => [:name("farm_name"), :name("landowner_name"), :name("top_up_farm_name")]
+  }
+}
+
+test "every route through the form lists just its own papers, each with its answer" {
+  for item in every_route() {
+    var expected = List<Requirement>()
+    for paper in Paper.all {
+      reasons = item.trail.steps.filter(step => called_for_by(paper).has(step.answer))
+      if item.standing != :barred and not reasons.is_empty() {
+        expected.push(Requirement { paper, reasons })
+      }
+    }
+
+    expect to_bring([item]) == expected
+  }
+}
+
+test "on every route, made goods that may be sold need one license or permit" {
+  licenses: List<Paper> = [
+    :juice_license, :home_kitchen_permit, :kitchen_agreement, :dairy_license, :processors_license,
+  ]
+  for item in every_route().filter(item => item.standing != :barred) {
+    expected = if item.trail.steps[0].answer == :choice(:made) { 1 } else { 0 }
+    expect to_bring([item]).count(needed => licenses.has(needed.paper)) == expected
+  }
 }

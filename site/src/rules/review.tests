@@ -1,4 +1,5 @@
 import ./questions { Answer, Blank, Question }
+import ./routes { every_route }
 import ./sample { enter, orchard }
 
 fn standings(form: Application) -> List<Standing> { review(form).items.map(item => item.standing) }
@@ -30,26 +31,6 @@ test "resale is on hold until the open trails can't take it over the limit" {
   expect standings(form) == [:approved, :approved]
 }
 
-// An answer of each kind that a question can tell apart.
-fn answers_to(question: Question) -> List<Answer> {
-  match question.entry {
-    :choice => question.choices().map(choice => Answer.choice(choice))
-    :name => [:name(question.name)]
-    :percent => [:number(10), :number(11)]
-    :miles => [:number(50), :number(51)]
-  }
-}
-
-// Every way to finish the trail of an application's first product.
-fn endings(form: Application) -> List<Application> {
-  blank = form.trail(1).open_blank() else return [form]
-  answers_to(blank.question).flat_map(answer => {
-    var answered = copy form
-    answered.answer(blank, answer)
-    endings(answered)
-  })
-}
-
 // This judges a trail by what the grower admitted, without knowing where any answer leads.
 test "on every route through the form, anything that was bought counts as resale" {
   signs_of_buying: List<Answer> = [
@@ -58,10 +39,8 @@ test "on every route through the form, anything that was bought counts as resale
   ]
   grounds_to_bar: List<Answer> = [:choice(:wholesaler), :choice(:top_up_wholesaler), :number(51)]
 
-  var form = Application(), asked = Set<Question>()
-  enter(edit form, "Anything", 100, [])
-  for ending in endings(form) {
-    item = review(ending).items[0]
+  var asked = Set<Question>()
+  for item in every_route() {
     said = item.trail.steps.map(step => step.answer)
     expected: Origin = if said.any(answer => signs_of_buying.has(answer)) {
       :bought
@@ -80,10 +59,7 @@ test "on every route through the form, anything that was bought counts as resale
 }
 
 test "on every route, what counts as the grower's own was asked about its land or its herd" {
-  var form = Application()
-  enter(edit form, "Anything", 100, [])
-  items = endings(form).map(ending => review(ending).items[0])
-  own = items.filter(item => item.origin is :grown | :made)
+  own = every_route().filter(item => item.origin is :grown | :made)
 
   // Six routes reach a crop, which has four ways to be yours, and three a herd, which has two.
   expect own.size == 6 * 4 + 3 * 2
