@@ -5,10 +5,13 @@ import ./desk
 import ./form/stages { Stages }
 import ./market_rules { MarketRules }
 import ./place
+import ./printer { BrowserPrinter, Printer }
 import ./rules/application { Application }
 import ./rules/market
 import ./rules/sample
 import ./stall/figure { StallFigure }
+
+with Printer = BrowserPrinter {}
 
 view Page() {
   <div class="page light">

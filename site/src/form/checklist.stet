@@ -2,6 +2,7 @@
 import icons { Icon }
 import ../desk
 import ../place
+import ../printer { Printer }
 import ../rules/papers { Requirement }
 import ../rules/review { Item, Standing }
 import ../rules/trail { Step }
@@ -21,7 +22,7 @@ pub view Checklist() {
 
   <header>
     <h2 id="current" tabindex="-1">"Papers to bring"</h2>
-    <button on.click={Window.print()}><Icon name={icons.printer}/>"Print"</button>
+    <button on.click={Printer.print()}><Icon name={icons.printer}/>"Print"</button>
   </header>
   if not @unfinished.is_empty() {
     <p class="caution">

@@ -1,0 +1,109 @@
+// The last step on paper, which is what the grower takes home.
+import json
+import test_tabs { BrowserTab, css, open_tab }
+import ./printer { Printer }
+import ./reading { shares_shown, text_of }
+import ./rules/application { Application }
+import ./rules/sample { enter }
+
+with test_tabs
+
+// The pixels between the margins of a sheet of A4.
+const portrait = 718
+const landscape = 1047
+
+fn print(tab: BrowserTab, width: Int = portrait) {
+  tab.click("3. Papers")
+  tab.click("Print")
+  tab.resize(width, portrait + landscape - width)
+  tab.set_printing(true)
+}
+
+type FakePrinter {}
+
+FakePrinter is Printer {
+  fn print(self) {}
+}
+
+test "Print opens the print dialog" with Printer = FakePrinter {} {
+  tab = open_tab("/")
+  tab.click("3. Papers")
+  expect Printer.print.calls.size == 0
+  tab.click("Print")
+  expect Printer.print.calls.size == 1
+}
+
+test "the printout has each paper, its reasons, the standings and the stall" {
+  tab = open_tab("/")
+  print(tab)
+  expect text_of(tab, ".caution")
+    == "This list may change, since we haven't finished tracing the sweet cider, peaches and cheddar."
+  expect tab.texts(css(".paper :is(h3, .detail, .reason)")) == [
+    "Farm map",
+    "With each crop's fields or blocks marked.",
+    "Whose land grew the apples? “Land that we own” For the apples, apple butter and apple pies.",
+    "Signed lease",
+    "For this season, saying who does the work.",
+    "Whose land grew the peaches? “Land that we lease” For the peaches.",
+    "Whose land grew the cherries? “Land that we lease” For the sour cherries.",
+    "Home kitchen permit",
+    "One covers all that's cooked there.",
+    "Whose kitchen cooked the apple butter? “Our home kitchen” For the apple butter.",
+    "Whose kitchen cooked the apple pies? “Our home kitchen” For the apple pies.",
+    "Dairy plant license",
+    "For your own creamery.",
+    "Who made the cheddar? “We did, in our own creamery” For the cheddar.",
+    "Letter from the other farm",
+    "One from each, saying what it produces for you.",
+    "Which farm do you lease from? “Voss Farm” For the sour cherries.",
+    "Which farm do you buy from? “Dunmore Farm” For the sweet corn.",
+  ]
+  expect tab.texts(css(".standings > *")) == [
+    "Approved", "Apples, Apple butter, Apple pies",
+    "Unfinished", "Sweet cider, Peaches, Cheddar",
+    "Over the limit", "Sour cherries, Sweet corn",
+    "Not allowed", "Maple syrup",
+  ]
+  expect text_of(tab, ".sign") == "Crabtree Hill Orchard"
+  expect text_of(tab, ".headline") == "Too much of this stall is bought in"
+  expect tab.texts(css(".crate b")).size == 9 and tab.texts(css("footer li")).size == 4
+  expect text_of(tab, ".notes h3") == "1 Sour cherries | 2 Maple syrup | 3 Sweet corn"
+  expect shares_shown(tab) == ["25% $12,000", "33% $15,500", "13% $6,500", "29% $14,000"]
+}
+
+test "the printout leaves out the controls, and the screen gets them back" {
+  controls: List<Text> = [
+    "Load the example", "New application", "1. Products", "Print", "Go on tracing", "Undo",
+  ]
+  tab = open_tab("/")
+  tab.click("1. Products")
+  tab.click("Remove Peaches")
+  print(tab)
+  expect controls.filter(control => tab.is_visible(control)) == []
+  tab.set_printing(false)
+  expect controls.filter(control => tab.is_visible(control)) == controls
+}
+
+test "a long list with long names fits the sheet, above the stall" {
+  var form = Application()
+  form.farm = "Longmeadow".repeat(12)
+  for n in 1..=30 {
+    enter(edit form, "Heirloom{"squash".repeat(n)}", 100 * n, [
+      :choice(:bought),
+      :choice(:farm),
+      :name("Upper{"valley".repeat(n)}"),
+      :number(n),
+    ])
+  }
+
+  tab = open_tab("/")
+  tab.store(:local, "application", json.encode(form))
+  print(tab, width: each(portrait, landscape))
+  expect not tab.overflows_horizontally(css("html"))
+
+  (list, stall) = (tab.bounding_box(css("main > section")), tab.bounding_box(css("figure")))
+  expect list.y + list.height <= stall.y
+  reasons = tab.bounding_boxes(css(".reason"))
+  expect reasons.size == 30
+  expect reasons.all(reason => reason.y + reason.height <= list.y + list.height)
+}
