@@ -1,20 +1,26 @@
 // The application that's on the manager's desk. It's saved in the browser at each change.
 import storage
 import widgets/toasts
+import ./place
 import ./rules/application { Application, Sales }
 import ./rules/questions { Answer, Blank }
 import ./rules/review
 import ./rules/sample
 
-// Another tab may have begun another farm's application, where an Undo from this one doesn't
-// belong.
-live saved = storage.slot("application", sample.orchard(), on.outside_change: remove.stop())
+live saved = storage.slot("application", sample.orchard(), on.outside_change: hear_other_tab())
 
 pub live form = @saved.value
 pub live is_unreadable = @saved.is_unreadable
 live ruling = review.review(@form)
 pub live items = @ruling.items
 pub live shares = @ruling.shares
+
+// Another tab may have begun another farm's application, where an Undo or a draft from this one
+// doesn't belong.
+fn hear_other_tab() {
+  remove.stop()
+  place.forget_drafts()
+}
 
 pub fn begin(next: Application) {
   remove.stop()

@@ -67,3 +67,5 @@ pub fn answer(product: Int, blank: Blank, given: Answer) {
 }
 
 pub fn keep_draft(blank: Blank, text: Str) { @drafts[blank] = text }
+
+pub fn forget_drafts() { @drafts = Map() }

@@ -44,7 +44,7 @@ view ProductTrail(item: Item) {
     <Stamp standing={item.standing}/>
   </header>
   <ol class="trail">
-    for i, step in item.trail.steps key step.blank.question {
+    for i, step in item.trail.steps {
       <li>
         <SharedWith item={item} blank={step.blank} previous={item.trail.steps.get(i - 1)?.blank}/>
         if place.asking == step.blank {
@@ -60,7 +60,7 @@ view ProductTrail(item: Item) {
       }
       match item.trail.next {
         :ask(blank) if place.asking == blank => <QuestionCard
-          key={blank.question}
+          key={blank}
           item={item}
           blank={blank}
           given={none}

@@ -78,6 +78,39 @@ test "a half-typed name outlasts a look at another product, but not the applicat
   expect tab.value(css("#current")) == ""
 }
 
+test "a half-typed distance isn't carried over to a farm that another tab names" {
+  (first, second) = (open_tab("/"), open_tab("/"))
+  pick(first, "Sweet corn")
+  first.click("Change: Which farm do you buy from?")
+  reply(first, "Near Farm")
+  first.type(css("#current"), "3")
+
+  pick(second, "Sweet corn")
+  second.click("Change: Which farm do you buy from?")
+  reply(second, "Far Farm")
+  expect text_of(first, "#prompt") == "How many miles is Far Farm from the market?"
+  expect first.value(css("#current")) == ""
+}
+
+test "one grower's mill isn't offered in an application that another tab has begun" {
+  (first, second) = (open_tab("/"), open_tab("/"))
+  first.click("A cider mill")
+  reply(first, "Kessler's Mill")
+  second.click("Load the example")
+  second.click("Replace it")
+  first.click("A cider mill")
+  expect first.value(css("#current")) == ""
+}
+
+test "what's being typed outlasts another tab's answer about something else" {
+  (first, second) = (open_tab("/"), open_tab("/"))
+  first.click("A cider mill")
+  first.type(css("#current"), "Kessl")
+  pick(second, "Cheddar")
+  second.click("Ours, on our farm")
+  expect first.value(css("#current")) == "Kessl"
+}
+
 test "two tabs that answer at once keep each other's answers" {
   (first, second) = (open_tab("/"), open_tab("/"))
   pick(first, "Peaches")
