@@ -1,6 +1,8 @@
 // The browser's print dialog. It's behind a port, since a test can't see calls to Window.
 
-pub port Printer { print() }
+pub port Printer {
+  print()
+}
 
 pub data BrowserPrinter {}
 

@@ -1,6 +1,7 @@
 import ./rules/application { Application }
 import ./rules/questions { Answer }
 import ./rules/review { review }
+import ./rules/routes { every_route }
 import ./rules/sample { enter }
 
 fn traced(answers: [Answer]) -> Item {
@@ -37,4 +38,22 @@ test "a finding gives the answer that decided it, and the source" {
   expect finding_text(
     traced(plums + [:choice(:some_top_up), :number(40), :choice(:top_up_wholesaler)])
   ) == "The farm buys in 40% of its plums. The trail goes cold at a wholesaler."
+}
+
+test "on every route, a question names its subject, and resale is put down to one answer" {
+  for item in every_route() {
+    var latest_name = ""
+    for step in item.trail.steps {
+      expected = if step.blank.subject is :product(_) { "anything" } else { latest_name }
+      expect subject_name(item, step.blank.subject) == expected
+      if step.answer is :name(name) { latest_name = name }
+    }
+
+    causes = item.trail.steps.filter_map(step => why_resale(item, step))
+    if item.origin == :bought {
+      expect causes.size == 1 and finding_text(item).starts_with(causes[0])
+    } else {
+      expect finding_text(item) == "The trail ends at the farm's own {latest_name}."
+    }
+  }
 }

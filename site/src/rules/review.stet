@@ -1,6 +1,7 @@
 // The market's ruling on each product, and on the stall as a whole.
 import ./application { Application, Product }
 import ./leads { Lead }
+import ./questions { Blank }
 import ./shares { Origin, Resale, Shares, is_allowed }
 import ./trail { Trail }
 
@@ -40,6 +41,14 @@ pub fn review(application: Application) -> Review {
   claim every item in result.items {
     (item.standing == :approved)
       == (item.trail.next == :end(:own) or (item.trail.next == :end(:nearby) and has_room))
+  }
+
+  // Whatever breaks a rule is marked with that rule, and nothing else is.
+  spec is_over = not is_allowed(result.shares.bought, result.shares.total())
+  claim every item in result.items {
+    (item.standing == :barred) == (item.trail.next is :end(:too_far | :untraceable))
+      and (item.standing == :over_limit) == (item.trail.next == :end(:nearby) and is_over)
+      and (item.standing == :unfinished) == (item.trail.next is :ask(_))
   }
 
   totals = add_up(application)
@@ -93,4 +102,37 @@ spec fn sales_from(application: Application, products: [Product], origin: Origin
   } else {
     0
   })
+}
+
+// An answer that no listed product's trail reaches makes no difference to any ruling or share.
+pub proof fn only_current_answers_count(one: Application, other: Application) {
+  require one.products == other.products
+
+  // These leave out only an application that's too large to work out.
+  require review(one) returns _ and review(other) returns _
+  require every product in one.products {
+    one.trail(product.id) returns _ and other.trail(product.id) returns _
+  }
+
+  require every product in one.products {
+    every blank: Blank {
+      if one.trail(product.id).reaches(blank) { other.answers.get(blank) == one.answers.get(blank) }
+    }
+  }
+
+  claim review(one) == review(other)
+
+  prove every product in one.products { other.trail(product.id) == one.trail(product.id) } by {
+    trail.only_its_own_answers_count(one.answers, other.answers, product.id)
+  }
+
+  prove every origin: Origin {
+    sales_from(one, one.products, origin) == sales_from(other, other.products, origin)
+  }
+
+  prove review(one).shares.dollars(:grown) == review(other).shares.dollars(:grown)
+  prove review(one).shares.dollars(:made) == review(other).shares.dollars(:made)
+  prove review(one).shares.dollars(:bought) == review(other).shares.dollars(:bought)
+  prove review(one).shares == review(other).shares
+  prove every i in 0..one.products.size { review(one).items[i] == review(other).items[i] }
 }

@@ -1,4 +1,4 @@
-import ./questions { Answer, Blank, Question }
+import ./questions { Answer, Question }
 import ./routes { every_route }
 import ./sample { enter, orchard }
 
