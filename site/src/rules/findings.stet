@@ -36,10 +36,6 @@ pub proof fn nearby_is_named_and_near(answers: Answers, product: Int) {
       and 0 <= miles <= market.radius
       and any step in trail.steps { names_business(step, last.blank.subject) }
   }
-
-  if trail.steps.size > 0 {
-    name_comes_first(trail.steps, answers, product, trail.steps.size - 1)
-  }
 }
 
 spec fn names_business(step: Step, business: Subject) -> Bool {

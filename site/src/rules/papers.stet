@@ -86,6 +86,5 @@ pub proof fn nothing_is_taken_on_trust(items: [Item], item: Item, step: Step) {
 
   claim any listed in to_bring(items) { listed.reasons.has(step) }
 
-  prove paper_for(step) is not none
   if paper_for(step) is some(paper) { prove reasons_for(paper, items).has(step) }
 }

@@ -129,10 +129,4 @@ pub proof fn only_current_answers_count(one: Application, other: Application) {
   prove every origin: Origin {
     sales_from(one, one.products, origin) == sales_from(other, other.products, origin)
   }
-
-  prove review(one).shares.dollars(:grown) == review(other).shares.dollars(:grown)
-  prove review(one).shares.dollars(:made) == review(other).shares.dollars(:made)
-  prove review(one).shares.dollars(:bought) == review(other).shares.dollars(:bought)
-  prove review(one).shares == review(other).shares
-  prove every i in 0..one.products.size { review(one).items[i] == review(other).items[i] }
 }

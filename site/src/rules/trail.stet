@@ -86,11 +86,6 @@ pub proof fn goes_on_from(trail: Trail, answers: Answers, product: Int, blank: B
     some(:end(finding)) => trail.next == :end(finding)
     none => trail.next == :ask(blank)
   }
-
-  if trail.steps.find_where(step => step.blank == blank) is some(i) {
-    prove lead_after(trail.steps, i + 1, product) == lead_from(answers, product, blank)
-    prove if i + 1 < trail.steps.size { trail.reaches(trail.steps[i + 1].blank) }
-  }
 }
 
 // Answers that are off a trail make no difference to it, whatever they are. So once the answers

@@ -12,16 +12,6 @@ proof fn source_comes_first(steps: [Step], answers: Answers, product: Int, count
   if count > 0 { source_comes_first(steps, answers, product, count - 1) }
 }
 
-proof fn name_comes_first(steps: [Step], answers: Answers, product: Int, count: Int) {
-  require is_chain(steps, answers, product) and 0 <= count <= steps.size
-  claim if lead_after(steps, count, product) is some(:ask(blank))
-      and blank.question is :crop_batch | :milk_batch | :distance {
-    any step in steps { names_business(step, blank.subject) }
-  }
-
-  if count > 0 { name_comes_first(steps, answers, product, count - 1) }
-}
-
 // A trail, with what it was followed from.
 spec data Walk { trail: Trail, answers: Answers, product: Int }
 
