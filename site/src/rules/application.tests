@@ -53,3 +53,11 @@ test "a saved application that lists a product twice isn't read" {
   expect json.try_decode<Application>("\{\"products\":[{plums}],\"next_id\":2}") is not none
   expect json.try_decode<Application>("\{\"products\":[{plums},{plums}],\"next_id\":2}") is none
 }
+
+test "a saved application isn't read if its products are out of order, or one has no sales" {
+  (plums, pears) = (`{"id":1,"name":"Plums","sales":5}`, `{"id":2,"name":"Pears","sales":5}`)
+  unsold = `{"id":2,"name":"Pears","sales":0}`
+  expect json.try_decode<Application>("\{\"products\":[{plums},{pears}],\"next_id\":3}") is not none
+  expect json.try_decode<Application>("\{\"products\":[{pears},{plums}],\"next_id\":3}") is none
+  expect json.try_decode<Application>("\{\"products\":[{plums},{unsold}],\"next_id\":3}") is none
+}
