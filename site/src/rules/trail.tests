@@ -74,3 +74,12 @@ test "a saved answer that doesn't fit its question leaves the trail open" {
   answers[first_blank(1)] = :choice(:no_top_up)
   expect follow(answers, 1) == Trail { steps: [], next: :ask(first_blank(1)) }
 }
+
+test "corn that a tenant grows on the applicant's land isn't the applicant's" {
+  var answers = Answers()
+  give(edit answers, 1, [:choice(:grown), :choice(:from_crop), :name("corn"), :choice(:own_land)])
+  expect follow(answers, 1).open_blank()?.question == :tending
+
+  give(edit answers, 1, [:choice(:owners_work), :name("Dunmore Farm"), :number(14)])
+  expect follow(answers, 1).next == :end(:nearby)
+}
