@@ -26,6 +26,18 @@ pub spec fn claims_land_or_herd(step: Step) -> Bool {
     or (step.blank.question == :herd and step.answer is :choice(:own_herd | :boarded_herd))
 }
 
+// Having the land isn't enough. No crop is the grower's own until they've said that they tend it.
+pub proof fn own_crop_is_tended(answers: Answers, product: Int) {
+  spec trail = follow(answers, product)
+  claim if trail.next == :end(:own) {
+    any step in trail.steps {
+      step.answer is :choice(:own_work | :own_herd | :boarded_herd)
+    }
+  }
+
+  tending_comes_first(trail.steps, answers, product, trail.steps.size)
+}
+
 // Resale is only allowed if its trail names a place, and ends by putting that within the radius.
 pub proof fn nearby_is_named_and_near(answers: Answers, product: Int) {
   spec trail = follow(answers, product)
@@ -124,10 +136,9 @@ spec fn names_own_crop(answers: Answers, product: Subject) -> Bool {
 }
 
 spec fn is_own_crop(answers: Answers, crop: Subject) -> Bool {
-  is_tended = chosen(answers, crop, :land) == :own_land
-    or (chosen(answers, crop, :land) == :leased_land
-      and chosen(answers, crop, :tending) == :own_work)
-  is_tended and is_little_bought(answers, crop)
+  chosen(answers, crop, :tending) == :own_work
+    and chosen(answers, crop, :land) is some(:own_land | :leased_land)
+    and is_little_bought(answers, crop)
 }
 
 spec fn is_little_bought(answers: Answers, crop: Subject) -> Bool {

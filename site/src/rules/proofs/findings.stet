@@ -12,6 +12,20 @@ proof fn source_comes_first(steps: [Step], answers: Answers, product: Int, count
   if count > 0 { source_comes_first(steps, answers, product, count - 1) }
 }
 
+proof fn tending_comes_first(steps: [Step], answers: Answers, product: Int, count: Int) {
+  require is_chain(steps, answers, product) and 0 <= count <= steps.size
+
+  spec next = lead_after(steps, count, product)
+  claim if next == Lead.end(:own)
+      or (next is some(:ask(blank)) and blank.question is :top_up | :top_up_share) {
+    any step in steps {
+      step.answer is :choice(:own_work | :own_herd | :boarded_herd)
+    }
+  }
+
+  if count > 0 { tending_comes_first(steps, answers, product, count - 1) }
+}
+
 // A trail, with what it was followed from.
 spec data Walk { trail: Trail, answers: Answers, product: Int }
 
