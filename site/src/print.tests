@@ -55,7 +55,7 @@ test "the printout has each paper, its reasons, the standings and the stall" {
     "Who made the cheddar? “We did, in our own creamery” For the cheddar.",
     "Letter from the other farm",
     "One from each, saying what it produces for you.",
-    "Which farm do you lease from? “Voss Farm” For the sour cherries.",
+    "Which farm tends the cherries? “Voss Farm” For the sour cherries.",
     "Which farm do you buy from? “Dunmore Farm” For the sweet corn.",
   ]
   expect tab.texts(css(".standings > *")) == [

@@ -49,7 +49,7 @@ fn why_resale(item: Item, step: Step) -> Text? {
     :choice(:crop_pooled) => "Pooled with other growers' crops."
     :choice(:milk_pooled) => "Pooled with other farms' milk."
     :choice(:other_land) => "Someone else grew the {name}."
-    :choice(:owners_work) => "The landowner tends the {name}."
+    :choice(:others_work) => "Another farm tends the {name}."
     :choice(:other_herd) => "Someone else owns the {name}."
     :number(percent) if step.blank.question == :top_up_share =>
       "The farm buys in {percent}% of its {name}."

@@ -18,7 +18,7 @@ fn next_prompt(answers: [Answer]) -> Text? {
 const milled: List<Answer> = [:choice(:made), :choice(:pressed), :choice(:mill), :name("Kessler's")]
 
 const plums: List<Answer> = [
-  :choice(:grown), :choice(:from_crop), :name("Plums"), :choice(:own_land),
+  :choice(:grown), :choice(:from_crop), :name("Plums"), :choice(:own_land), :choice(:own_work),
 ]
 
 test "a question names the product, the mill or the crop that it's about" {

@@ -17,7 +17,7 @@ test "each paper is listed with the answers that called for it" {
     "Whose land grew the apples? “Land that we own” For the apples, apple butter and apple pies.",
   ]
   expect tab.texts(css(".paper:last-child .reason")) == [
-    "Which farm do you lease from? “Voss Farm” For the sour cherries.",
+    "Which farm tends the cherries? “Voss Farm” For the sour cherries.",
     "Which farm do you buy from? “Dunmore Farm” For the sweet corn.",
   ]
   expect tab.has_text(css(".caution"), "the sweet cider, peaches and cheddar.")

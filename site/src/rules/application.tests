@@ -61,3 +61,15 @@ test "a saved application isn't read if its products are out of order, or one ha
   expect json.try_decode<Application>("\{\"products\":[{pears},{plums}],\"next_id\":3}") is none
   expect json.try_decode<Application>("\{\"products\":[{plums},{unsold}],\"next_id\":3}") is none
 }
+
+test "a saved answer that another farm tends the crop is read under its saved names" {
+  application = json.decode<Application>(
+    [
+      `{"products":[{"id":1,"name":"Plums","sales":5}],"next_id":2,"answers":[`,
+      `[{"subject":{"crop":"plum"},"question":"tending"},{"choice":"owners_work"}],`,
+      `[{"subject":{"crop":"plum"},"question":"landowner_name"},{"name":"Voss"}]]}`,
+    ].join("")
+  )
+  expect application.answers.map((blank, answer) => (blank.question, answer))
+    == [(:tending, :choice(:others_work)), (:tender_name, :name("Voss"))]
+}

@@ -45,9 +45,9 @@ fn after_choice(product: Subject, subject: Subject, choice: Choice) -> Lead {
       ask(product, :crop_name)
     :own_creamery | :milk_apart => ask(product, :milk_name)
     :crop_pooled | :milk_pooled => ask(subject, :distance)
-    :own_land | :own_work => ask(subject, :top_up)
-    :leased_land => ask(subject, :tending)
-    :owners_work => ask(subject, :landowner_name)
+    :own_land | :leased_land => ask(subject, :tending)
+    :own_work => ask(subject, :top_up)
+    :others_work => ask(subject, :tender_name)
     :some_top_up => ask(subject, :top_up_share)
     :top_up_farm => ask(subject, :top_up_farm_name)
     :bought | :other_land | :other_herd => ask(subject, :seller)

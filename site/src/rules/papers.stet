@@ -67,7 +67,7 @@ fn paper_for(step: Step) -> Paper? {
     (_, :choice(:crop_apart | :milk_apart)) => :batch_record
     (_, :choice(:some_top_up)) => :top_up_receipts
     (:mill_name | :packer_name | :creamery_name, _) => :processors_license
-    (:farm_name | :landowner_name | :top_up_farm_name, _) => :growers_letter
+    (:farm_name | :tender_name | :top_up_farm_name, _) => :growers_letter
     else => none
   }
 }

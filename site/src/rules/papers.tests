@@ -41,7 +41,7 @@ test "a mill, a rented kitchen, an extra crop and a herd each call for their own
   form = Application()
   enter(edit form, "Jam", 100, [
     :choice(:made), :choice(:cooked), :choice(:rented_kitchen), :name("plums"), :choice(:own_land),
-    :choice(:some_top_up),
+    :choice(:own_work), :choice(:some_top_up),
   ])
   expect listed(form) == [(:farm_map, 1), (:kitchen_agreement, 1), (:top_up_receipts, 1)]
 
@@ -68,7 +68,7 @@ fn called_for_by(paper: Paper) -> List<Answer> {
     :processors_license => [:name("mill_name"), :name("packer_name"), :name("creamery_name")]
     :batch_record => [:choice(:crop_apart), :choice(:milk_apart)]
     :top_up_receipts => [:choice(:some_top_up)]
-    :growers_letter => [:name("farm_name"), :name("landowner_name"), :name("top_up_farm_name")]
+    :growers_letter => [:name("farm_name"), :name("tender_name"), :name("top_up_farm_name")]
   }
 }
 

@@ -1,4 +1,5 @@
 // The questions on the form, and the answers that each can take.
+import json { Json }
 
 pub type Entry = choice | name | percent | miles
 
@@ -25,7 +26,7 @@ pub table Question | entry: Entry | prompt: Str {
   top_up_seller    | :choice      | "Who sells you the extra #?"
   herd             | :choice      | "Whose # are they?"
   seller           | :choice      | "Who do you buy from?"
-  landowner_name   | :name        | "Which farm do you lease from?"
+  tender_name      | :name        | "Which farm tends the #?"
   top_up_farm_name | :name        | "Which farm grew the extra #?"
   farm_name        | :name        | "Which farm do you buy from?"
   distance         | :miles       | "How many miles is # from the market?"
@@ -55,7 +56,7 @@ pub table Choice    | question: Question | label: Str                    | hint:
   leased_land       | :land              | "Land that we lease"          | "A field, a block or some rows of another farm."
   other_land        | :land              | "Someone else's"              | "We buy the crop."
   own_work          | :tending           | "We do"                       | "Our crew does the season's work."
-  owners_work       | :tending           | "The landowner does"          | "We pay for the rows, and collect the harvest."
+  others_work       | :tending           | "Another farm does"           | "Our landlord or our tenant does the season's work."
   no_top_up         | :top_up            | "No, it's all ours"           | "When it's gone, it's gone."
   some_top_up       | :top_up            | "Yes, some"                   | "To cover a frost, a gap or a short year."
   top_up_farm       | :top_up_seller     | "The farm that grew it"       | "We deal with the grower."
@@ -66,6 +67,10 @@ pub table Choice    | question: Question | label: Str                    | hint:
   farm              | :seller            | "The farm that produced it"   | "We deal with the farmer."
   wholesaler        | :seller            | "A wholesaler or an auction"  | "We can't say whose it was."
 }
+
+// Saved applications have these two under other names.
+pub Question is Json { tender_name as "landowner_name" }
+pub Choice is Json { others_work as "owners_work" }
 
 pub type Answer = choice(Choice) | name(Text) | number(Int)
 

@@ -35,7 +35,7 @@ test "resale is on hold until the open trails can't take it over the limit" {
 test "on every route through the form, anything that was bought counts as resale" {
   signs_of_buying: List<Answer> = [
     :choice(:bought), :choice(:crop_pooled), :choice(:milk_pooled), :choice(:other_land),
-    :choice(:owners_work), :choice(:other_herd), :number(11),
+    :choice(:others_work), :choice(:other_herd), :number(11),
   ]
   grounds_to_bar: List<Answer> = [:choice(:wholesaler), :choice(:top_up_wholesaler), :number(51)]
 

@@ -5,7 +5,12 @@ import ./questions { Answer }
 pub fn orchard() -> Application {
   var form = Application()
   form.farm = "Crabtree Hill Orchard"
-  enter(edit form, "Apples", 14_000, grown("apples") + [:choice(:own_land), :choice(:no_top_up)])
+  enter(
+    edit form,
+    "Apples",
+    14_000,
+    grown("apples") + [:choice(:own_land), :choice(:own_work), :choice(:no_top_up)],
+  )
   enter(edit form, "Sweet cider", 8_000, [:choice(:made), :choice(:pressed)])
   enter(edit form, "Apple butter", 2_500, [
     :choice(:made), :choice(:cooked), :choice(:home_kitchen), :name("apples"),
@@ -18,7 +23,7 @@ pub fn orchard() -> Application {
     "Sour cherries",
     3_500,
     grown("cherries")
-      + [:choice(:leased_land), :choice(:owners_work), :name("Voss Farm"), :number(9)],
+      + [:choice(:leased_land), :choice(:others_work), :name("Voss Farm"), :number(9)],
   )
   enter(edit form, "Sweet corn", 6_000, [
     :choice(:bought), :choice(:farm), :name("Dunmore Farm"), :number(14),

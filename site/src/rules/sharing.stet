@@ -49,7 +49,7 @@ pub fn names_in_use(items: [Item], question: Question, typed: Str) -> List<Text>
 
 fn sort_of_name(question: Question) -> Question {
   match question {
-    :landowner_name | :top_up_farm_name => :farm_name
+    :tender_name | :top_up_farm_name => :farm_name
     :milk_name => :animal_name
     else => question
   }

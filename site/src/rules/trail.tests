@@ -12,7 +12,8 @@ fn milled_cider() -> Answers {
   var answers = Answers()
   give(edit answers, 1, [:choice(:made), :choice(:pressed), :choice(:mill), :name("Kessler's")])
   give(edit answers, 1, [
-    :choice(:crop_apart), :name("Apples"), :choice(:own_land), :choice(:no_top_up),
+    :choice(:crop_apart), :name("Apples"), :choice(:own_land), :choice(:own_work),
+    :choice(:no_top_up),
   ])
   answers
 }
@@ -20,7 +21,7 @@ fn milled_cider() -> Answers {
 test "cider leads to who pressed it, and then to whose apples they were" {
   trail = follow(milled_cider(), 1)
   expect asked(trail)
-    == [:route, :process, :press, :mill_name, :crop_batch, :crop_name, :land, :top_up]
+    == [:route, :process, :press, :mill_name, :crop_batch, :crop_name, :land, :tending, :top_up]
   expect trail.next == :end(:own)
 }
 
@@ -80,6 +81,6 @@ test "corn that a tenant grows on the applicant's land isn't the applicant's" {
   give(edit answers, 1, [:choice(:grown), :choice(:from_crop), :name("corn"), :choice(:own_land)])
   expect follow(answers, 1).open_blank()?.question == :tending
 
-  give(edit answers, 1, [:choice(:owners_work), :name("Dunmore Farm"), :number(14)])
+  give(edit answers, 1, [:choice(:others_work), :name("Dunmore Farm"), :number(14)])
   expect follow(answers, 1).next == :end(:nearby)
 }

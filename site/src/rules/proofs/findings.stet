@@ -176,7 +176,7 @@ proof fn from_land(walk: Walk, crop: Subject) {
   claim walk.ends_own() == is_own_crop(walk.answers, crop)
 
   advance(walk, crop, :land)
-  if chosen(walk.answers, crop, :land) == :own_land { from_top_up(walk, crop) }
+  if chosen(walk.answers, crop, :land) == :own_land { from_tending(walk, crop) }
   if chosen(walk.answers, crop, :land) == :other_land { from_resale(walk, crop, :seller) }
   if chosen(walk.answers, crop, :land) == :leased_land { from_tending(walk, crop) }
 }
@@ -190,7 +190,7 @@ proof fn from_tending(walk: Walk, crop: Subject) {
 
   advance(walk, crop, :tending)
   if tender == :own_work { from_top_up(walk, crop) }
-  if tender == :owners_work { from_resale(walk, crop, :landowner_name) }
+  if tender == :others_work { from_resale(walk, crop, :tender_name) }
 }
 
 proof fn from_top_up(walk: Walk, crop: Subject) {
@@ -225,7 +225,7 @@ proof fn from_herd(walk: Walk, herd: Subject) {
 }
 
 proof fn from_resale(walk: Walk, subject: Subject, question: Question) {
-  require question is :top_up_seller | :seller | :landowner_name | :top_up_farm_name | :farm_name
+  require question is :top_up_seller | :seller | :tender_name | :top_up_farm_name | :farm_name
     | :distance
   require walk.is_at(subject, question)
   claim not walk.ends_own()
