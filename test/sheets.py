@@ -1,0 +1,47 @@
+#!/usr/bin/env -S python3 -B
+"""Prints the last step to a PDF, since a page test never splits it into sheets."""
+import base64
+import json
+import re
+import sys
+import zlib
+
+from helpers.chromium import new_profile, open_tab, serve_site
+
+
+def stall_with_notes(count):
+    """An application whose products are all bought in, so that each gets a note."""
+    products = [{"id": n, "name": f"Squash {n}", "sales": 100 * n} for n in range(1, count + 1)]
+    trail = {"route": {"choice": "bought"}, "seller": {"choice": "farm"}, "farm_name": {"name": "Voss"}}
+    answers = [[{"subject": {"business": "voss"}, "question": "distance"}, {"number": 9}]]
+    for product in products:
+        for question, answer in trail.items():
+            answers.append([{"subject": {"product": product["id"]}, "question": question}, answer])
+    return json.dumps({"products": products, "answers": answers, "next_id": count + 1})
+
+
+def sheets_of(pdf):
+    """The drawing commands of each sheet."""
+    sheets = []
+    for number in re.findall(rb"/Contents (\d+) 0 R", pdf):
+        head, body = re.search(rb"\n%s 0 obj(.*?)stream\n(.*?)\nendstream" % number, pdf, re.S).groups()
+        sheets.append(zlib.decompress(body) if b"/FlateDecode" in head else body)
+    return sheets
+
+
+serve_site()
+problems = []
+with new_profile() as profile, open_tab(profile) as tab:
+    for notes in [14]:
+        tab.run(f"localStorage.clear(); localStorage.application = {json.dumps(stall_with_notes(notes))}")
+        tab.load()
+        tab.click("3. Papers")
+        tab.expect_text(f"For the squash {notes}.")
+        for way_up in ["portrait"]:
+            pdf = tab.call("Page.printToPDF", landscape=way_up == "landscape")["data"]
+            sheets = sheets_of(base64.b64decode(pdf))
+            blank = sum(b" Tj" not in sheet for sheet in sheets)  # Tj draws text.
+            if blank or not sheets:
+                problems.append(f"{notes} notes, {way_up}: {blank} of {len(sheets)} sheets are blank")
+
+sys.exit("\n".join(problems) or None)
