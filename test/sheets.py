@@ -32,12 +32,12 @@ def sheets_of(pdf):
 serve_site()
 problems = []
 with new_profile() as profile, open_tab(profile) as tab:
-    for notes in [14]:
+    for notes in [1, 3, 5, 7, 9, 11, 14, 20, 30]:
         tab.run(f"localStorage.clear(); localStorage.application = {json.dumps(stall_with_notes(notes))}")
         tab.load()
         tab.click("3. Papers")
         tab.expect_text(f"For the squash {notes}.")
-        for way_up in ["portrait"]:
+        for way_up in ["portrait", "landscape"]:
             pdf = tab.call("Page.printToPDF", landscape=way_up == "landscape")["data"]
             sheets = sheets_of(base64.b64decode(pdf))
             blank = sum(b" Tj" not in sheet for sheet in sheets)  # Tj draws text.
