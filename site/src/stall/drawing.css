@@ -136,3 +136,11 @@
 @media (max-width: 38rem) {
   .scene { grid-template: "awning" "bay" "counter" "notes" / minmax(0, 1fr) }
 }
+
+@media print {
+  /* If Chromium splits the pile between sheets, the crates' container queries make it print every
+     sheet blank. This has it laid out as one piece. */
+  .bay { contain: size layout }
+
+  .crowded { grid-template: "awning" "bay" "counter" "notes" / minmax(0, 1fr) }
+}

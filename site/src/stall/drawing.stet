@@ -10,7 +10,7 @@ pub view Drawing() {
   live pile = stack(desk.items)
   live remarks = annotate(@pile)
 
-  <div class="scene">
+  <div class="scene" class.crowded={@remarks.size > 4}>
     <Awning/>
     <div class="bay">
       <div class="pile" role="group" aria-label="Crates">

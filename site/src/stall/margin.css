@@ -55,3 +55,10 @@ strong { color: var(--tone) }
   .pointer svg { display: none }
   .notes, .no-notes { grid-auto-rows: auto; margin: 0.6rem 0 0 }
 }
+
+/* So they do on paper, where many notes in the margin would make the stall taller than a sheet. */
+@media print {
+  :global(.crowded) .pointer svg { display: none }
+  :global(.crowded) .notes { grid-template-columns: repeat(3, minmax(0, 1fr)); gap: 0 1rem; margin-left: 0 }
+  li { break-inside: avoid }
+}
