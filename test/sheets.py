@@ -29,6 +29,24 @@ def sheets_of(pdf):
     return sheets
 
 
+# A PDF's text is hard to read back, so this gives each piece a color of its own to be found by.
+# It returns each heading, with its color and that of the text after it.
+COLOR_THE_TEXT = """
+  [...document.querySelectorAll("section :is(h2, h3, p, dd), figcaption *, footer :is(h2, h3, p)")]
+    .flatMap((piece, i) => {
+      piece.style.color = `rgb(255 255 ${i})`
+      return piece.matches("h2, h3") ? [[piece.textContent, i, i + 1]] : []
+    })
+"""
+
+
+def sheet_with(color, sheets):
+    # Text at the top of a sheet may also be drawn just off the end of the one before.
+    for number, sheet in reversed(list(enumerate(sheets))):
+        if color in [round(float(blue) * 255) for blue in re.findall(rb" 1 1 (\S+) rg", sheet)]:
+            return number
+
+
 serve_site()
 problems = []
 with new_profile() as profile, open_tab(profile) as tab:
@@ -37,11 +55,16 @@ with new_profile() as profile, open_tab(profile) as tab:
         tab.load()
         tab.click("3. Papers")
         tab.expect_text(f"For the squash {notes}.")
+        headings = tab.run(COLOR_THE_TEXT)
         for way_up in ["portrait", "landscape"]:
             pdf = tab.call("Page.printToPDF", landscape=way_up == "landscape")["data"]
             sheets = sheets_of(base64.b64decode(pdf))
             blank = sum(b" Tj" not in sheet for sheet in sheets)  # Tj draws text.
             if blank or not sheets:
                 problems.append(f"{notes} notes, {way_up}: {blank} of {len(sheets)} sheets are blank")
+            for heading, color, next_color in headings:
+                sheet = sheet_with(color, sheets)
+                if sheet is None or sheet != sheet_with(next_color, sheets):
+                    problems.append(f'{notes} notes, {way_up}: "{heading}" is apart from its text')
 
 sys.exit("\n".join(problems) or None)
