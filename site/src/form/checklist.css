@@ -55,5 +55,6 @@ dd { margin: 0; font: 1.05rem / 1.3 var(--serif) }
 /* On paper, each number becomes a box to tick. */
 @media print {
   header button, .link { display: none }
+  header, h3 { break-after: avoid }
   .paper::before { content: ""; top: 0.95rem; width: 1rem; height: 1rem; border: 1.5px solid var(--ink) }
 }
