@@ -50,8 +50,13 @@ def sheet_with(color, sheets):
 serve_site()
 problems = []
 with new_profile() as profile, open_tab(profile) as tab:
+    # Stet chooses the key that the application is saved under, so have the page save one.
+    tab.click("A cider mill")
+    key = "Object.keys(localStorage).find(key => key.endsWith('application'))"
+    tab.wait_for(key)
+
     for notes in [1, 3, 5, 7, 9, 11, 14, 20, 30]:
-        tab.run(f"localStorage.clear(); localStorage.application = {json.dumps(stall_with_notes(notes))}")
+        tab.run(f"localStorage[{key}] = {json.dumps(stall_with_notes(notes))}")
         tab.load()
         tab.click("3. Papers")
         tab.expect_text(f"For the squash {notes}.")

@@ -86,7 +86,7 @@ test "a new application asks first, and keeps nothing of the last" {
 
 test "a damaged save isn't passed off as the grower's" {
   tab = open_tab("/")
-  tab.store(:local, "application", "damaged")
+  tab.store(each(:unsent, :local), "application", "damaged")
   tab.reload()
   expect tab.is_visible("The saved application couldn't be read, so this is the example.")
 }

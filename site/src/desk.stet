@@ -1,13 +1,20 @@
 // The application that's on the manager's desk. It's saved in the browser at each change.
 import storage
 import widgets/toasts
+import ./older_save
 import ./place
 import ./rules/application { Application, Sales }
 import ./rules/questions { Answer, Blank }
 import ./rules/review
 import ./rules/sample
 
-live saved = storage.slot("application", sample.orchard(), on.outside_change: hear_other_tab())
+const save_key = "application"
+
+// In any other area, a browser that crashes loses the last minute's answers.
+live saved =
+  storage.slot(save_key, sample.orchard(), area: :unsent, on.outside_change: hear_other_tab())
+
+task open_older_save { older_save.bring_forward(save_key) }
 
 pub live form = @saved.value
 pub live is_unreadable = @saved.is_unreadable

@@ -97,7 +97,7 @@ test "a long list with long names fits the sheet, above the stall" {
   }
 
   tab = open_tab("/")
-  tab.store(:local, "application", json.encode(form))
+  tab.store(:unsent, "application", json.encode(form))
   print(tab, width: each(portrait, landscape))
   expect not tab.overflows_horizontally(css("html"))
 
