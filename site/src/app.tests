@@ -109,3 +109,20 @@ test "random use doesn't break the page" {
   tab = open_tab("/")
   tab.run_random_steps(80)
 }
+
+test "a new application asks first, even if the last product has just been removed" {
+  tab = open_tab("/")
+  tab.click("New application")
+  tab.click("Replace it")
+  tab.type("Farm's name", "Two Goats")
+  tab.type("New product", "Chevre")
+  tab.type("Season's sales, $", "900")
+  tab.click("Add")
+  tab.click("Remove Chevre")
+  tab.click("Load the example")
+  expect tab.is_visible("Replace it")
+
+  tab.click("Cancel")
+  tab.click("Undo")
+  expect text_of(tab, ".crate b, .sign") == "Chevre | Two Goats"
+}
