@@ -13,6 +13,9 @@ import ./stall/figure { StallFigure }
 
 with Printer = BrowserPrinter {}
 
+// An application is never replaced unless the person has agreed to that.
+claim before desk.begin(_) { dialog.confirm returned true }
+
 view Page() {
   <div class="page light">
     <header>
