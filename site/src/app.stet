@@ -51,12 +51,11 @@ view Page() {
 action start_over(next: Application) {
   skip if running
 
-  is_sure = desk.items.is_empty()
-    or await dialog.confirm(
-      "Replace this application?",
-      detail: "Its products and answers will be erased. To keep a record, print it from the last step first.",
-      accept: "Replace it",
-      is_destructive: true,
-    )
+  is_sure = await dialog.confirm(
+    "Replace this application?",
+    detail: "Its products and answers will be erased. To keep a record, print it from the last step first.",
+    accept: "Replace it",
+    is_destructive: true,
+  )
   if is_sure { place.begin(next) }
 }
