@@ -87,3 +87,14 @@ test "a double click removes only one product" {
   tab.double_click("Remove Peaches")
   expect text_of(tab, ".total") == "8 products, $43,500 in all"
 }
+
+test "a product that's typed but not yet added outlasts a look at the trails" {
+  tab = open_tab("/")
+  tab.click("1. Products")
+  tab.type("New product", "Pears")
+  tab.type("Season's sales, $", "2000")
+  tab.click("Trace them")
+  tab.click("1. Products")
+  tab.click("Add")
+  expect text_of(tab, ".total") == "10 products, $50,000 in all"
+}
