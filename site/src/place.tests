@@ -1,0 +1,54 @@
+import test_tabs { BrowserTab, css, open_tab }
+import ./reading { pick, reply }
+
+with test_tabs
+
+// The fields whose text isn't saved until a button is pressed.
+type Field = product_name | product_sales | new_name | new_number | reopened_name | reopened_number
+
+// Brings a field onto the screen, and returns its target.
+fn open(tab: BrowserTab, field: Field) -> Text {
+  tab.click(if field is :product_name | :product_sales { "1. Products" } else { "2. Trails" })
+  match field {
+    :product_name => return "New product"
+    :product_sales => return "Season's sales, $"
+    :new_name => pick(tab, "Sweet cider")
+    :new_number => pick(tab, "Peaches")
+    :reopened_name => {
+      pick(tab, "Sweet corn")
+      tab.click("Change: Which farm do you buy from?")
+    }
+    :reopened_number => {
+      pick(tab, "Sour cherries")
+      tab.click("Change: How many miles is Voss Farm from the market?")
+    }
+  }
+
+  css("#current")
+}
+
+// Takes two of the example's trails on to questions that are answered by typing.
+fn reach_new_fields(tab: BrowserTab) {
+  tab.click("A cider mill")
+  pick(tab, "Peaches")
+  tab.click("Yes, some")
+}
+
+fn texts_of_fields(tab: BrowserTab) -> List<Text> {
+  Field.all.map(field => tab.value(open(tab, field)))
+}
+
+test "every field keeps its own half-typed text, until the application is replaced" {
+  set_time_limit(120s)
+  tab = open_tab("/")
+  reach_new_fields(tab)
+  for field in Field.all { tab.type(open(tab, field), field.name) }
+
+  tab.click("3. Papers")
+  expect texts_of_fields(tab) == Field.all.map(field => "{field.name}")
+
+  tab.click("Load the example")
+  tab.click("Replace it")
+  reach_new_fields(tab)
+  expect texts_of_fields(tab) == ["", "", "", "", "Dunmore Farm", "9"]
+}
