@@ -13,8 +13,9 @@ pub var stage = Stage.trails
 var chosen_id: Int? = none
 var reopened: Blank? = none
 
-// What's been typed for an unanswered question is kept while the person looks at something else.
-pub var drafts = Map<Blank, Text>()
+// What's been typed but not yet entered is kept while the person looks at something else.
+pub type DraftOf = answer(Blank) | product_name | product_sales
+pub var drafts = Map<DraftOf, Text>()
 
 // The form is keyed by this, so that one applicant's half-filled fields aren't left for the next.
 pub var sitting = 0
@@ -63,9 +64,14 @@ pub fn go_on() {
 
 pub fn answer(product: Int, blank: Blank, given: Answer) {
   desk.answer(blank, given)
+  close_question(product, blank)
+}
+
+pub fn close_question(product: Int, blank: Blank) {
+  _ = @drafts.swap_remove(:answer(blank))
   go_to(product)
 }
 
-pub fn keep_draft(blank: Blank, text: Str) { @drafts[blank] = text }
+pub fn keep_draft(field: DraftOf, text: Str) { @drafts[field] = text }
 
 pub fn forget_drafts() { @drafts = Map() }

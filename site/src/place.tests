@@ -1,5 +1,5 @@
-import test_tabs { BrowserTab, css, open_tab }
-import ./reading { pick, reply }
+import test_tabs { BrowserTab, css, open_tab, role }
+import ./reading { pick }
 
 with test_tabs
 
@@ -51,4 +51,17 @@ test "every field keeps its own half-typed text, until the application is replac
   tab.click("Replace it")
   reach_new_fields(tab)
   expect texts_of_fields(tab) == ["", "", "", "", "Dunmore Farm", "9"]
+}
+
+test "half-typed text doesn't come back once it's been entered or given up" {
+  tab = open_tab("/")
+  reach_new_fields(tab)
+  tab.type(open(tab, :product_name), "Pears")
+  tab.type(open(tab, :product_sales), "900")
+  tab.click("Add")
+  tab.type(open(tab, :reopened_name), "vos")
+  tab.click(role(:option, "Voss Farm"))
+  tab.type(open(tab, :reopened_number), "77")
+  tab.click("Leave it as it was")
+  expect texts_of_fields(tab) == ["", "", "", "", "Voss Farm", "9"]
 }

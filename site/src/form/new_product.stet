@@ -1,4 +1,5 @@
 import ../desk
+import ../place
 import ../rules/application { NameProblem, Sales, max_sales }
 import ../words { dollars }
 
@@ -10,9 +11,19 @@ pub table name_advice(problem: NameProblem) -> Str {
 }
 
 pub view NewProduct() {
-  var name = ""
-  var typed_sales = ""
+  var name = place.drafts.get(:product_name) else ""
+  var typed_sales = place.drafts.get(:product_sales) else ""
   var problem: Text? = none
+
+  fn set_name(text: Str) {
+    @name = text
+    place.keep_draft(:product_name, text)
+  }
+
+  fn set_sales(text: Str) {
+    @typed_sales = text
+    place.keep_draft(:product_sales, text)
+  }
 
   fn refuse(advice: Str, field: Str) {
     @problem = advice
@@ -23,15 +34,26 @@ pub view NewProduct() {
     if @name.is_blank() { return refuse(name_advice(:blank), "new-name") }
     sales = read_sales(@typed_sales) else return refuse(sales_advice, "new-sales")
     desk.add(@name, sales) catch refusal { return refuse(name_advice(refusal), "new-name") }
-    (@name, @typed_sales, @problem) = ("", "", none)
+    set_name("")
+    set_sales("")
+    @problem = none
     Window.focus("new-name")
   }
 
   <form on.submit={submit()}>
-    <label>"New product" <input id="new-name" autocomplete="off" value={edit @name}/></label>
+    <label>
+      "New product"
+      <input id="new-name" autocomplete="off" value={@name} on.input={set_name(value)}/>
+    </label>
     <label>
       "Season's sales, $"
-      <input id="new-sales" autocomplete="off" inputmode="numeric" value={edit @typed_sales}/>
+      <input
+        id="new-sales"
+        autocomplete="off"
+        inputmode="numeric"
+        value={@typed_sales}
+        on.input={set_sales(value)}
+      />
     </label>
     <button>"Add"</button>
     if @problem is some(advice) { <p class="problem" role="alert">{advice}</p> }

@@ -27,7 +27,9 @@ pub view QuestionCard(item: Item, blank: Blank, given: Answer?) {
       <TypedAnswer blank={blank} label={@asked} given={given} on.answer={answer(value)}/>
     }
     if given is not none {
-      <button class="link" on.click={place.go_to(item.product.id)}>"Leave it as it was"</button>
+      <button class="link" on.click={place.close_question(item.product.id, blank)}>
+        "Leave it as it was"
+      </button>
     }
   </div>
 }

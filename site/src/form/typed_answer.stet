@@ -7,13 +7,13 @@ import ../rules/questions { Answer, Blank, Entry, Question }
 import ../rules/sharing
 
 pub view TypedAnswer(blank: Blank, label: Str, given: Answer?, on.answer: Answer) {
-  var typed = as_typed(given) else place.drafts.get(blank) else ""
+  var typed = place.drafts.get(:answer(blank)) else as_typed(given) else ""
   var is_refused = false
   live known = sharing.names_in_use(desk.items, blank.question, "")
 
   fn set_typed(text: Str) {
     (@typed, @is_refused) = (text, false)
-    place.keep_draft(blank, text)
+    place.keep_draft(:answer(blank), text)
   }
 
   fn submit() {
