@@ -73,3 +73,8 @@ test "a saved answer that another farm tends the crop is read under its saved na
   expect application.answers.map((blank, answer) => (blank.question, answer))
     == [(:tending, :choice(:others_work)), (:tender_name, :name("Voss"))]
 }
+
+test "a product can't be listed again by pasting its name with another kind of space" {
+  var application = orchard()
+  expect application.add("Sweet{each("\u{a0}", "\u{202f}", "\u{3000}")}corn", 100) fails :taken
+}

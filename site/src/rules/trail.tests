@@ -84,3 +84,15 @@ test "corn that a tenant grows on the applicant's land isn't the applicant's" {
   give(edit answers, 1, [:choice(:others_work), :name("Dunmore Farm"), :number(14)])
   expect follow(answers, 1).next == :end(:nearby)
 }
+
+test "irises share the answers about iris, and plumes don't take those about plums" {
+  var answers = Answers()
+  grown: List<Answer> = [:choice(:grown), :choice(:from_crop)]
+  give(edit answers, 1, grown + [:name("iris"), :choice(:other_land), :choice(:wholesaler)])
+  give(edit answers, 2, grown + [:name("irises")])
+  give(edit answers, 3, grown + [:name("plums"), :choice(:own_land), :choice(:own_work)])
+  give(edit answers, 3, [:choice(:no_top_up)])
+  give(edit answers, 4, grown + [:name("plumes")])
+  expect follow(answers, 2).next == :end(:untraceable)
+  expect follow(answers, 4).open_blank()?.question == :land
+}
