@@ -1,7 +1,42 @@
-// Earlier releases saved the application in the :local area.
+// Earlier releases saved the application in the :local area, and matched names differently.
+import json
+import unicode
+import ./rules/application { Application }
+import ./rules/names
+import ./rules/questions { Blank, Question, Subject }
 
 // Moves it to where it's kept now, unless there's one there already.
 pub fn bring_forward(key: Str) {
-  text = Storage.get(:local, key) else return
+  var text = Storage.get(:local, key) else return
+
+  // One that can't be read is moved as it is, so that the page warns of it.
+  if json.try_decode<Application>(text) is some(older) { text = json.encode(refiled(older)) }
   if Storage.set_if_unchanged(:unsent, key, none, text) { _ = Storage.set(:local, key, none) }
+}
+
+// Copies the answers about each name to the key that it has now.
+fn refiled(older: Application) -> Application {
+  var form = copy older
+  for naming, named in older.answers {
+    :name(name) = named else continue
+    (then, now) = subject_then_and_now(naming.question, name)
+    for question in Question.all {
+      answer = older.answers.get(Blank { subject: then, question }) else continue
+      form.answer(Blank { subject: now, question }, answer)
+    }
+  }
+
+  form
+}
+
+fn subject_then_and_now(question: Question, name: Str) -> (Subject, Subject) {
+  key = unicode.name_key(name).replace("’", "'")
+  singular = key.strip_suffix("s") else key
+  root = singular.strip_suffix("e") else singular
+  stem = if root.strip_suffix("y") is some(start) { "{start}i" } else { root }
+  match question {
+    :crop_name => (:crop(stem), :crop(names.stem(name)))
+    :milk_name | :animal_name => (:herd(stem), :herd(names.stem(name)))
+    else => (:business(key), :business(names.key(name)))
+  }
 }
