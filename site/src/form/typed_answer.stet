@@ -92,3 +92,4 @@ expect read_answer(:top_up_share, " 40 %") == :number(40)
 expect read_answer(:distance, "14 miles") == :number(14)
 expect read_answer(:distance, "50.5") is none
 expect read_answer(:farm_name, "  ") is none
+expect read_answer(:distance, "1 mile") == :number(1)
