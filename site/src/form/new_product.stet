@@ -1,7 +1,7 @@
 import ../desk
 import ../place
 import ../rules/application { NameProblem, Sales, max_sales }
-import ../words { dollars }
+import ../words { dollars, read_number }
 
 pub const sales_advice = "Give the sales in whole dollars, from $1 to {dollars(max_sales)}."
 
@@ -60,12 +60,10 @@ pub view NewProduct() {
   </form>
 }
 
-// Reads "1500" or "$1,500". A comma anywhere else may be a decimal mark, so it's refused.
+// Reads "1500" or "$1,500".
 pub fn read_sales(typed: Str) -> Sales? {
   figure = typed.trim().strip_prefix("$") else typed.trim()
-  amount = try figure.replace(",", "").to_int()
-  if figure.has(',') and figure != amount.with_commas() { return none }
-  Sales.of(amount)
+  Sales.of(try read_number(figure))
 }
 
 expect read_sales(" $1,500") == 1500

@@ -5,6 +5,7 @@ import ../place
 import ../rules/names
 import ../rules/questions { Answer, Blank, Entry, Question }
 import ../rules/sharing
+import ../words { read_number }
 
 pub view TypedAnswer(blank: Blank, label: Str, given: Answer?, on.answer: Answer) {
   var typed = place.drafts.get(:answer(blank)) else as_typed(given) else ""
@@ -72,11 +73,18 @@ fn as_typed(answer: Answer?) -> Text? {
 // Returns none if the text doesn't answer the question. A number may be followed by its unit.
 fn read_answer(question: Question, typed: Str) -> Answer? {
   text = names.tidy(typed)
-  unit = if question.entry == :percent { "%" } else { "miles" }
+  unit = if question.entry == :percent {
+    "%"
+  } else if text.ends_with("s") {
+    "miles"
+  } else {
+    "mile"
+  }
+
   answer = if question.entry == :name {
     Answer.name(text)
   } else {
-    Answer.number(try (text.strip_suffix(unit) else text).trim().to_int())
+    Answer.number(try read_number((text.strip_suffix(unit) else text).trim()))
   }
 
   if question.accepts(answer) { answer } else { none }
