@@ -19,6 +19,15 @@ pub fn set_aside(answers: Answers, item: Item) -> List<Step> {
     answers.get(step.blank) == step.answer and not item.trail.reaches(step.blank)
   }
 
+  // None is missing, of those about a product, crop or herd that the trail has an answer on.
+  claim every blank, answer in answers {
+    if blank.subject is not :business(_)
+        and not item.trail.reaches(blank)
+        and item.trail.steps.any(step => step.blank.subject == blank.subject) {
+      result.has(Step { blank, answer })
+    }
+  }
+
   // No two have the same key.
   claim every later in 0..result.size {
     every earlier in 0..later { result[earlier].blank != result[later].blank }
