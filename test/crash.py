@@ -4,9 +4,9 @@ import time
 
 from helpers.chromium import new_profile, open_tab, serve_site
 
-serve_site()
+address = serve_site()
 with new_profile() as profile:
-    with open_tab(profile) as tab:
+    with open_tab(address, profile) as tab:
         # Chromium puts a page's first change on disk within seconds, and later ones once a minute.
         tab.click("Peaches")
         tab.click("No, it's all ours")
@@ -15,6 +15,6 @@ with new_profile() as profile:
         tab.click("Ours, on our farm")
         time.sleep(5)
 
-    with open_tab(profile) as tab:
+    with open_tab(address, profile) as tab:
         tab.click("3. Papers")
         tab.expect_text("we haven't finished tracing the sweet cider.")

@@ -47,9 +47,9 @@ def sheet_with(color, sheets):
             return number
 
 
-serve_site()
+address = serve_site()
 problems = []
-with new_profile() as profile, open_tab(profile) as tab:
+with new_profile() as profile, open_tab(address, profile) as tab:
     # Stet chooses the key that the application is saved under, so have the page save one.
     tab.click("A cider mill")
     key = "Object.keys(localStorage).find(key => key.endsWith('application'))"

@@ -20,9 +20,11 @@ class QuietHandler(http.server.SimpleHTTPRequestHandler):
 
 
 def serve_site():
+    """Serves the site on a free port until the script ends, and returns its address."""
     handler = functools.partial(QuietHandler, directory=os.environ["SITE"])
-    server = http.server.ThreadingHTTPServer(("127.0.0.1", int(os.environ["PORT"])), handler)
+    server = http.server.ThreadingHTTPServer(("127.0.0.1", 0), handler)
     threading.Thread(target=server.serve_forever, daemon=True).start()
+    return f"http://127.0.0.1:{server.server_port}/"
 
 
 def new_profile():
@@ -30,7 +32,7 @@ def new_profile():
 
 
 @contextlib.contextmanager
-def open_tab(profile):
+def open_tab(address, profile):
     """Starts a browser, and kills it without warning when the block ends."""
     # Chromium reads its commands from descriptor 3, and answers on 4.
     browser = subprocess.Popen(
@@ -39,15 +41,15 @@ def open_tab(profile):
          "--remote-debugging-pipe", f"--user-data-dir={profile}"],
         stdin=subprocess.PIPE, stdout=subprocess.PIPE, start_new_session=True)
     try:
-        yield Tab(browser)
+        yield Tab(browser, address)
     finally:
         os.killpg(browser.pid, signal.SIGKILL)
         browser.wait()
 
 
 class Tab:
-    def __init__(self, browser):
-        self.browser, self.unread, self.session = browser, b"", {}
+    def __init__(self, browser, address):
+        self.browser, self.address, self.unread, self.session = browser, address, b"", {}
         target = self.call("Target.createTarget", url="about:blank")
         self.session = self.call("Target.attachToTarget", flatten=True, **target)
         self.load()
@@ -82,7 +84,7 @@ class Tab:
         self.wait_for(f"document.body.textContent.includes({json.dumps(text)})")
 
     def load(self):
-        self.call("Page.navigate", url=os.environ["URL"])
+        self.call("Page.navigate", url=self.address)
         self.wait_for("document.querySelector('.headline')")
 
     def click(self, label):
