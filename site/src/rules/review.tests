@@ -71,3 +71,29 @@ test "on every route, what counts as the grower's own was asked about its land o
     expect item.standing == :approved
   }
 }
+
+test "perry from a wholesaler's pears isn't allowed, whether the mill pools it or not" {
+  var form = Application()
+  enter(edit form, "Eggs", 9_000, [
+    :choice(:grown), :choice(:from_animals), :name("hens"), :choice(:own_herd),
+  ])
+  enter(edit form, "Pears", 500, [
+    :choice(:grown), :choice(:from_crop), :name("pears"), :choice(:other_land),
+    :choice(:wholesaler),
+  ])
+  enter(edit form, "Perry", 1_000, [
+    :choice(:made), :choice(:pressed), :choice(:mill), :name("Kessler's Mill"),
+    :choice(each(:crop_apart, :crop_pooled)),
+  ])
+
+  // Whatever else is asked, the fruit is those pears, and there's nothing wrong with the mill.
+  while form.trail(3).open_blank() is some(blank) {
+    form.answer(blank, match blank.question.entry {
+      :name => :name("pears")
+      :choice => :choice(blank.question.choices()[0])
+      :miles | :percent => :number(1)
+    })
+  }
+
+  expect standings(form) == [:approved, :barred, :barred]
+}
