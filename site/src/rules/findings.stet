@@ -168,6 +168,64 @@ spec fn keeps_milk_apart(answers: Answers, product: Subject) -> Bool {
   chosen(answers, :business(names.key(name)), :milk_batch) == :milk_apart
 }
 
+pub spec fn may_be_sold(trail: Trail) -> Bool { trail.next is :end(:own | :nearby) }
+
+// Nothing that's grown or made may be sold until it has named its crop or herd.
+pub proof fn no_source_is_hidden(answers: Answers, product: Int) {
+  spec trail = follow(answers, product)
+  claim if may_be_sold(trail) {
+    any step in trail.steps {
+      step.answer == :choice(:bought) or source_named(step) is not none
+    }
+  }
+}
+
+// It may then be sold just if that crop or herd is fully traced and allowed, whoever processed it.
+pub proof fn source_decides(answers: Answers, product: Int, naming: Step, source: Subject) {
+  spec trail = follow(answers, product)
+
+  require trail.steps.has(naming) and source_named(naming) == source
+
+  claim may_be_sold(trail)
+    == if source is :crop(_) {
+      is_allowed_crop(answers, source)
+    } else {
+      is_allowed_herd(answers, source)
+    }
+}
+
+spec fn is_allowed_crop(answers: Answers, crop: Subject) -> Bool {
+  if chosen(answers, crop, :land) == :other_land { return is_bought_nearby(answers, crop) }
+  chosen(answers, crop, :land) is some(:own_land | :leased_land)
+    and ((chosen(answers, crop, :tending) == :own_work and is_allowed_top_up(answers, crop))
+      or (chosen(answers, crop, :tending) == :others_work
+        and names_nearby_farm(answers, crop, :tender_name)))
+}
+
+spec fn is_allowed_top_up(answers: Answers, crop: Subject) -> Bool {
+  share = answers.get(Blank { subject: crop, question: :top_up_share })
+  is_little_bought(answers, crop)
+    or (chosen(answers, crop, :top_up) == :some_top_up
+      and share is some(:number(1..=100))
+      and chosen(answers, crop, :top_up_seller) == :top_up_farm
+      and names_nearby_farm(answers, crop, :top_up_farm_name))
+}
+
+spec fn is_allowed_herd(answers: Answers, herd: Subject) -> Bool {
+  is_own_herd(answers, herd)
+    or (chosen(answers, herd, :herd) == :other_herd and is_bought_nearby(answers, herd))
+}
+
+spec fn is_bought_nearby(answers: Answers, source: Subject) -> Bool {
+  chosen(answers, source, :seller) == :farm and names_nearby_farm(answers, source, :farm_name)
+}
+
+spec fn names_nearby_farm(answers: Answers, source: Subject, question: Question) -> Bool {
+  name = name_given(answers, source, question) else return false
+  distance = answers.get(Blank { subject: :business(names.key(name)), question: :distance })
+  distance is some(:number(miles)) and 0 <= miles <= market.radius
+}
+
 spec fn chosen(answers: Answers, subject: Subject, question: Question) -> Choice? {
   some(:choice(choice)) = answers.get(Blank { subject, question }) else return none
   choice
