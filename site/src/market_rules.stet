@@ -10,7 +10,8 @@ pub view MarketRules() {
       </Rule>
       <Rule title="Made goods follow their crop.">
         "A mill, a kitchen or a creamery may do the work, as long as it keeps your crop or your "
-        "own herd's milk apart. A pooled batch is resale."
+        "own herd's milk apart. A pooled batch is resale. It's only allowed if your part of it is, "
+        "and the processor can name every farm in the pool, all within {market.radius} miles."
       </Rule>
       <Rule title="Resale stops at {market.resale_limit}%.">
         "That's of the stall's expected sales, counting all that's listed. Resale is on hold while "

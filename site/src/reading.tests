@@ -1,5 +1,13 @@
 // Helpers for the page tests, which read back what the page shows.
-import test_tabs { BrowserTab, css }
+import json
+import test_tabs { BrowserTab, css, open_tab }
+import ./rules/application { Application }
+
+pub fn open_with(form: Application) -> BrowserTab {
+  tab = open_tab("/")
+  tab.store(:unsent, "application", json.encode(form))
+  tab
+}
 
 // Bought in, not traced, made and grown, in that order.
 pub fn shares_shown(tab: BrowserTab) -> List<Text> { tab.texts(css(".shares dd")) }

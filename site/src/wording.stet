@@ -36,12 +36,16 @@ pub fn finding_text(item: Item) -> Text {
   match finding {
     :own => "The trail ends at the farm's own {source}."
     :nearby => "{cause} From {source}, {answer_text(last)} away."
+    :own_in_pool =>
+      "{cause} The pool's farms are nearby, and this farm's part is from its own {source}."
     :too_far => "{cause} {source} is {answer_text(last)} away, and the limit is {market.radius}."
     :untraceable => "{cause} The trail goes cold at a wholesaler."
+    :unlisted_pool =>
+      "{cause} {source} can't name every farm in the pool, all within {market.radius} miles."
   }
 }
 
-// Returns none unless this is the answer that made the product resale.
+// Returns none unless this is an answer that makes the product resale.
 fn why_resale(item: Item, step: Step) -> Text? {
   name = subject_name(item, step.blank.subject)
   match step.answer {
@@ -51,7 +55,7 @@ fn why_resale(item: Item, step: Step) -> Text? {
     :choice(:other_land) => "Someone else grew the {name}."
     :choice(:others_work) => "Another farm tends the {name}."
     :choice(:other_herd) => "Someone else owns the {name}."
-    :number(percent) if step.blank.question == :top_up_share =>
+    :number(percent) if step.blank.question == :top_up_share and percent > market.top_up_limit =>
       "The farm buys in {percent}% of its {name}."
     else => none
   }

@@ -29,8 +29,8 @@ test "a question names the product, the mill or the crop that it's about" {
 }
 
 test "a finding gives the answer that decided it, and the source" {
-  expect finding_text(traced(milled + [:choice(:crop_pooled), :number(1)]))
-    == "Pooled with other growers' crops. From Kessler's, 1 mile away."
+  expect finding_text(traced([:choice(:bought), :choice(:farm), :name("Kessler's"), :number(1)]))
+    == "Bought ready to sell. From Kessler's, 1 mile away."
   expect finding_text(traced([:choice(:bought), :choice(:farm), :name("Far Farm"), :number(80)]))
     == "Bought ready to sell. Far Farm is 80 miles away, and the limit is 50."
   expect finding_text(traced(plums + [:choice(:some_top_up), :number(10)]))
@@ -40,7 +40,17 @@ test "a finding gives the answer that decided it, and the source" {
   ) == "The farm buys in 40% of its plums. The trail goes cold at a wholesaler."
 }
 
-test "on every route, a question names its subject, and resale is put down to one answer" {
+test "a pooled product's finding tells of the pool, and then of the grower's part" {
+  pooled = milled + [:choice(:crop_pooled), :choice(:crop_pool_listed)] + plums[2..]
+  expect finding_text(traced(pooled + [:choice(:some_top_up), :number(10)]))
+    == "Pooled with other growers' crops. The pool's farms are nearby, and this farm's part is from its own plums."
+  expect finding_text(
+    traced(pooled + [:choice(:some_top_up), :number(11), :choice(:top_up_wholesaler)])
+  )
+    == "Pooled with other growers' crops. The farm buys in 11% of its plums. The trail goes cold at a wholesaler."
+}
+
+test "on every route, a question names its subject, and resale is put down to its pool or source" {
   for item in every_route() {
     var latest_name = ""
     for step in item.trail.steps {
@@ -51,7 +61,10 @@ test "on every route, a question names its subject, and resale is put down to on
 
     causes = item.trail.steps.filter_map(step => why_resale(item, step))
     if item.origin == :bought {
-      expect causes.size == 1 and finding_text(item).starts_with(causes[0])
+      has_two_causes = trail.is_pooled(item.trail.steps)
+        and item.trail.next is not :end(:own_in_pool | :unlisted_pool)
+      expect causes.size == if has_two_causes { 2 } else { 1 }
+      expect finding_text(item).starts_with(causes.join(" "))
     } else {
       expect finding_text(item) == "The trail ends at the farm's own {latest_name}."
     }

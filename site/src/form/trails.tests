@@ -28,7 +28,8 @@ test "cider from a pooled batch is resale, and gets a note" {
   tab.click("A cider mill")
   reply(tab, "Kessler's Mill")
   tab.click("No, it's pooled")
-  reply(tab, "12")
+  tab.click("Yes, it can name them")
+  reply(tab, "apples")
   expect text_of(tab, ".stamp") == "Over the limit"
   expect shares_shown(tab)[0] == "42% $20,000"
   expect tab.texts(css(".notes h3")).last() == "4 Sweet cider"

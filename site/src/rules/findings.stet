@@ -1,12 +1,13 @@
-// The market's rules on whose a product is, stated without regard to where any answer leads, and
-// the proof that trails keep them. Nothing here runs. Keep it apart from leads.stet, which it
-// checks.
-import ./leads { Lead }
+// The market's rules on whose a product is and whether it may be sold, stated without regard to
+// where any answer leads, and the proof that trails keep them. Nothing here runs. Keep it apart
+// from leads.stet, which it checks.
+import ./leads { Finding, Lead }
 import ./market
 import ./names
 import ./questions { Blank, Choice, Question, Subject }
 import ./trail {
-  Answers, Step, Trail, follow, goes_on_from, is_chain, is_trail, lead_after, lead_from,
+  Answers, Step, Trail, allowing_for_pool, follow, goes_on_from, is_chain, is_pooled, is_trail,
+  lead_after, lead_from,
 }
 
 part proofs/findings
@@ -38,7 +39,7 @@ pub proof fn own_crop_is_tended(answers: Answers, product: Int) {
   tending_comes_first(trail.steps, answers, product, trail.steps.size)
 }
 
-// Resale is only allowed if its trail names a place, and ends by putting that within the radius.
+// A source is only found nearby if the trail names it, and ends by putting it within the radius.
 pub proof fn nearby_is_named_and_near(answers: Answers, product: Int) {
   spec trail = follow(answers, product)
   claim if trail.next == :end(:nearby) {
@@ -55,6 +56,7 @@ spec fn names_business(step: Step, business: Subject) -> Bool {
 }
 
 // Two products of one crop or herd end with the same finding, or else wait on the same question.
+// All that can part them is that the source is the grower's own, and just one of them is pooled.
 pub proof fn one_source_has_one_finding(
   answers: Answers,
   first: Int,
@@ -70,6 +72,9 @@ pub proof fn one_source_has_one_finding(
   require b.steps.has(second_naming) and source_named(second_naming) == source
 
   claim a.next == b.next
+    or (is_pooled(a.steps) != is_pooled(b.steps)
+      and a.next is :end(:own | :own_in_pool)
+      and b.next is :end(:own | :own_in_pool))
 
   spec question = if source is :crop(_) { Question.land } else { Question.herd }
   spec one = Walk { trail: a, answers, product: first }
@@ -97,15 +102,19 @@ pub proof fn own_is_what_the_rules_say(answers: Answers, product: Int) {
 
 spec fn is_own(answers: Answers, product: Subject) -> Bool {
   if chosen(answers, product, :route) == :grown {
-    (chosen(answers, product, :harvest) == :from_crop and names_own_crop(answers, product))
-      or (chosen(answers, product, :harvest) == :from_animals
-        and names_own_herd(answers, product, :animal_name))
+    is_own_harvest(answers, product)
   } else {
     chosen(answers, product, :route) == :made
       and ((chosen(answers, product, :process) == :pressed and is_own_cider(answers, product))
         or (chosen(answers, product, :process) == :cooked and is_own_cooking(answers, product))
         or (chosen(answers, product, :process) == :cultured and is_own_cheese(answers, product)))
   }
+}
+
+spec fn is_own_harvest(answers: Answers, product: Subject) -> Bool {
+  (chosen(answers, product, :harvest) == :from_crop and names_own_crop(answers, product))
+    or (chosen(answers, product, :harvest) == :from_animals
+      and names_own_herd(answers, product, :animal_name))
 }
 
 spec fn is_own_cider(answers: Answers, product: Subject) -> Bool {
@@ -168,7 +177,30 @@ spec fn keeps_milk_apart(answers: Answers, product: Subject) -> Bool {
   chosen(answers, :business(names.key(name)), :milk_batch) == :milk_apart
 }
 
-pub spec fn may_be_sold(trail: Trail) -> Bool { trail.next is :end(:own | :nearby) }
+pub spec fn may_be_sold(trail: Trail) -> Bool { trail.next is :end(:own | :own_in_pool | :nearby) }
+
+// A pooled product is never the grower's own, and may only be sold if its pool's farms are named.
+pub proof fn pooled_is_never_own(answers: Answers, product: Int, pooling: Step) {
+  spec trail = follow(answers, product)
+
+  require trail.steps.has(pooling) and pooling.answer is :choice(:crop_pooled | :milk_pooled)
+
+  claim trail.next != :end(:own)
+  claim if may_be_sold(trail) {
+    any step in trail.steps {
+      step.blank.subject == pooling.blank.subject
+        and step.answer is :choice(:crop_pool_listed | :milk_pool_listed)
+    }
+  }
+
+  spec walk = Walk { trail, answers, product }
+  advance(walk, pooling.blank.subject, pooling.blank.question)
+  advance(
+    walk,
+    pooling.blank.subject,
+    if pooling.answer == :choice(:crop_pooled) { :crop_pool } else { :milk_pool },
+  )
+}
 
 // Nothing that's grown or made may be sold until it has named its crop or herd.
 pub proof fn no_source_is_hidden(answers: Answers, product: Int) {
@@ -178,6 +210,8 @@ pub proof fn no_source_is_hidden(answers: Answers, product: Int) {
       step.answer == :choice(:bought) or source_named(step) is not none
     }
   }
+
+  naming_comes_first(trail.steps, answers, product, trail.steps.size)
 }
 
 // It may then be sold just if that crop or herd is fully traced and allowed, whoever processed it.
@@ -192,14 +226,22 @@ pub proof fn source_decides(answers: Answers, product: Int, naming: Step, source
     } else {
       is_allowed_herd(answers, source)
     }
+
+  spec walk = Walk { trail, answers, product }
+  advance(walk, naming.blank.subject, naming.blank.question)
+  if source is :crop(_) { from_land(walk, source) } else { from_herd(walk, source) }
 }
 
 spec fn is_allowed_crop(answers: Answers, crop: Subject) -> Bool {
   if chosen(answers, crop, :land) == :other_land { return is_bought_nearby(answers, crop) }
   chosen(answers, crop, :land) is some(:own_land | :leased_land)
-    and ((chosen(answers, crop, :tending) == :own_work and is_allowed_top_up(answers, crop))
-      or (chosen(answers, crop, :tending) == :others_work
-        and names_nearby_farm(answers, crop, :tender_name)))
+    and is_allowed_tending(answers, crop)
+}
+
+spec fn is_allowed_tending(answers: Answers, crop: Subject) -> Bool {
+  (chosen(answers, crop, :tending) == :own_work and is_allowed_top_up(answers, crop))
+    or (chosen(answers, crop, :tending) == :others_work
+      and names_nearby_farm(answers, crop, :tender_name))
 }
 
 spec fn is_allowed_top_up(answers: Answers, crop: Subject) -> Bool {

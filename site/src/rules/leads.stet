@@ -5,10 +5,12 @@ import ./questions { Answer, Blank, Choice, Question, Subject }
 
 // What a finished trail shows about a product.
 pub type Finding =
-  | own     // It comes from the applicant's own crop or animals.
-  | nearby  // It's bought in, from a named place within the market's radius.
+  | own          // It comes from the applicant's own crop or animals.
+  | nearby       // It's bought in, from a named place within the market's radius.
+  | own_in_pool  // The applicant's own crop or milk is pooled with nearby farms', so it's resale.
   | too_far
   | untraceable
+  | unlisted_pool  // Its processor can't name every farm in the pool, all within the radius.
 
 pub type Lead = ask(Blank) | end(Finding)
 
@@ -41,10 +43,12 @@ fn after_choice(product: Subject, subject: Subject, choice: Choice) -> Lead {
     :mill => ask(product, :mill_name)
     :packer => ask(product, :packer_name)
     :other_creamery => ask(product, :creamery_name)
-    :from_crop | :own_press | :home_kitchen | :rented_kitchen | :crop_apart =>
+    :from_crop | :own_press | :home_kitchen | :rented_kitchen | :crop_apart | :crop_pool_listed =>
       ask(product, :crop_name)
-    :own_creamery | :milk_apart => ask(product, :milk_name)
-    :crop_pooled | :milk_pooled => ask(subject, :distance)
+    :own_creamery | :milk_apart | :milk_pool_listed => ask(product, :milk_name)
+    :crop_pooled => ask(subject, :crop_pool)
+    :milk_pooled => ask(subject, :milk_pool)
+    :crop_pool_unlisted | :milk_pool_unlisted => :end(:unlisted_pool)
     :own_land | :leased_land => ask(subject, :tending)
     :own_work => ask(subject, :top_up)
     :others_work => ask(subject, :tender_name)

@@ -14,6 +14,7 @@ pub table Paper       | title: Str                    | detail: Str {
   dairy_license       | "Dairy plant license"         | "For your own creamery."
   processors_license  | "Your processor's license"    | "A copy from each business that makes something for you."
   batch_record        | "Batch records"               | "Weights in and out, signed by the processor."
+  pool_list           | "List of farms in the pool"   | "From the processor, saying where each farm is."
   top_up_receipts     | "Receipts for the extra crop" | "Last season's will do."
   growers_letter      | "Letter from the other farm"  | "One from each, saying what it produces for you."
 }
@@ -65,6 +66,7 @@ fn paper_for(step: Step) -> Paper? {
     (_, :choice(:rented_kitchen)) => :kitchen_agreement
     (_, :choice(:own_creamery)) => :dairy_license
     (_, :choice(:crop_apart | :milk_apart)) => :batch_record
+    (_, :choice(:crop_pool_listed | :milk_pool_listed)) => :pool_list
     (_, :choice(:some_top_up)) => :top_up_receipts
     (:mill_name | :packer_name | :creamery_name, _) => :processors_license
     (:farm_name | :tender_name | :top_up_farm_name, _) => :growers_letter
@@ -73,7 +75,7 @@ fn paper_for(step: Step) -> Paper? {
 }
 
 // The market doesn't take these on the grower's word: that land or animals are theirs, that a batch
-// is kept apart, or anything about another business.
+// is kept apart, that a pool's farms can be named, or anything about another business.
 pub proof fn nothing_is_taken_on_trust(items: [Item], item: Item, step: Step) {
   spec question = step.blank.question
   spec is_business =
@@ -81,7 +83,7 @@ pub proof fn nothing_is_taken_on_trust(items: [Item], item: Item, step: Step) {
 
   require items.has(item) and item.standing != :barred and item.trail.steps.has(step)
   require claims_land_or_herd(step)
-    or step.answer is :choice(:crop_apart | :milk_apart)
+    or step.answer is :choice(:crop_apart | :milk_apart | :crop_pool_listed | :milk_pool_listed)
     or is_business
 
   claim any listed in to_bring(items) { listed.reasons.has(step) }

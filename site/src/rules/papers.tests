@@ -67,6 +67,7 @@ fn called_for_by(paper: Paper) -> List<Answer> {
     :dairy_license => [:choice(:own_creamery)]
     :processors_license => [:name("mill_name"), :name("packer_name"), :name("creamery_name")]
     :batch_record => [:choice(:crop_apart), :choice(:milk_apart)]
+    :pool_list => [:choice(:crop_pool_listed), :choice(:milk_pool_listed)]
     :top_up_receipts => [:choice(:some_top_up)]
     :growers_letter => [:name("farm_name"), :name("tender_name"), :name("top_up_farm_name")]
   }

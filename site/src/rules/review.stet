@@ -40,14 +40,17 @@ pub fn review(application: Application) -> Review {
   spec has_room = is_allowed(result.shares.bought + result.shares.untraced, result.shares.total())
   claim every item in result.items {
     (item.standing == :approved)
-      == (item.trail.next == :end(:own) or (item.trail.next == :end(:nearby) and has_room))
+      == (item.trail.next == :end(:own)
+        or (item.trail.next is :end(:nearby | :own_in_pool) and has_room))
   }
 
   // Whatever breaks a rule is marked with that rule, and nothing else is.
   spec is_over = not is_allowed(result.shares.bought, result.shares.total())
   claim every item in result.items {
-    (item.standing == :barred) == (item.trail.next is :end(:too_far | :untraceable))
-      and (item.standing == :over_limit) == (item.trail.next == :end(:nearby) and is_over)
+    (item.standing == :barred)
+        == (item.trail.next is :end(:too_far | :untraceable | :unlisted_pool))
+      and (item.standing == :over_limit)
+        == (item.trail.next is :end(:nearby | :own_in_pool) and is_over)
       and (item.standing == :unfinished) == (item.trail.next is :ask(_))
   }
 
@@ -69,17 +72,18 @@ fn origin_of(trail: Trail) -> Origin {
   match trail.next {
     :ask(_) => :untraced
     :end(:own) => if trail.steps.first()?.answer == :choice(:made) { :made } else { :grown }
-    :end(:nearby | :too_far | :untraceable) => :bought
+    :end(:nearby | :own_in_pool | :too_far | :untraceable | :unlisted_pool) => :bought
   }
 }
 
 table standing_of(next: Lead, resale: Resale) -> Standing {
   :ask(_)                              | _          => :unfinished
   :end(:own)                           | _          => :approved
-  :end(:nearby)                        | :within    => :approved
-  :end(:nearby)                        | :unsettled => :waiting
-  :end(:nearby)                        | :over      => :over_limit
+  :end(:nearby) or :end(:own_in_pool)  | :within    => :approved
+  :end(:nearby) or :end(:own_in_pool)  | :unsettled => :waiting
+  :end(:nearby) or :end(:own_in_pool)  | :over      => :over_limit
   :end(:too_far) or :end(:untraceable) | _          => :barred
+  :end(:unlisted_pool)                 | _          => :barred
 }
 
 fn add_up(application: Application) -> Shares {

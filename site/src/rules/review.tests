@@ -37,7 +37,10 @@ test "on every route through the form, anything that was bought counts as resale
     :choice(:bought), :choice(:crop_pooled), :choice(:milk_pooled), :choice(:other_land),
     :choice(:others_work), :choice(:other_herd), :number(11),
   ]
-  grounds_to_bar: List<Answer> = [:choice(:wholesaler), :choice(:top_up_wholesaler), :number(51)]
+  grounds_to_bar: List<Answer> = [
+    :choice(:wholesaler), :choice(:top_up_wholesaler), :number(51), :choice(:crop_pool_unlisted),
+    :choice(:milk_pool_unlisted),
+  ]
 
   var asked = Set<Question>()
   for item in every_route() {

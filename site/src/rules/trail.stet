@@ -42,7 +42,16 @@ pub fn follow(answers: Answers, product: Int) -> Trail {
     next = onward
   }
 
-  Trail { steps, next }
+  Trail { steps, next: allowing_for_pool(next, steps) }
+}
+
+// A crop's or a herd's answers are shared, so they can't know that this product was pooled.
+pub fn allowing_for_pool(next: Lead, steps: [Step]) -> Lead {
+  if next == :end(:own) and is_pooled(steps) { :end(:own_in_pool) } else { next }
+}
+
+pub fn is_pooled(steps: [Step]) -> Bool {
+  steps.any(step => step.answer is :choice(:crop_pooled | :milk_pooled))
 }
 
 spec fn questions_left(next: Lead) -> Int {
@@ -67,7 +76,8 @@ pub spec fn is_chain(steps: [Step], answers: Answers, product: Int) -> Bool {
 // A trail skips no question, and stops only at its end or where it has no usable answer.
 pub spec fn is_trail(trail: Trail, answers: Answers, product: Int) -> Bool {
   is_chain(trail.steps, answers, product)
-    and lead_after(trail.steps, trail.steps.size, product) == trail.next
+    and lead_after(trail.steps, trail.steps.size, product) is some(last)
+    and trail.next == allowing_for_pool(last, trail.steps)
     and if trail.next is :ask(blank) and answers.get(blank) is some(answer) {
       not blank.question.accepts(answer)
     }
@@ -83,7 +93,7 @@ pub proof fn goes_on_from(trail: Trail, answers: Answers, product: Int, blank: B
   require is_trail(trail, answers, product) and trail.reaches(blank)
   claim match lead_from(answers, product, blank) {
     some(:ask(next)) => trail.reaches(next)
-    some(:end(finding)) => trail.next == :end(finding)
+    some(:end(finding)) => trail.next == allowing_for_pool(:end(finding), trail.steps)
     none => trail.next == :ask(blank)
   }
 }

@@ -26,8 +26,33 @@ proof fn tending_comes_first(steps: [Step], answers: Answers, product: Int, coun
   if count > 0 { tending_comes_first(steps, answers, product, count - 1) }
 }
 
+proof fn naming_comes_first(steps: [Step], answers: Answers, product: Int, count: Int) {
+  require is_chain(steps, answers, product) and 0 <= count <= steps.size
+
+  spec next = lead_after(steps, count, product)
+  claim if next is some(:end(:own | :own_in_pool | :nearby))
+      or (next is some(:ask(blank)) and Int(blank.question) >= Int(Question.land)) {
+    any step in steps {
+      step.answer == :choice(:bought) or source_named(step) is not none
+    }
+  }
+
+  if count > 0 { naming_comes_first(steps, answers, product, count - 1) }
+}
+
+proof fn moves_down(steps: [Step], answers: Answers, product: Int, count: Int) {
+  require is_chain(steps, answers, product) and 0 <= count <= steps.size
+  claim every later in 0..count {
+    every earlier in 0..later {
+      Int(steps[earlier].blank.question) < Int(steps[later].blank.question)
+    }
+  }
+
+  if count > 0 { moves_down(steps, answers, product, count - 1) }
+}
+
 // A trail, with what it was followed from.
-spec data Walk { trail: Trail, answers: Answers, product: Int }
+data Walk { trail: Trail, answers: Answers, product: Int }
 
 spec fn Walk.is_at(self, subject: Subject, question: Question) -> Bool {
   opaque
@@ -36,11 +61,18 @@ spec fn Walk.is_at(self, subject: Subject, question: Question) -> Bool {
 
 spec fn Walk.ends_own(self) -> Bool { @trail.next == :end(:own) }
 
+// The crop or herd is the grower's own, though the product may be pooled.
+spec fn Walk.has_own_source(self) -> Bool { @ends_with(:own) }
+
+spec fn Walk.ends_with(self, finding: Finding) -> Bool {
+  @trail.next == allowing_for_pool(:end(finding), @trail.steps)
+}
+
 proof fn advance(walk: Walk, subject: Subject, question: Question) {
   require walk.is_at(subject, question)
   claim match lead_from(walk.answers, walk.product, Blank { subject, question }) {
     some(:ask(next)) => walk.is_at(next.subject, next.question)
-    some(:end(finding)) => walk.trail.next == :end(finding)
+    some(:end(finding)) => walk.ends_with(finding)
     none => walk.trail.next == :ask(Blank { subject, question })
   }
 
@@ -50,7 +82,7 @@ proof fn advance(walk: Walk, subject: Subject, question: Question) {
 proof fn never_part(one: Walk, other: Walk, subject: Subject, question: Question) {
   require identical(one.answers, other.answers) and Int(question) >= Int(Question.land)
   require one.is_at(subject, question) and other.is_at(subject, question)
-  claim one.trail.next == other.trail.next
+  claim one.trail.next == other.trail.next or (one.has_own_source() and other.has_own_source())
   decreases Question.all.size - Int(question)
 
   advance(one, subject, question)
@@ -58,6 +90,22 @@ proof fn never_part(one: Walk, other: Walk, subject: Subject, question: Question
   spec onward = lead_from(one.answers, one.product, Blank { subject, question })
   prove onward == lead_from(other.answers, other.product, Blank { subject, question })
   if onward is some(:ask(next)) { never_part(one, other, next.subject, next.question) }
+}
+
+// A trail that jumps over the questions about a pool has none.
+proof fn passes_the_pool(walk: Walk, subject: Subject, question: Question) {
+  require walk.is_at(subject, question) and Int(question) < Int(Question.crop_pool)
+  require lead_from(walk.answers, walk.product, Blank { subject, question }) is some(:ask(next))
+    and Int(next.question) > Int(Question.milk_pool)
+  claim not is_pooled(walk.trail.steps)
+
+  moves_down(walk.trail.steps, walk.answers, walk.product, walk.trail.steps.size)
+}
+
+proof fn from_pooling(walk: Walk, subject: Subject, question: Question) {
+  require walk.is_at(subject, question)
+  require chosen(walk.answers, subject, question) is some(:crop_pooled | :milk_pooled)
+  claim not walk.ends_own()
 }
 
 // Each lemma from here on says how a trail ends, once it has reached one question.
@@ -69,14 +117,28 @@ proof fn from_route(walk: Walk) {
   claim walk.ends_own() == is_own(walk.answers, product)
 
   advance(walk, product, :route)
-  if walk.is_at(product, :harvest) { advance(walk, product, :harvest) }
+  if walk.is_at(product, :harvest) { from_harvest(walk) }
   if walk.is_at(product, :process) { advance(walk, product, :process) }
   if walk.is_at(product, :press) { from_press(walk) }
   if walk.is_at(product, :kitchen) { from_kitchen(walk) }
   if walk.is_at(product, :creamery) { from_creamery(walk) }
+  if walk.is_at(product, :seller) { from_seller(walk, product) }
+}
+
+proof fn from_harvest(walk: Walk) {
+  spec product = Subject.product(walk.product)
+
+  require walk.is_at(product, :harvest)
+
+  claim walk.ends_own() == is_own_harvest(walk.answers, product)
+
+  advance(walk, product, :harvest)
+  if chosen(walk.answers, product, :harvest) is some(:from_crop | :from_animals) {
+    passes_the_pool(walk, product, :harvest)
+  }
+
   if walk.is_at(product, :crop_name) { from_crop_name(walk) }
   if walk.is_at(product, :animal_name) { from_herd_name(walk, :animal_name) }
-  if walk.is_at(product, :seller) { from_resale(walk, product, :seller) }
 }
 
 proof fn from_press(walk: Walk) {
@@ -87,7 +149,11 @@ proof fn from_press(walk: Walk) {
   claim walk.ends_own() == is_own_cider(walk.answers, product)
 
   advance(walk, product, :press)
-  if chosen(walk.answers, product, :press) == :own_press { from_crop_name(walk) }
+  if chosen(walk.answers, product, :press) == :own_press {
+    passes_the_pool(walk, product, :press)
+    from_crop_name(walk)
+  }
+
   if chosen(walk.answers, product, :press) == :mill { from_processor(walk, :mill_name) }
 }
 
@@ -99,7 +165,11 @@ proof fn from_kitchen(walk: Walk) {
   claim walk.ends_own() == is_own_cooking(walk.answers, product)
 
   advance(walk, product, :kitchen)
-  if walk.is_at(product, :crop_name) { from_crop_name(walk) }
+  if chosen(walk.answers, product, :kitchen) is some(:home_kitchen | :rented_kitchen) {
+    passes_the_pool(walk, product, :kitchen)
+    from_crop_name(walk)
+  }
+
   if chosen(walk.answers, product, :kitchen) == :packer { from_processor(walk, :packer_name) }
 }
 
@@ -116,9 +186,13 @@ proof fn from_processor(walk: Walk, question: Question) {
   if name_given(walk.answers, product, question) is some(name) {
     spec business = Subject.business(names.key(name))
     advance(walk, business, :crop_batch)
-    if chosen(walk.answers, business, :crop_batch) == :crop_apart { from_crop_name(walk) }
+    if chosen(walk.answers, business, :crop_batch) == :crop_apart {
+      passes_the_pool(walk, business, :crop_batch)
+      from_crop_name(walk)
+    }
+
     if chosen(walk.answers, business, :crop_batch) == :crop_pooled {
-      from_resale(walk, business, :distance)
+      from_pooling(walk, business, :crop_batch)
     }
   }
 }
@@ -131,7 +205,11 @@ proof fn from_creamery(walk: Walk) {
   claim walk.ends_own() == is_own_cheese(walk.answers, product)
 
   advance(walk, product, :creamery)
-  if chosen(walk.answers, product, :creamery) == :own_creamery { from_herd_name(walk, :milk_name) }
+  if chosen(walk.answers, product, :creamery) == :own_creamery {
+    passes_the_pool(walk, product, :creamery)
+    from_herd_name(walk, :milk_name)
+  }
+
   if chosen(walk.answers, product, :creamery) == :other_creamery { from_creamery_name(walk) }
 }
 
@@ -149,11 +227,12 @@ proof fn from_creamery_name(walk: Walk) {
     spec business = Subject.business(names.key(name))
     advance(walk, business, :milk_batch)
     if chosen(walk.answers, business, :milk_batch) == :milk_apart {
+      passes_the_pool(walk, business, :milk_batch)
       from_herd_name(walk, :milk_name)
     }
 
     if chosen(walk.answers, business, :milk_batch) == :milk_pooled {
-      from_resale(walk, business, :distance)
+      from_pooling(walk, business, :milk_batch)
     }
   }
 }
@@ -163,7 +242,7 @@ proof fn from_crop_name(walk: Walk) {
 
   require walk.is_at(product, :crop_name)
 
-  claim walk.ends_own() == names_own_crop(walk.answers, product)
+  claim walk.has_own_source() == names_own_crop(walk.answers, product)
 
   advance(walk, product, :crop_name)
   if name_given(walk.answers, product, :crop_name) is some(name) {
@@ -173,11 +252,12 @@ proof fn from_crop_name(walk: Walk) {
 
 proof fn from_land(walk: Walk, crop: Subject) {
   require walk.is_at(crop, :land)
-  claim walk.ends_own() == is_own_crop(walk.answers, crop)
+  claim walk.has_own_source() == is_own_crop(walk.answers, crop)
+  claim may_be_sold(walk.trail) == is_allowed_crop(walk.answers, crop)
 
   advance(walk, crop, :land)
   if chosen(walk.answers, crop, :land) == :own_land { from_tending(walk, crop) }
-  if chosen(walk.answers, crop, :land) == :other_land { from_resale(walk, crop, :seller) }
+  if chosen(walk.answers, crop, :land) == :other_land { from_seller(walk, crop) }
   if chosen(walk.answers, crop, :land) == :leased_land { from_tending(walk, crop) }
 }
 
@@ -186,20 +266,23 @@ proof fn from_tending(walk: Walk, crop: Subject) {
 
   require walk.is_at(crop, :tending)
 
-  claim walk.ends_own() == (tender == :own_work and is_little_bought(walk.answers, crop))
+  claim walk.has_own_source() == (tender == :own_work and is_little_bought(walk.answers, crop))
+  claim may_be_sold(walk.trail) == is_allowed_tending(walk.answers, crop)
 
   advance(walk, crop, :tending)
   if tender == :own_work { from_top_up(walk, crop) }
-  if tender == :others_work { from_resale(walk, crop, :tender_name) }
+  if tender == :others_work { from_farm_name(walk, crop, :tender_name) }
 }
 
 proof fn from_top_up(walk: Walk, crop: Subject) {
   require walk.is_at(crop, :top_up)
-  claim walk.ends_own() == is_little_bought(walk.answers, crop)
+  claim walk.has_own_source() == is_little_bought(walk.answers, crop)
+  claim may_be_sold(walk.trail) == is_allowed_top_up(walk.answers, crop)
 
   advance(walk, crop, :top_up)
   if chosen(walk.answers, crop, :top_up) == :some_top_up { advance(walk, crop, :top_up_share) }
-  if walk.is_at(crop, :top_up_seller) { from_resale(walk, crop, :top_up_seller) }
+  if walk.is_at(crop, :top_up_seller) { advance(walk, crop, :top_up_seller) }
+  if walk.is_at(crop, :top_up_farm_name) { from_farm_name(walk, crop, :top_up_farm_name) }
 }
 
 proof fn from_herd_name(walk: Walk, question: Question) {
@@ -208,7 +291,7 @@ proof fn from_herd_name(walk: Walk, question: Question) {
   require question is :milk_name | :animal_name
   require walk.is_at(product, question)
 
-  claim walk.ends_own() == names_own_herd(walk.answers, product, question)
+  claim walk.has_own_source() == names_own_herd(walk.answers, product, question)
 
   advance(walk, product, question)
   if name_given(walk.answers, product, question) is some(name) {
@@ -218,21 +301,30 @@ proof fn from_herd_name(walk: Walk, question: Question) {
 
 proof fn from_herd(walk: Walk, herd: Subject) {
   require walk.is_at(herd, :herd)
-  claim walk.ends_own() == is_own_herd(walk.answers, herd)
+  claim walk.has_own_source() == is_own_herd(walk.answers, herd)
+  claim may_be_sold(walk.trail) == is_allowed_herd(walk.answers, herd)
 
   advance(walk, herd, :herd)
-  if chosen(walk.answers, herd, :herd) == :other_herd { from_resale(walk, herd, :seller) }
+  if chosen(walk.answers, herd, :herd) == :other_herd { from_seller(walk, herd) }
 }
 
-proof fn from_resale(walk: Walk, subject: Subject, question: Question) {
-  require question is :top_up_seller | :seller | :tender_name | :top_up_farm_name | :farm_name
-    | :distance
+proof fn from_seller(walk: Walk, subject: Subject) {
+  require walk.is_at(subject, :seller)
+  claim not walk.ends_own() and not walk.has_own_source()
+  claim may_be_sold(walk.trail) == is_bought_nearby(walk.answers, subject)
+
+  advance(walk, subject, :seller)
+  if chosen(walk.answers, subject, :seller) == :farm { from_farm_name(walk, subject, :farm_name) }
+}
+
+proof fn from_farm_name(walk: Walk, subject: Subject, question: Question) {
+  require question is :tender_name | :top_up_farm_name | :farm_name
   require walk.is_at(subject, question)
-  claim not walk.ends_own()
-  decreases Question.all.size - Int(question)
+  claim not walk.ends_own() and not walk.has_own_source()
+  claim may_be_sold(walk.trail) == names_nearby_farm(walk.answers, subject, question)
 
   advance(walk, subject, question)
-  if lead_from(walk.answers, walk.product, Blank { subject, question }) is some(:ask(next)) {
-    from_resale(walk, next.subject, next.question)
+  if name_given(walk.answers, subject, question) is some(name) {
+    advance(walk, :business(names.key(name)), :distance)
   }
 }

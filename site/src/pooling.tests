@@ -1,0 +1,95 @@
+// Made goods that another business processes, from the questions through to the papers.
+import test_tabs { BrowserTab, css }
+import ./reading { open_with, pick, reply, shares_shown, text_of }
+import ./rules/application { Application }
+import ./rules/sample { enter }
+
+with test_tabs
+
+const pool_question =
+  "Can Kessler's Mill name every farm in the pool, all within 50 miles of the market?"
+
+fn egg_farm() -> Application {
+  var form = Application()
+  enter(edit form, "Eggs", 9_000, [
+    :choice(:grown), :choice(:from_animals), :name("hens"), :choice(:own_herd),
+  ])
+  form
+}
+
+fn on_last_step(tab: BrowserTab, selector: Str) -> List<Text> {
+  tab.click("3. Papers")
+  shown = tab.texts(css(selector))
+  tab.click("2. Trails")
+  shown
+}
+
+fn standings(tab: BrowserTab) -> List<Text> { on_last_step(tab, ".standings > *") }
+
+fn papers(tab: BrowserTab) -> List<Text> { on_last_step(tab, ".paper h3") }
+
+test "pooled perry is only allowed if its pears are, and the mill can name the pool's farms" {
+  var form = egg_farm()
+  enter(edit form, "Pears", 500, [
+    :choice(:grown), :choice(:from_crop), :name("pears"), :choice(:other_land),
+    :choice(:wholesaler),
+  ])
+  enter(edit form, "Perry", 1_000, [
+    :choice(:made), :choice(:pressed), :choice(:mill), :name("Kessler's Mill"),
+  ])
+  tab = open_with(form)
+  tab.click("No, it's pooled")
+  expect text_of(tab, "#prompt") == pool_question
+  tab.click("Yes, it can name them")
+  reply(tab, "pears")
+  expect text_of(tab, ".shared") == "Shared with the pears"
+  expect standings(tab) == ["Approved", "Eggs", "Not allowed", "Pears, Perry"]
+  expect shares_shown(tab)[0].ends_with(" $1,500")
+  expect papers(tab) == ["Animal health record"]
+
+  tab.click("Change: Whose land grew the pears?")
+  for choice in ["Land that we own", "We do", "No, it's all ours"] { tab.click(choice) }
+  expect standings(tab) == ["Approved", "Eggs, Pears, Perry"]
+  expect shares_shown(tab)[0] == "10% $1,000"
+  needed = papers(tab)
+  expect needed
+    == ["Farm map", "Animal health record", "Your processor's license", "List of farms in the pool"]
+  approved = tab.screen()
+
+  tab.click("Change: {pool_question}")
+  tab.click("No, it can't")
+  expect standings(tab) == ["Approved", "Eggs, Pears", "Not allowed", "Perry"]
+  expect text_of(tab, ".notes p")
+    == "Not allowed. Pooled with other growers' crops. Kessler's Mill can't name every farm in the pool, all within 50 miles."
+  expect papers(tab) == ["Farm map", "Animal health record"]
+
+  tab.click("Change: {pool_question}")
+  tab.click("Yes, it can name them")
+  expect papers(tab) == needed
+  expect tab.screen() == approved
+}
+
+test "pooled cheddar is unfinished until its herd is traced, and then follows that herd" {
+  var form = egg_farm()
+  enter(edit form, "Cheddar", 1_000, [
+    :choice(:made), :choice(:cultured), :choice(:other_creamery), :name("Two Rivers"),
+  ])
+  tab = open_with(form)
+  tab.click("No, it's pooled")
+  tab.click("Yes, it can name them")
+  expect tab.is_visible("Cheddar, $1,000. Not traced yet. Unfinished.")
+  reply(tab, "cows")
+  expect tab.is_visible("Cheddar, $1,000. Not traced yet. Unfinished.")
+  tab.click("Ours, on our farm")
+  expect tab.is_visible("Cheddar, $1,000. Bought in. Approved.")
+
+  tab.click("Change: Whose cows are they?")
+  tab.click("Someone else's")
+  tab.click("The farm that produced it")
+  reply(tab, "Voss Farm")
+  reply(tab, "50")
+  expect tab.is_visible("Cheddar, $1,000. Bought in. Approved.")
+  tab.click("Change: How many miles is Voss Farm from the market?")
+  reply(tab, "51")
+  expect tab.is_visible("Cheddar, $1,000. Bought in. Not allowed.")
+}
