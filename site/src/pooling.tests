@@ -93,3 +93,32 @@ test "pooled cheddar is unfinished until its herd is traced, and then follows th
   reply(tab, "51")
   expect tab.is_visible("Cheddar, $1,000. Bought in. Not allowed.")
 }
+
+test "a mill is asked about each product's batch, and each answer stays with its product" {
+  var form = Application()
+  enter(edit form, "Cider", 5_000, [
+    :choice(:made), :choice(:pressed), :choice(:mill), :name("Kessler's Mill"),
+    :choice(:crop_apart), :name("apples"), :choice(:own_land), :choice(:own_work),
+    :choice(:no_top_up),
+  ])
+  enter(edit form, "Sauce", 1_000, [
+    :choice(:made), :choice(:cooked), :choice(:packer), :name("Kessler's Mill"),
+  ])
+  tab = open_with(form)
+  expect text_of(tab, "#prompt") == "Does Kessler's Mill keep your crop apart?"
+  tab.click("No, it's pooled")
+  tab.click("Yes, it can name them")
+  reply(tab, "apples")
+  expect standings(tab) == ["Approved", "Cider, Sauce"]
+  expect shares_shown(tab) == ["17% $1,000", "0% $0", "83% $5,000", "0% $0"]
+
+  pick(tab, "Cider")
+  tab.click("Change: Which mill pressed it?")
+  reply(tab, "Dunmore Press")
+  expect text_of(tab, "#prompt") == "Does Dunmore Press keep your crop apart?"
+  expect standings(tab) == ["Unfinished", "Cider", "On hold", "Sauce"]
+
+  tab.click("Change: Which mill pressed it?")
+  reply(tab, "Kessler's Mill")
+  expect standings(tab) == ["Approved", "Cider, Sauce"]
+}
