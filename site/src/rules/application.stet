@@ -163,6 +163,19 @@ pub proof fn going_back_restores(
   trail.only_its_own_answers_count(start.answers, restored.answers, product)
 }
 
+// An answer about one product's batch never changes another product's trail.
+pub proof fn a_batch_speaks_for_one_product(
+  start: Application,
+  product: Int,
+  other: Int,
+  blank: Blank,
+  answer: Answer,
+) {
+  require product != other and start.trail(product).reaches(blank)
+  require blank.question is :crop_batch | :milk_batch | :crop_pool | :milk_pool
+  claim answered(start, blank, answer).trail(other) == start.trail(other)
+}
+
 fn answered(take application: Application, blank: Blank, answer: Answer) -> Application {
   application.answer(blank, answer)
   application
