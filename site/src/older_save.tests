@@ -41,3 +41,24 @@ test "its answers are found, though their crop, herd and farm have other keys no
   tab.click("We do")
   expect text_of(tab, ".headline") == "Every crate is traced and approved"
 }
+
+test "cider that was saved as kept apart by its mill is asked that again, and nothing else" {
+  saved = [
+    `{"farm":"","products":[{"id":1,"name":"Cider","sales":5000}],"answers":[`,
+    `[{"subject":{"product":1},"question":"route"},{"choice":"made"}],`,
+    `[{"subject":{"product":1},"question":"process"},{"choice":"pressed"}],`,
+    `[{"subject":{"product":1},"question":"press"},{"choice":"mill"}],`,
+    `[{"subject":{"product":1},"question":"mill_name"},{"name":"Kessler's Mill"}],`,
+    `[{"subject":{"business":"kessler's mill"},"question":"crop_batch"},{"choice":"crop_apart"}],`,
+    `[{"subject":{"product":1},"question":"crop_name"},{"name":"apples"}],`,
+    `[{"subject":{"crop":"apple"},"question":"land"},{"choice":"own_land"}],`,
+    `[{"subject":{"crop":"apple"},"question":"tending"},{"choice":"own_work"}],`,
+    `[{"subject":{"crop":"apple"},"question":"top_up"},{"choice":"no_top_up"}]],"next_id":2}`,
+  ]
+  tab = open_tab("/")
+  tab.store(:unsent, "application", saved.join(""))
+  tab.reload()
+  expect text_of(tab, ".stamp, #prompt") == "Unfinished | Does Kessler's Mill keep your crop apart?"
+  tab.click("Yes, ours is its own batch")
+  expect text_of(tab, ".stamp, #prompt") == "Approved"
+}

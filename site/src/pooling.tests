@@ -114,6 +114,7 @@ test "a mill is asked about each product's batch, and each answer stays with its
 
   pick(tab, "Cider")
   tab.click("Change: Which mill pressed it?")
+  expect text_of(tab, ".known") == "Already on this form: Kessler's Mill."
   reply(tab, "Dunmore Press")
   expect text_of(tab, "#prompt") == "Does Dunmore Press keep your crop apart?"
   expect standings(tab) == ["Unfinished", "Cider", "On hold", "Sauce"]

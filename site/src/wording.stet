@@ -11,7 +11,7 @@ pub fn subject_name(item: Item, subject: Subject) -> Text {
   steps = item.trail.steps
   start = steps.find_where(step => step.blank.subject == subject) else steps.size
   name = answer_text(steps[start - 1])
-  if subject is :business(_) { name } else { mid_sentence(name) }
+  if subject is :business(_) | :batch(_, _) { name } else { mid_sentence(name) }
 }
 
 pub fn prompt(item: Item, blank: Blank) -> Text {

@@ -174,6 +174,10 @@ pub proof fn a_batch_speaks_for_one_product(
   require product != other and start.trail(product).reaches(blank)
   require blank.question is :crop_batch | :milk_batch | :crop_pool | :milk_pool
   claim answered(start, blank, answer).trail(other) == start.trail(other)
+
+  trail.reaches_only_its_own_batch(start.answers, product, blank)
+  trail.reaches_only_its_own_batch(start.answers, other, blank)
+  trail.only_its_own_answers_count(start.answers, answered(start, blank, answer).answers, other)
 }
 
 fn answered(take application: Application, blank: Blank, answer: Answer) -> Application {

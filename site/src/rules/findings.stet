@@ -168,13 +168,18 @@ spec fn is_own_herd(answers: Answers, herd: Subject) -> Bool {
 }
 
 spec fn keeps_crop_apart(answers: Answers, product: Subject, question: Question) -> Bool {
-  name = name_given(answers, product, question) else return false
-  chosen(answers, :business(names.key(name)), :crop_batch) == :crop_apart
+  batch = batch_named(answers, product, question) else return false
+  chosen(answers, batch, :crop_batch) == :crop_apart
 }
 
 spec fn keeps_milk_apart(answers: Answers, product: Subject) -> Bool {
-  name = name_given(answers, product, :creamery_name) else return false
-  chosen(answers, :business(names.key(name)), :milk_batch) == :milk_apart
+  batch = batch_named(answers, product, :creamery_name) else return false
+  chosen(answers, batch, :milk_batch) == :milk_apart
+}
+
+spec fn batch_named(answers: Answers, product: Subject, question: Question) -> Subject? {
+  :product(id) = product else return none
+  Subject.batch(id, names.key(try name_given(answers, product, question)))
 }
 
 pub spec fn may_be_sold(trail: Trail) -> Bool { trail.next is :end(:own | :own_in_pool | :nearby) }

@@ -27,7 +27,7 @@ pub fn lead(product: Int, blank: Blank, answer: Answer) -> Lead? {
   if not blank.question.accepts(answer) { return none }
   match answer {
     :choice(choice) => after_choice(:product(product), blank.subject, choice)
-    :name(name) => after_name(blank.question, name)
+    :name(name) => after_name(product, blank.question, name)
     :number(number) => after_number(blank, number)
   }
 }
@@ -62,12 +62,12 @@ fn after_choice(product: Subject, subject: Subject, choice: Choice) -> Lead {
 }
 
 // What's asked next is filed under the name, so a different name never inherits the answers.
-fn after_name(question: Question, name: Str) -> Lead {
+fn after_name(product: Int, question: Question, name: Str) -> Lead {
   match question {
     :crop_name => ask(:crop(names.stem(name)), :land)
     :milk_name | :animal_name => ask(:herd(names.stem(name)), :herd)
-    :mill_name | :packer_name => ask(:business(names.key(name)), :crop_batch)
-    :creamery_name => ask(:business(names.key(name)), :milk_batch)
+    :mill_name | :packer_name => ask(:batch(product, names.key(name)), :crop_batch)
+    :creamery_name => ask(:batch(product, names.key(name)), :milk_batch)
     else => ask(:business(names.key(name)), :distance)
   }
 }

@@ -81,9 +81,14 @@ pub Choice is Json { others_work as "owners_work" }
 
 pub type Answer = choice(Choice) | name(Text) | number(Int)
 
-// What a question is about. All but a product are known by the key of a name, so every trail that
-// reaches that name finds the same answers.
-pub type Subject = product(Int) | crop(Text) | herd(Text) | business(Text)
+// What a question is about. A crop, a herd or a business is known by the key of its name, so every
+// trail that reaches that name finds the same answers. A batch is one product's, at one processor.
+pub type Subject =
+  | product(Int)
+  | batch(product: Int, processor: Text)
+  | crop(Text)
+  | herd(Text)
+  | business(Text)
 
 // A place on the form that holds one answer.
 pub data Blank { subject: Subject, question: Question }

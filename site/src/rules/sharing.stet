@@ -11,15 +11,15 @@ pub fn shared_with(items: [Item], product: Int, blank: Blank) -> List<Text> {
     .map(other => other.product.name)
 }
 
-// The answers about a product, its crop or its herd that its trail no longer reaches. Those about
-// another business are left out, since they may belong to some other product's trail.
+// The answers about a product, or its batch, crop or herd, that its trail no longer reaches. Those
+// about another business are left out, since they may belong to some other product's trail.
 pub fn set_aside(answers: Answers, item: Item) -> List<Step> {
   // Each was really typed, and none is on the trail.
   claim every step in result {
     answers.get(step.blank) == step.answer and not item.trail.reaches(step.blank)
   }
 
-  // None is missing, of those about a product, crop or herd that the trail has an answer on.
+  // None is missing, of those about a product, batch, crop or herd that the trail has an answer on.
   claim every blank, answer in answers {
     if blank.subject is not :business(_)
         and not item.trail.reaches(blank)

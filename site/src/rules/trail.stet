@@ -98,6 +98,13 @@ pub proof fn goes_on_from(trail: Trail, answers: Answers, product: Int, blank: B
   }
 }
 
+pub proof fn reaches_only_its_own_batch(answers: Answers, product: Int, blank: Blank) {
+  require blank.question is :crop_batch | :milk_batch | :crop_pool | :milk_pool
+  claim if follow(answers, product).reaches(blank) {
+    blank.subject is :batch(id, _) and id == product
+  }
+}
+
 // Answers that are off a trail make no difference to it, whatever they are. So once the answers
 // along a trail are put back, the trail is as it was, whatever else was typed in between.
 pub proof fn only_its_own_answers_count(answers: Answers, others: Answers, product: Int) {

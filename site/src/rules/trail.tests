@@ -96,3 +96,16 @@ test "irises share the answers about iris, and plumes don't take those about plu
   expect follow(answers, 2).next == :end(:untraceable)
   expect follow(answers, 4).open_blank()?.question == :land
 }
+
+test "two cheeses at one creamery are each asked about their vat, and about its farms" {
+  var answers = Answers()
+  for cheese in [1, 2] {
+    give(edit answers, cheese, [
+      :choice(:made), :choice(:cultured), :choice(:other_creamery), :name("Two Rivers"),
+    ])
+    expect follow(answers, cheese).open_blank()?.question == :milk_batch
+    give(edit answers, cheese, [:choice(:milk_pooled)])
+    expect follow(answers, cheese).open_blank()?.question == :milk_pool
+    give(edit answers, cheese, [:choice(:milk_pool_listed)])
+  }
+}

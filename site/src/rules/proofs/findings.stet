@@ -184,15 +184,15 @@ proof fn from_processor(walk: Walk, question: Question) {
 
   advance(walk, product, question)
   if name_given(walk.answers, product, question) is some(name) {
-    spec business = Subject.business(names.key(name))
-    advance(walk, business, :crop_batch)
-    if chosen(walk.answers, business, :crop_batch) == :crop_apart {
-      passes_the_pool(walk, business, :crop_batch)
+    spec batch = Subject.batch(walk.product, names.key(name))
+    advance(walk, batch, :crop_batch)
+    if chosen(walk.answers, batch, :crop_batch) == :crop_apart {
+      passes_the_pool(walk, batch, :crop_batch)
       from_crop_name(walk)
     }
 
-    if chosen(walk.answers, business, :crop_batch) == :crop_pooled {
-      from_pooling(walk, business, :crop_batch)
+    if chosen(walk.answers, batch, :crop_batch) == :crop_pooled {
+      from_pooling(walk, batch, :crop_batch)
     }
   }
 }
@@ -224,15 +224,15 @@ proof fn from_creamery_name(walk: Walk) {
 
   advance(walk, product, :creamery_name)
   if name_given(walk.answers, product, :creamery_name) is some(name) {
-    spec business = Subject.business(names.key(name))
-    advance(walk, business, :milk_batch)
-    if chosen(walk.answers, business, :milk_batch) == :milk_apart {
-      passes_the_pool(walk, business, :milk_batch)
+    spec batch = Subject.batch(walk.product, names.key(name))
+    advance(walk, batch, :milk_batch)
+    if chosen(walk.answers, batch, :milk_batch) == :milk_apart {
+      passes_the_pool(walk, batch, :milk_batch)
       from_herd_name(walk, :milk_name)
     }
 
-    if chosen(walk.answers, business, :milk_batch) == :milk_pooled {
-      from_pooling(walk, business, :milk_batch)
+    if chosen(walk.answers, batch, :milk_batch) == :milk_pooled {
+      from_pooling(walk, batch, :milk_batch)
     }
   }
 }
