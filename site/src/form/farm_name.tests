@@ -1,5 +1,5 @@
 import json
-import test_tabs { css, open_tab }
+import test_tabs { BrowserTab, css, open_tab }
 import ../reading { open_with, reply, text_of }
 import ../rules/application { Application }
 import ../rules/sample { orchard }
@@ -67,4 +67,91 @@ test "a new name asks just when it could give one farm's answers to another" {
     if not should_ask { form.farm = renaming.after }
     expect tab.stored(:unsent, "application") == json.encode(form)
   }
+}
+
+fn rename(tab: BrowserTab, name: Str) {
+  tab.click("1. Products")
+  tab.type(field, name)
+  tab.press("enter")
+}
+
+fn saved(tab: BrowserTab) -> Application? {
+  json.try_decode<Application>(try tab.stored(:unsent, "application"))
+}
+
+fn named(take form: Application, name: Str) -> Application {
+  form.farm = name
+  form
+}
+
+test "the same farm keeps everything under its new name, and another begins blank" {
+  tab = open_tab("/")
+  rename(tab, "CRABTREE HILL ORCHARD")
+  expect not tab.is_visible(question)
+
+  rename(tab, "Crabtree Hill Farm")
+  if each(true, false) { tab.click("Same farm") } else { tab.press("escape") }
+  expect saved(tab) == named(orchard(), "Crabtree Hill Farm")
+  expect text_of(tab, ".total, .sign") == "9 products, $48,000 in all | Crabtree Hill Farm"
+
+  tab.click("Remove Peaches")
+  expect tab.is_visible("Undo")
+  rename(tab, "Birch Farm")
+  expect tab.has_text(css("dialog"), "That erases the products and answers of Crabtree Hill Farm.")
+  tab.click("Another farm")
+  expect saved(tab) == named(Application(), "Birch Farm")
+  expect tab.value(field) == "Birch Farm" and tab.is_visible("Nothing is listed yet.")
+  expect not tab.is_visible("Undo")
+}
+
+test "a reload shows the old name until the question is answered" {
+  tab = open_tab("/")
+  rename(tab, "Birch Farm")
+  tab.reload()
+  expect text_of(tab, ".sign") == "Crabtree Hill Orchard"
+  tab.click("1. Products")
+  expect tab.value(field) == "Crabtree Hill Orchard"
+}
+
+test "a first name is saved letter by letter and asks nothing, but the next one asks" {
+  tab = open_with(named(orchard(), ""))
+  tab.click("1. Products")
+  for letter in ["o", "a", "k"] { tab.press_in(field, letter) }
+  expect saved(tab) == named(orchard(), "oak")
+  tab.press("enter")
+  expect not tab.is_visible(question)
+
+  tab.press("s")
+  tab.press("enter")
+  expect tab.is_visible(question)
+}
+
+test "leaving the step finishes the typing, even if the field keeps the focus" {
+  tab = open_tab("/")
+  tab.click("1. Products")
+  tab.type(field, "Birch Farm")
+  if each(true, false) { tab.click("2. Trails") } else { tab.fire_event("Trace them", "click") }
+  tab.click("Another farm")
+  expect saved(tab) == named(Application(), "Birch Farm")
+}
+
+test "the question can't rename or erase an application that another tab has begun" {
+  (first, second) = (open_tab("/"), open_tab("/"))
+  rename(first, "Birch Farm")
+  expect first.is_visible(question)
+  rename(second, "Two Goats")
+  second.click("Another farm")
+  expect not first.is_visible(question) and first.value(field) == "Two Goats"
+  expect saved(first) == named(Application(), "Two Goats")
+}
+
+test "a first name that's half typed doesn't take over a farm that another tab loads" {
+  (first, second) = (open_with(Application()), open_tab("/"))
+  first.click("1. Products")
+  first.type(field, "Bir")
+  second.click("Load the example")
+  second.click("Replace it")
+  first.type(field, "Birch Farm")
+  first.press("enter")
+  expect first.is_visible(question) and saved(first) == orchard()
 }

@@ -1,4 +1,3 @@
-.farm { width: 100%; max-width: none; font: 700 1.2rem var(--serif) }
 .products { --row-background: var(--paper); margin-inline: 0; padding-inline: 0; border-radius: 0; border-inline: 0 }
 .products :global(:is(td, th)) { height: auto; padding: 0.15rem 0.25rem }
 

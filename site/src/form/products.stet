@@ -8,6 +8,7 @@ import ../place
 import ../rules/application { Product }
 import ../rules/review { Standing }
 import ../words { dollars }
+import ./farm_name { FarmName }
 import ./new_product { NewProduct, name_advice, read_sales, sales_advice }
 import ./stamp { Stamp }
 
@@ -25,10 +26,7 @@ pub view Products() {
   live table = data_table.table(@rows, row => "{row.product.id}", @columns, is_paged: false)
 
   <div class="stack">
-    <label>
-      "Farm's name"
-      <input id="current" class="farm" value={desk.form.farm} on.input={desk.set_farm(value)}/>
-    </label>
+    <FarmName/>
     <NewProduct/>
     <data_table.Table
       table={@table}

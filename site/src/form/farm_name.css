@@ -1,0 +1,1 @@
+.farm { width: 100%; max-width: none; font: 700 1.2rem var(--serif) }
