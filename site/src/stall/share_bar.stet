@@ -34,3 +34,8 @@ fn percent_text(shares: Shares, origin: Origin) -> Text {
 
 expect percent_text(Shares { grown: 1, bought: 999 }, :grown) == "<1%"
 expect percent_text(Shares { bought: 999 }, :grown) == "0%"
+
+test "a smaller share doesn't show the larger percentage" {
+  shares = Shares { untraced: 3_310, made: 3_380, grown: 3_310 }
+  expect origins.map(origin => percent_text(shares, origin)) == ["0%", "33%", "34%", "33%"]
+}
