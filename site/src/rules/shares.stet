@@ -52,6 +52,10 @@ pub fn Shares.resale_to_drop(self) -> Int {
 // An origin's share as a whole percentage. It's the running total that's rounded, so the four add
 // up to 100. Resale comes first and is rounded up, so 20.1% is never shown as a passing 20%.
 pub fn Shares.percent(self, origin: Origin) -> Int {
+  // It's the nearest point, and a half goes up.
+  spec error = result * @total() - @dollars(origin) * 100
+  claim if @total() > 0 { -@total() < 2 * error <= @total() } else { result == 0 }
+
   before = match origin {
     :bought => 0
     :untraced => @bought
@@ -66,6 +70,11 @@ fn Shares.percent_rounded_up(self, dollars: Int) -> Int {
   claim if @total() > 0 { (result - 1) * @total() < dollars * 100 <= result * @total() }
 
   if @total() == 0 { 0 } else { (dollars * 100).ceil_div(@total()) }
+}
+
+pub proof fn smaller_never_shows_larger(shares: Shares, smaller: Origin, larger: Origin) {
+  require shares.dollars(smaller) <= shares.dollars(larger)
+  claim shares.percent(smaller) <= shares.percent(larger)
 }
 
 pub proof fn percentages_are_honest(shares: Shares) {
