@@ -12,7 +12,11 @@ test "a first visit shows the orchard's stall, and how far over the limit it is"
   ]
   expect tab.texts(css(".shares dt"))
     == ["Bought in", "Not traced yet", "Made from own crop", "Grown here"]
-  expect tab.texts(css(".shares dd")) == ["25% $12,000", "33% $15,500", "13% $6,500", "29% $14,000"]
+  expect tab.texts(css(".shares dd")) == ["25% $12,000", "32% $15,500", "14% $6,500", "29% $14,000"]
+  expect tab.has_text(
+    css("figure > small"),
+    "rounded to the nearest point, so they needn't total 100.",
+  )
 }
 
 test "each crate is shaded by its origin" {

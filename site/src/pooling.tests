@@ -44,7 +44,7 @@ test "pooled perry is only allowed if its pears are, and the mill can name the p
   reply(tab, "pears")
   expect text_of(tab, ".shared") == "Shared with the pears"
   expect standings(tab) == ["Approved", "Eggs", "Not allowed", "Pears, Perry"]
-  expect shares_shown(tab)[0].ends_with(" $1,500")
+  expect shares_shown(tab)[0] == "14% $1,500"
   expect papers(tab) == ["Animal health record"]
 
   tab.click("Change: Whose land grew the pears?")

@@ -35,7 +35,7 @@ test "dropping what the summary advises meets the limit, and a dollar less doesn
   tab.click("1. Products")
   tab.type("Sales of Sweet corn", "3001")
   tab.press("enter")
-  expect shares_shown(tab)[0] == "21% $9,001"
+  expect shares_shown(tab)[0] == "over 20% $9,001"
   expect tab.is_visible("Over the limit: trace Sweet corn")
 
   tab.type("Sales of Sweet corn", "3000")
@@ -65,7 +65,7 @@ test "a product keeps its trail when it's renamed, or removed and put back" {
   tab.type("Name of Sweet corn", "Corn")
   tab.press("enter")
   tab.click("Remove Corn")
-  expect shares_shown(tab)[0] == "15% $6,000"
+  expect shares_shown(tab)[0] == "14% $6,000"
   tab.click("Undo")
   tab.click("Over the limit: trace Corn")
   expect answers_shown(tab)[2..] == ["Dunmore Farm", "14 miles"]

@@ -118,7 +118,7 @@ test "two tabs that answer at once keep each other's answers" {
   pick(second, "Cheddar")
   first.click("No, it's all ours")
   second.click("Ours, on our farm")
-  expect shares_shown(first) == ["25% $12,000", "17% $8,000", "20% $9,500", "38% $18,500"]
+  expect shares_shown(first) == ["25% $12,000", "17% $8,000", "20% $9,500", "39% $18,500"]
   expect shares_shown(second) == shares_shown(first)
 }
 

@@ -49,52 +49,57 @@ pub fn Shares.resale_to_drop(self) -> Int {
   max(0, excess).ceil_div(100 - market.resale_limit)
 }
 
-// An origin's share as a whole percentage. It's the running total that's rounded, so the four add
-// up to 100. Resale comes first and is rounded up, so 20.1% is never shown as a passing 20%.
-pub fn Shares.percent(self, origin: Origin) -> Int {
+// An origin's share as a whole percentage. Each is rounded by itself, so they needn't total 100.
+fn Shares.percent(self, origin: Origin) -> Int {
   // It's the nearest point, and a half goes up.
   spec error = result * @total() - @dollars(origin) * 100
   claim if @total() > 0 { -@total() < 2 * error <= @total() } else { result == 0 }
 
-  before = match origin {
-    :bought => 0
-    :untraced => @bought
-    :made => @bought + @untraced
-    :grown => @bought + @untraced + @made
-  }
-
-  @percent_rounded_up(before + @dollars(origin)) - @percent_rounded_up(before)
+  if @total() == 0 { 0 } else { (@dollars(origin) * 200 + @total()) / (2 * @total()) }
 }
 
-fn Shares.percent_rounded_up(self, dollars: Int) -> Int {
-  claim if @total() > 0 { (result - 1) * @total() < dollars * 100 <= result * @total() }
+// How a share reads: as "under 1%", "14%" or "over 20%".
+pub data Reading { qualifier: Qualifier? = none, percent: Int }
+pub type Qualifier = under | over
 
-  if @total() == 0 { 0 } else { (dollars * 100).ceil_div(@total()) }
+pub fn Shares.reading(self, origin: Origin) -> Reading {
+  claim result.percent == max(@percent(origin), min(1, @dollars(origin)))
+  claim (result.qualifier == :under) == (0 < @dollars(origin) * 200 < @total())
+  claim if result.qualifier == :over { origin == :bought and result.percent == market.resale_limit }
+
+  percent = @percent(origin)
+  if percent == 0 and @dollars(origin) > 0 {
+    Reading { qualifier: :under, percent: 1 }
+  } else if origin == :bought and percent == market.resale_limit and @resale() == :over {
+    Reading { qualifier: :over, percent }
+  } else {
+    Reading { percent }
+  }
 }
 
 pub proof fn smaller_never_shows_larger(shares: Shares, smaller: Origin, larger: Origin) {
   require shares.dollars(smaller) <= shares.dollars(larger)
-  claim shares.percent(smaller) <= shares.percent(larger)
+  claim shares.reading(smaller).percent <= shares.reading(larger).percent
 }
 
+// Resale reads as above the limit exactly when it is.
 pub proof fn percentages_are_honest(shares: Shares) {
-  require shares.total() > 0
-  claim shares.percent(:grown)
-      + shares.percent(:made)
-      + shares.percent(:untraced)
-      + shares.percent(:bought)
-    == 100
-  claim (shares.percent(:bought) > market.resale_limit) == (shares.resale() == :over)
+  spec resale = shares.reading(:bought)
+  claim (resale.percent > market.resale_limit or resale.qualifier == :over)
+    == not is_allowed(shares.bought, shares.total())
 }
 
 expect Shares { grown: 800, bought: 200 }.resale() == :within
 expect Shares { grown: 800, bought: 201 }.resale() == :over
 expect Shares { grown: 799, untraced: 1, bought: 200 }.resale() == :unsettled
 expect Shares { grown: 800, bought: 300 }.resale_to_drop() == 100
-expect Shares { grown: 8000, bought: 2001 }.percent(:bought) == 21
+
+expect Shares { grown: 8000, bought: 2001 }.reading(:bought)
+  == Reading { qualifier: :over, percent: 20 }
+
 expect Shares {}.percent(:grown) == 0
 
-test "a percentage is less than a point from the truth" (
+test "a percentage is at most half a point from the truth" (
   grown: u16,
   made: u16,
   untraced: u16,
@@ -103,5 +108,5 @@ test "a percentage is less than a point from the truth" (
 ) {
   shares = Shares { grown, made, untraced, bought }
   error = shares.percent(origin) * shares.total() - shares.dollars(origin) * 100
-  expect error.abs() < max(1, shares.total())
+  expect 2 * error.abs() <= shares.total()
 }

@@ -1,6 +1,6 @@
 // The stall's sales as one bar, with the limit marked on it. Its key is also the drawing's.
 import ../rules/market
-import ../rules/shares { Origin, Shares }
+import ../rules/shares { Origin, Reading, Shares }
 import ../words { dollars }
 
 // Resale starts at the left edge, so that it can be read against the limit.
@@ -28,14 +28,27 @@ pub view ShareBar(shares: Shares) {
 }
 
 fn percent_text(shares: Shares, origin: Origin) -> Text {
-  percent = shares.percent(origin)
-  if percent == 0 and shares.dollars(origin) > 0 { "<1%" } else { "{percent}%" }
+  Reading { qualifier, percent } = shares.reading(origin)
+  if qualifier is some(word) { "{word.name} {percent}%" } else { "{percent}%" }
 }
 
-expect percent_text(Shares { grown: 1, bought: 999 }, :grown) == "<1%"
+expect percent_text(Shares { grown: 1, bought: 999 }, :grown) == "under 1%"
 expect percent_text(Shares { bought: 999 }, :grown) == "0%"
 
 test "a smaller share doesn't show the larger percentage" {
   shares = Shares { untraced: 3_310, made: 3_380, grown: 3_310 }
   expect origins.map(origin => percent_text(shares, origin)) == ["0%", "33%", "34%", "33%"]
+}
+
+test "halves go up, and rounding hides neither a small share nor a broken limit" {
+  stalls: List<(Shares, Text)> = [
+    (Shares { grown: 8_000, bought: 2_000 }, "20%, 0%, 0%, 80%"),
+    (Shares { grown: 8_000, bought: 2_001 }, "over 20%, 0%, 0%, 80%"),
+    (Shares { grown: 7_950, bought: 2_050 }, "21%, 0%, 0%, 80%"),
+    (Shares { grown: 9_990, bought: 10 }, "under 1%, 0%, 0%, 100%"),
+    (Shares { grown: 875, made: 125 }, "0%, 0%, 13%, 88%"),
+  ]
+  for (shares, expected) in stalls {
+    expect origins.map(origin => percent_text(shares, origin)).join(", ") == expected
+  }
 }
