@@ -6,7 +6,8 @@ pub view MarketRules() {
     <ol>
       <Rule title="Sell what you grow.">
         "A crop is yours if you tend it, on land that you own or lease. You may buy in up to "
-        "{market.top_up_limit}% of it. Any more, and everything from that crop is resale."
+        "{market.top_up_limit}% of it, not counting what you list separately as bought in. Any "
+        "more, and everything from that crop is resale."
       </Rule>
       <Rule title="Made goods follow their crop.">
         "A mill, a kitchen or a creamery may do the work, as long as it keeps your crop or your "

@@ -3,6 +3,10 @@ import ../reading { answers_shown, pick, reply, shares_shown, text_of }
 
 with test_tabs
 
+fn top_up_question(crop: Str) -> Text {
+  "Do you buy in any {crop} to mix with your own or to go into your made goods, apart from any listed separately as bought in?"
+}
+
 test "the cider is traced through its mill to the orchard's own apples" {
   tab = open_tab("/")
   expect tab.is_visible("$8,000 a season")
@@ -20,7 +24,7 @@ test "the cider is traced through its mill to the orchard's own apples" {
   expect shares_shown(tab) == ["25% $12,000", "16% $7,500", "30% $14,500", "29% $14,000"]
 
   tab.click("Next, trace the peaches")
-  expect text_of(tab, "#prompt") == "Do you buy in any peaches to fill out your own?"
+  expect text_of(tab, "#prompt") == top_up_question("peaches")
 }
 
 test "cider from a pooled batch is resale, and gets a note" {
@@ -126,7 +130,7 @@ test "buying in too many apples turns all that's made from them into resale" {
   tab = open_tab("/")
   pick(tab, "Apple butter")
   expect text_of(tab, ".shared") == "Shared with the apples and apple pies"
-  tab.click("Change: Do you buy in any apples to fill out your own?")
+  tab.click("Change: {top_up_question("apples")}")
   tab.click("Yes, some")
   expect tab.count(css(".crate.is-approved")) == 0
 
@@ -138,7 +142,7 @@ test "buying in too many apples turns all that's made from them into resale" {
   expect answers_shown(tab).last() == "14 miles"
   expect shares_shown(tab) == ["68% $32,500", "32% $15,500", "0% $0", "0% $0"]
 
-  tab.click("Change: Do you buy in any apples to fill out your own?")
+  tab.click("Change: {top_up_question("apples")}")
   tab.click("No, it's all ours")
   expect text_of(tab, ".set-aside s") == "40% | The farm that grew it | Dunmore Farm"
   expect tab.count(css(".crate.is-approved")) == 3

@@ -24,8 +24,8 @@ pub table Question | entry: Entry | prompt: Str {
   animal_name      | :name        | "Which animals gave the #?"
   land             | :choice      | "Whose land grew the #?"
   tending          | :choice      | "Who tends and picks the #?"
-  top_up           | :choice      | "Do you buy in any # to fill out your own?"
-  top_up_share     | :percent     | "What percentage of the # do you buy in?"
+  top_up           | :choice      | "Do you buy in any # to mix with your own or to go into your made goods, apart from any listed separately as bought in?"
+  top_up_share     | :percent     | "What percentage of the # do you buy in, apart from any listed separately?"
   top_up_seller    | :choice      | "Who sells you the extra #?"
   herd             | :choice      | "Whose # are they?"
   seller           | :choice      | "Who do you buy from?"

@@ -100,3 +100,16 @@ test "perry from a wholesaler's pears isn't allowed, whether the mill pools it o
 
   expect standings(form) == [:approved, :barred, :barred]
 }
+
+test "a grower may resell a neighbor's apples, and press only their own" {
+  var form = Application()
+  enter(edit form, "Cider", 5_000, [
+    :choice(:made), :choice(:pressed), :choice(:own_press), :name("apples"), :choice(:own_land),
+    :choice(:own_work), :choice(:no_top_up),
+  ])
+  enter(edit form, "Apples", 1_000, [
+    :choice(:bought), :choice(:farm), :name("Dunmore Farm"), :number(14),
+  ])
+  expect standings(form) == [:approved, :approved]
+  expect review(form).shares == Shares { made: 5_000, bought: 1_000 }
+}
