@@ -9,14 +9,38 @@ import zlib
 from helpers.chromium import new_profile, open_tab, serve_site
 
 
-def stall_with_notes(count):
-    """An application whose products are all bought in, so that each gets a note."""
-    products = [{"id": n, "name": f"Squash {n}", "sales": 100 * n} for n in range(1, count + 1)]
+def bought_in(product):
     trail = {"route": {"choice": "bought"}, "seller": {"choice": "farm"}, "farm_name": {"name": "Voss"}}
-    answers = [[{"subject": {"business": "voss"}, "question": "distance"}, {"number": 9}]]
+    return [({"product": product}, trail), ({"business": "voss"}, {"distance": {"number": 9}})]
+
+
+def pooled(product):
+    """The trail with the longest note: a pool, a crop that's topped up, and a farm too far away."""
+    def chosen(**choices):
+        return {question: {"choice": choice} for question, choice in choices.items()}
+
+    return [
+        ({"product": product}, chosen(route="made", process="pressed", press="mill")),
+        ({"product": product}, {"mill_name": {"name": "Kessler"}, "crop_name": {"name": "winter squash"}}),
+        ({"batch": [product, "kessler"]},
+         chosen(crop_batch="crop_pooled", crop_pool="crop_pool_listed")),
+        ({"crop": "winter squash"},
+         chosen(land="own_land", tending="own_work", top_up="some_top_up", top_up_seller="top_up_farm")),
+        ({"crop": "winter squash"}, {"top_up_share": {"number": 40}, "top_up_farm_name": {"name": "Dunmore Farm"}}),
+        ({"business": "dunmore farm"}, {"distance": {"number": 120}}),
+    ]
+
+
+def stall_with_notes(count, trail):
+    """An application whose products are all resale, so that each gets a note."""
+    products = [{"id": n, "name": f"Squash {n}", "sales": 100 * n} for n in range(1, count + 1)]
+    answers = []
     for product in products:
-        for question, answer in trail.items():
-            answers.append([{"subject": {"product": product["id"]}, "question": question}, answer])
+        for subject, given in trail(product["id"]):
+            for question, answer in given.items():
+                entry = [{"subject": subject, "question": question}, answer]
+                if entry not in answers:
+                    answers.append(entry)
     return json.dumps({"products": products, "answers": answers, "next_id": count + 1})
 
 
@@ -55,11 +79,12 @@ with new_profile() as profile, open_tab(address, profile) as tab:
     key = "Object.keys(localStorage).find(key => key.endsWith('application'))"
     tab.wait_for(key)
 
-    for notes in [1, 3, 5, 7, 9, 11, 14, 20, 30]:
-        tab.run(f"localStorage[{key}] = {json.dumps(stall_with_notes(notes))}")
+    stalls = [(n, bought_in) for n in [1, 3, 5, 7, 9, 11, 14, 20, 30]] + [(n, pooled) for n in [3, 4, 30]]
+    for notes, trail in stalls:
+        tab.run(f"localStorage[{key}] = {json.dumps(stall_with_notes(notes, trail))}")
         tab.load()
         tab.click("3. Papers")
-        tab.expect_text(f"For the squash {notes}.")
+        tab.expect_text(f"For the squash {notes}." if trail is bought_in else f"Squash {notes}Not allowed.")
         headings = tab.run(COLOR_THE_TEXT)
         for way_up in ["portrait", "landscape"]:
             pdf = tab.call("Page.printToPDF", landscape=way_up == "landscape")["data"]
