@@ -176,6 +176,8 @@ pub proof fn a_batch_speaks_for_one_product(
   claim answered(start, blank, answer).trail(other) == start.trail(other)
 
   trail.reaches_only_its_own_batch(start.answers, product, blank)
+
+  // The blank is filed under the first product, so the other's trail can't reach it.
   trail.reaches_only_its_own_batch(start.answers, other, blank)
   trail.only_its_own_answers_count(start.answers, answered(start, blank, answer).answers, other)
 }

@@ -35,8 +35,6 @@ pub proof fn own_crop_is_tended(answers: Answers, product: Int) {
       step.answer is :choice(:own_work | :own_herd | :boarded_herd)
     }
   }
-
-  tending_comes_first(trail.steps, answers, product, trail.steps.size)
 }
 
 // A source is only found nearby if the trail names it, and ends by putting it within the radius.

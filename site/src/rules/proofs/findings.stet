@@ -12,20 +12,6 @@ proof fn source_comes_first(steps: [Step], answers: Answers, product: Int, count
   if count > 0 { source_comes_first(steps, answers, product, count - 1) }
 }
 
-proof fn tending_comes_first(steps: [Step], answers: Answers, product: Int, count: Int) {
-  require is_chain(steps, answers, product) and 0 <= count <= steps.size
-
-  spec next = lead_after(steps, count, product)
-  claim if next == Lead.end(:own)
-      or (next is some(:ask(blank)) and blank.question is :top_up | :top_up_share) {
-    any step in steps {
-      step.answer is :choice(:own_work | :own_herd | :boarded_herd)
-    }
-  }
-
-  if count > 0 { tending_comes_first(steps, answers, product, count - 1) }
-}
-
 proof fn naming_comes_first(steps: [Step], answers: Answers, product: Int, count: Int) {
   require is_chain(steps, answers, product) and 0 <= count <= steps.size
 
@@ -86,7 +72,7 @@ proof fn never_part(one: Walk, other: Walk, subject: Subject, question: Question
   decreases Question.all.size - Int(question)
 
   advance(one, subject, question)
-  advance(other, subject, question)
+  advance(other, subject, question)  // Both take the same step.
   spec onward = lead_from(one.answers, one.product, Blank { subject, question })
   prove onward == lead_from(other.answers, other.product, Blank { subject, question })
   if onward is some(:ask(next)) { never_part(one, other, next.subject, next.question) }
@@ -192,7 +178,7 @@ proof fn from_processor(walk: Walk, question: Question) {
     }
 
     if chosen(walk.answers, batch, :crop_batch) == :crop_pooled {
-      from_pooling(walk, batch, :crop_batch)
+      from_pooling(walk, batch, :crop_batch)  // Whoever's crop it is, the product is resale.
     }
   }
 }
