@@ -11,7 +11,7 @@ test "a first visit shows the orchard's stall, and how far over the limit it is"
     "Resale is $12,000 of $48,000 in expected sales. Dropping $3,000 of it would meet the 20% limit.",
   ]
   expect tab.texts(css(".shares dt"))
-    == ["Bought in", "Not traced yet", "Made from own crop", "Grown here"]
+    == ["Bought in", "Not traced yet", "Made from our own", "Grown here"]
   expect tab.texts(css(".shares dd")) == ["25% $12,000", "32% $15,500", "14% $6,500", "29% $14,000"]
   expect tab.has_text(
     css("figure > small"),

@@ -20,7 +20,7 @@ test "the cider is traced through its mill to the orchard's own apples" {
 
   reply(tab, "Apple")
   expect text_of(tab, ".stamp") == "Approved"
-  expect text_of(tab, ".ruling h3") == "Made from own crop"
+  expect text_of(tab, ".ruling h3") == "Made from our own"
   expect shares_shown(tab) == ["25% $12,000", "16% $7,500", "30% $14,500", "29% $14,000"]
 
   tab.click("Next, trace the peaches")
@@ -153,8 +153,8 @@ test "a double click answers only one question" {
   tab.click("Change: How do you come by the sweet cider?")
 
   // The first click puts one of the next question's choices under the pointer.
-  tab.double_click("Made from our crop")
-  expect answers_shown(tab) == ["Made from our crop", "Cider or juice"]
+  tab.double_click("Made from what we grow or raise")
+  expect answers_shown(tab) == ["Made from what we grow or raise", "Cider or juice"]
 }
 
 test "a product and its crop can each have an answer to one question set aside" {

@@ -37,7 +37,7 @@ pub table Question | entry: Entry | prompt: Str {
 
 pub table Choice     | question: Question | label: Str                    | hint: Str {
   grown              | :route             | "Grown on our land"           | "Picked, dug or gathered, and sold as it is."
-  made               | :route             | "Made from our crop"          | "Pressed, cooked or cultured, from fruit, vegetables or milk."
+  made               | :route             | "Made from what we grow or raise"          | "Cider, jam, cheese, sausage and the like."
   bought             | :route             | "Bought in"                   | "It comes to us ready to sell."
   from_crop          | :harvest           | "A crop"                      | "Fruit, vegetables, grain or flowers."
   from_animals       | :harvest           | "Animals"                     | "Eggs, honey, meat or wool."

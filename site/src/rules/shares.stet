@@ -3,7 +3,7 @@ import ./market
 
 pub table Origin | label: Str {
   grown          | "Grown here"
-  made           | "Made from own crop"
+  made           | "Made from our own"
   untraced       | "Not traced yet"
   bought         | "Bought in"
 }
