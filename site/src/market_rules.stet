@@ -9,9 +9,9 @@ pub view MarketRules() {
         "{market.top_up_limit}% of it, not counting what you list separately as bought in. Any "
         "more, and everything from that crop is resale."
       </Rule>
-      <Rule title="Made goods follow their crop.">
-        "A mill, a kitchen or a creamery may do the work, as long as it keeps your crop or your "
-        "own herd's milk apart. A pooled batch is resale. It's only allowed if your part of it is, "
+      <Rule title="Made goods follow their source.">
+        "A mill, a creamery or any other business may do the work, as long as it keeps your "
+        "batch apart. A pooled batch is resale. It's only allowed if your part of it is, "
         "and the processor can name every farm in the pool, all within {market.radius} miles."
       </Rule>
       <Rule title="Resale stops at {market.resale_limit}%.">

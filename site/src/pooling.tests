@@ -123,3 +123,29 @@ test "a mill is asked about each product's batch, and each answer stays with its
   reply(tab, "Kessler's Mill")
   expect standings(tab) == ["Approved", "Cider, Sauce"]
 }
+
+test "sausage is something else, which a butcher or the farm makes from the farm's pigs" {
+  var form = Application()
+  enter(edit form, "Sausage", 3_000, [:choice(:made)])
+  tab = open_with(form)
+  tab.click("Something else")
+  tab.click("Another business")
+  reply(tab, "Hale's Butchery")
+  tab.click("Yes, ours is its own batch")
+  tab.click("Animals")
+  reply(tab, "pigs")
+  tab.click("Ours, on our farm")
+  expect standings(tab) == ["Approved", "Sausage"]
+  expect shares_shown(tab) == ["0% $0", "0% $0", "100% $3,000", "0% $0"]
+  expect papers(tab) == ["Animal health record", "Your processor's license", "Batch records"]
+
+  tab.click("Change: Does Hale's Butchery keep your batch apart?")
+  tab.click("No, it's pooled")
+  tab.click("No, it can't")
+  expect standings(tab) == ["Not allowed", "Sausage"]
+
+  tab.click("Change: Who makes the sausage?")
+  tab.click("We do")
+  expect standings(tab) == ["Approved", "Sausage"]
+  expect papers(tab) == ["Animal health record", "Account of how it's made"]
+}

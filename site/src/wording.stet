@@ -52,6 +52,7 @@ fn why_resale(item: Item, step: Step) -> Text? {
     :choice(:bought) => "Bought ready to sell."
     :choice(:crop_pooled) => "Pooled with other growers' crops."
     :choice(:milk_pooled) => "Pooled with other farms' milk."
+    :choice(:goods_pooled) => "Pooled with what other farms bring."
     :choice(:other_land) => "Someone else grew the {name}."
     :choice(:others_work) => "Another farm tends the {name}."
     :choice(:other_herd) => "Someone else owns the {name}."

@@ -58,7 +58,7 @@ pub view TypedAnswer(blank: Blank, label: Str, given: Answer?, on.answer: Answer
   if not @known.is_empty() {
     <small class="known">
       "Already on this form: {@known.join(", ")}."
-      if blank.question is not :mill_name | :packer_name | :creamery_name {
+      if blank.question is not :mill_name | :packer_name | :creamery_name | :maker_name {
         " Use the same name to share its answers."
       }
     </small>

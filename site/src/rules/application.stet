@@ -172,7 +172,8 @@ pub proof fn a_batch_speaks_for_one_product(
   answer: Answer,
 ) {
   require product != other and start.trail(product).reaches(blank)
-  require blank.question is :crop_batch | :milk_batch | :crop_pool | :milk_pool
+  require blank.question is :crop_batch | :milk_batch | :goods_batch | :crop_pool | :milk_pool
+    | :goods_pool
   claim answered(start, blank, answer).trail(other) == start.trail(other)
 
   trail.reaches_only_its_own_batch(start.answers, product, blank)

@@ -105,7 +105,8 @@ spec fn is_own(answers: Answers, product: Subject) -> Bool {
     chosen(answers, product, :route) == :made
       and ((chosen(answers, product, :process) == :pressed and is_own_cider(answers, product))
         or (chosen(answers, product, :process) == :cooked and is_own_cooking(answers, product))
-        or (chosen(answers, product, :process) == :cultured and is_own_cheese(answers, product)))
+        or (chosen(answers, product, :process) == :cultured and is_own_cheese(answers, product))
+        or (chosen(answers, product, :process) == :other_goods and is_own_goods(answers, product)))
   }
 }
 
@@ -135,6 +136,12 @@ spec fn is_own_cheese(answers: Answers, product: Subject) -> Bool {
     or (chosen(answers, product, :creamery) == :other_creamery
       and keeps_milk_apart(answers, product))
   is_unmixed and names_own_herd(answers, product, :milk_name)
+}
+
+spec fn is_own_goods(answers: Answers, product: Subject) -> Bool {
+  is_unmixed = chosen(answers, product, :maker) == :own_making
+    or (chosen(answers, product, :maker) == :other_maker and keeps_goods_apart(answers, product))
+  is_unmixed and is_own_harvest(answers, product)
 }
 
 spec fn names_own_crop(answers: Answers, product: Subject) -> Bool {
@@ -175,6 +182,11 @@ spec fn keeps_milk_apart(answers: Answers, product: Subject) -> Bool {
   chosen(answers, batch, :milk_batch) == :milk_apart
 }
 
+spec fn keeps_goods_apart(answers: Answers, product: Subject) -> Bool {
+  batch = batch_named(answers, product, :maker_name) else return false
+  chosen(answers, batch, :goods_batch) == :goods_apart
+}
+
 spec fn batch_named(answers: Answers, product: Subject, question: Question) -> Subject? {
   :product(id) = product else return none
   Subject.batch(id, names.key(try name_given(answers, product, question)))
@@ -186,13 +198,14 @@ pub spec fn may_be_sold(trail: Trail) -> Bool { trail.next is :end(:own | :own_i
 pub proof fn pooled_is_never_own(answers: Answers, product: Int, pooling: Step) {
   spec trail = follow(answers, product)
 
-  require trail.steps.has(pooling) and pooling.answer is :choice(:crop_pooled | :milk_pooled)
+  require trail.steps.has(pooling)
+    and pooling.answer is :choice(:crop_pooled | :milk_pooled | :goods_pooled)
 
   claim trail.next != :end(:own)
   claim if may_be_sold(trail) {
     any step in trail.steps {
       step.blank.subject == pooling.blank.subject
-        and step.answer is :choice(:crop_pool_listed | :milk_pool_listed)
+        and step.answer is :choice(:crop_pool_listed | :milk_pool_listed | :goods_pool_listed)
     }
   }
 

@@ -34,21 +34,24 @@ pub fn lead(product: Int, blank: Blank, answer: Answer) -> Lead? {
 
 fn after_choice(product: Subject, subject: Subject, choice: Choice) -> Lead {
   match choice {
-    :grown => ask(product, :harvest)
+    :grown | :own_making | :goods_apart | :goods_pool_listed => ask(product, :harvest)
     :made => ask(product, :process)
     :from_animals => ask(product, :animal_name)
     :pressed => ask(product, :press)
     :cooked => ask(product, :kitchen)
     :cultured => ask(product, :creamery)
+    :other_goods => ask(product, :maker)
     :mill => ask(product, :mill_name)
     :packer => ask(product, :packer_name)
     :other_creamery => ask(product, :creamery_name)
+    :other_maker => ask(product, :maker_name)
     :from_crop | :own_press | :home_kitchen | :rented_kitchen | :crop_apart | :crop_pool_listed =>
       ask(product, :crop_name)
     :own_creamery | :milk_apart | :milk_pool_listed => ask(product, :milk_name)
     :crop_pooled => ask(subject, :crop_pool)
     :milk_pooled => ask(subject, :milk_pool)
-    :crop_pool_unlisted | :milk_pool_unlisted => :end(:unlisted_pool)
+    :goods_pooled => ask(subject, :goods_pool)
+    :crop_pool_unlisted | :milk_pool_unlisted | :goods_pool_unlisted => :end(:unlisted_pool)
     :own_land | :leased_land => ask(subject, :tending)
     :own_work => ask(subject, :top_up)
     :others_work => ask(subject, :tender_name)
@@ -68,6 +71,7 @@ fn after_name(product: Int, question: Question, name: Str) -> Lead {
     :milk_name | :animal_name => ask(:herd(names.stem(name)), :herd)
     :mill_name | :packer_name => ask(:batch(product, names.key(name)), :crop_batch)
     :creamery_name => ask(:batch(product, names.key(name)), :milk_batch)
+    :maker_name => ask(:batch(product, names.key(name)), :goods_batch)
     else => ask(:business(names.key(name)), :distance)
   }
 }

@@ -12,6 +12,7 @@ pub table Paper       | title: Str                    | detail: Str {
   home_kitchen_permit | "Home kitchen permit"         | "One covers all that's cooked there."
   kitchen_agreement   | "Kitchen rental agreement"    | "With that kitchen's latest inspection."
   dairy_license       | "Dairy plant license"         | "For your own creamery."
+  making_account      | "Account of how it's made"    | "What goes into it, and where and how you make it."
   processors_license  | "Your processor's license"    | "A copy from each business that makes something for you."
   batch_record        | "Batch records"               | "Weights in and out, signed by the processor."
   pool_list           | "List of farms in the pool"   | "From the processor, saying where each farm is."
@@ -65,10 +66,11 @@ fn paper_for(step: Step) -> Paper? {
     (_, :choice(:home_kitchen)) => :home_kitchen_permit
     (_, :choice(:rented_kitchen)) => :kitchen_agreement
     (_, :choice(:own_creamery)) => :dairy_license
-    (_, :choice(:crop_apart | :milk_apart)) => :batch_record
-    (_, :choice(:crop_pool_listed | :milk_pool_listed)) => :pool_list
+    (_, :choice(:own_making)) => :making_account
+    (_, :choice(:crop_apart | :milk_apart | :goods_apart)) => :batch_record
+    (_, :choice(:crop_pool_listed | :milk_pool_listed | :goods_pool_listed)) => :pool_list
     (_, :choice(:some_top_up)) => :top_up_receipts
-    (:mill_name | :packer_name | :creamery_name, _) => :processors_license
+    (:mill_name | :packer_name | :creamery_name | :maker_name, _) => :processors_license
     (:farm_name | :tender_name | :top_up_farm_name, _) => :growers_letter
     else => none
   }
@@ -83,7 +85,8 @@ pub proof fn nothing_is_taken_on_trust(items: [Item], item: Item, step: Step) {
 
   require items.has(item) and item.standing != :barred and item.trail.steps.has(step)
   require claims_land_or_herd(step)
-    or step.answer is :choice(:crop_apart | :milk_apart | :crop_pool_listed | :milk_pool_listed)
+    or step.answer is :choice(:crop_apart | :milk_apart | :goods_apart)
+    or step.answer is :choice(:crop_pool_listed | :milk_pool_listed | :goods_pool_listed)
     or is_business
 
   claim any listed in to_bring(items) { listed.reasons.has(step) }

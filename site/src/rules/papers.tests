@@ -65,9 +65,14 @@ fn called_for_by(paper: Paper) -> List<Answer> {
     :home_kitchen_permit => [:choice(:home_kitchen)]
     :kitchen_agreement => [:choice(:rented_kitchen)]
     :dairy_license => [:choice(:own_creamery)]
-    :processors_license => [:name("mill_name"), :name("packer_name"), :name("creamery_name")]
-    :batch_record => [:choice(:crop_apart), :choice(:milk_apart)]
-    :pool_list => [:choice(:crop_pool_listed), :choice(:milk_pool_listed)]
+    :making_account => [:choice(:own_making)]
+    :processors_license => [
+      :name("mill_name"), :name("packer_name"), :name("creamery_name"), :name("maker_name"),
+    ]
+    :batch_record => [:choice(:crop_apart), :choice(:milk_apart), :choice(:goods_apart)]
+    :pool_list => [
+      :choice(:crop_pool_listed), :choice(:milk_pool_listed), :choice(:goods_pool_listed),
+    ]
     :top_up_receipts => [:choice(:some_top_up)]
     :growers_letter => [:name("farm_name"), :name("tender_name"), :name("top_up_farm_name")]
   }
@@ -87,9 +92,10 @@ test "every route through the form lists just its own papers, each with its answ
   }
 }
 
-test "on every route, made goods that may be sold need one license or permit" {
+test "on every route, made goods that may be sold need one license, permit or account" {
   licenses: List<Paper> = [
-    :juice_license, :home_kitchen_permit, :kitchen_agreement, :dairy_license, :processors_license,
+    :juice_license, :home_kitchen_permit, :kitchen_agreement, :dairy_license, :making_account,
+    :processors_license,
   ]
   for item in every_route().filter(item => item.standing != :barred) {
     expected = if item.trail.steps[0].answer == :choice(:made) { 1 } else { 0 }

@@ -7,18 +7,22 @@ pub type Entry = choice | name | percent | miles
 // A trail only ever moves down this table. In a prompt, # stands for the name of its subject.
 pub table Question | entry: Entry | prompt: Str {
   route            | :choice      | "How do you come by the #?"
-  harvest          | :choice      | "Is that from a crop, or from animals?"
   process          | :choice      | "What sort of product is it?"
   press            | :choice      | "Who pressed the #?"
   kitchen          | :choice      | "Whose kitchen cooked the #?"
   creamery         | :choice      | "Who made the #?"
+  maker            | :choice      | "Who makes the #?"
   mill_name        | :name        | "Which mill pressed it?"
   packer_name      | :name        | "Which co-packer cooked it?"
   creamery_name    | :name        | "Which creamery made it?"
+  maker_name       | :name        | "Which business makes it?"
   crop_batch       | :choice      | "Does # keep your crop apart?"
   milk_batch       | :choice      | "Does # keep your milk apart?"
+  goods_batch      | :choice      | "Does # keep your batch apart?"
   crop_pool        | :choice      | "Can # name every farm in the pool, all within {market.radius} miles of the market?"
   milk_pool        | :choice      | "Can # name every farm in the pool, all within {market.radius} miles of the market?"
+  goods_pool       | :choice      | "Can # name every farm in the pool, all within {market.radius} miles of the market?"
+  harvest          | :choice      | "Is that from a crop, or from animals?"
   crop_name        | :name        | "Which crop is behind the #?"
   milk_name        | :name        | "Which animals gave the milk?"
   animal_name      | :name        | "Which animals gave the #?"
@@ -35,44 +39,51 @@ pub table Question | entry: Entry | prompt: Str {
   distance         | :miles       | "How many miles is # from the market?"
 }
 
-pub table Choice     | question: Question | label: Str                    | hint: Str {
-  grown              | :route             | "Grown on our land"           | "Picked, dug or gathered, and sold as it is."
-  made               | :route             | "Made from what we grow or raise"          | "Cider, jam, cheese, sausage and the like."
-  bought             | :route             | "Bought in"                   | "It comes to us ready to sell."
-  from_crop          | :harvest           | "A crop"                      | "Fruit, vegetables, grain or flowers."
-  from_animals       | :harvest           | "Animals"                     | "Eggs, honey, meat or wool."
-  pressed            | :process           | "Cider or juice"              | "Anything that comes off a press."
-  cooked             | :process           | "Preserves or baking"         | "We follow its main farm ingredient."
-  cultured           | :process           | "Cheese or dairy"             | "Anything made from milk."
-  own_press          | :press             | "We did, on our own press"    | "The fruit never left the farm."
-  mill               | :press             | "A cider mill"                | "We haul fruit there, and bring jugs home."
-  home_kitchen       | :kitchen           | "Our home kitchen"            | "The one in the farmhouse."
-  rented_kitchen     | :kitchen           | "A commercial kitchen"        | "We do the cooking there ourselves."
-  packer             | :kitchen           | "A co-packer's"               | "Another business cooks it for us."
-  own_creamery       | :creamery          | "We did, in our own creamery" | "Our vat, and our hands."
-  other_creamery     | :creamery          | "Another creamery"            | "We send the milk out."
-  crop_apart         | :crop_batch        | "Yes, ours is its own batch"  | "What we get back is what we brought."
-  crop_pooled        | :crop_batch        | "No, it's pooled"             | "It goes in with other growers' crops."
-  milk_apart         | :milk_batch        | "Yes, ours has its own vat"   | "What we get back is what we sent."
-  milk_pooled        | :milk_batch        | "No, it's pooled"             | "It goes in with other farms' milk."
-  crop_pool_listed   | :crop_pool         | "Yes, it can name them"       | "It will list the growers, and none is too far."
-  crop_pool_unlisted | :crop_pool         | "No, it can't"                | "Some growers are unknown, or farther away."
-  milk_pool_listed   | :milk_pool         | "Yes, it can name them"       | "It will list the farms, and none is too far."
-  milk_pool_unlisted | :milk_pool         | "No, it can't"                | "Some farms are unknown, or farther away."
-  own_land           | :land              | "Land that we own"            | "It's on our deed."
-  leased_land        | :land              | "Land that we lease"          | "A field, a block or some rows of another farm."
-  other_land         | :land              | "Someone else's"              | "We buy the crop."
-  own_work           | :tending           | "We do"                       | "Our crew does the season's work."
-  others_work        | :tending           | "Another farm does"           | "Our landlord or our tenant does the season's work."
-  no_top_up          | :top_up            | "No, it's all ours"           | "When it's gone, it's gone."
-  some_top_up        | :top_up            | "Yes, some"                   | "To cover a frost, a gap or a short year."
-  top_up_farm        | :top_up_seller     | "The farm that grew it"       | "We deal with the grower."
-  top_up_wholesaler  | :top_up_seller     | "A wholesaler or an auction"  | "We can't say whose it was."
-  own_herd           | :herd              | "Ours, on our farm"           | "We own them and look after them."
-  boarded_herd       | :herd              | "Ours, boarded elsewhere"     | "We own them, and they live on another farm."
-  other_herd         | :herd              | "Someone else's"              | "We buy what they give."
-  farm               | :seller            | "The farm that produced it"   | "We deal with the farmer."
-  wholesaler         | :seller            | "A wholesaler or an auction"  | "We can't say whose it was."
+pub table Choice      | question: Question | label: Str                        | hint: Str {
+  grown               | :route             | "Grown on our land"               | "Picked, dug or gathered, and sold as it is."
+  made                | :route             | "Made from what we grow or raise" | "Cider, jam, cheese, sausage and the like."
+  bought              | :route             | "Bought in"                       | "It comes to us ready to sell."
+  from_crop           | :harvest           | "A crop"                          | "Fruit, vegetables, grain or flowers."
+  from_animals        | :harvest           | "Animals"                         | "Eggs, honey, meat or wool."
+  pressed             | :process           | "Cider or juice"                  | "Anything that comes off a press."
+  cooked              | :process           | "Preserves or baking"             | "We follow its main farm ingredient."
+  cultured            | :process           | "Cheese or dairy"                 | "Anything made from milk."
+  other_goods         | :process           | "Something else"                  | "Syrup, flour, sausage or candles."
+  own_press           | :press             | "We did, on our own press"        | "The fruit never left the farm."
+  mill                | :press             | "A cider mill"                    | "We haul fruit there, and bring jugs home."
+  home_kitchen        | :kitchen           | "Our home kitchen"                | "The one in the farmhouse."
+  rented_kitchen      | :kitchen           | "A commercial kitchen"            | "We do the cooking there ourselves."
+  packer              | :kitchen           | "A co-packer's"                   | "Another business cooks it for us."
+  own_creamery        | :creamery          | "We did, in our own creamery"     | "Our vat, and our hands."
+  other_creamery      | :creamery          | "Another creamery"                | "We send the milk out."
+  own_making          | :maker             | "We do"                           | "We make it ourselves."
+  other_maker         | :maker             | "Another business"                | "A butcher, a miller or a sugarhouse makes it for us."
+  crop_apart          | :crop_batch        | "Yes, ours is its own batch"      | "What we get back is what we brought."
+  crop_pooled         | :crop_batch        | "No, it's pooled"                 | "It goes in with other growers' crops."
+  milk_apart          | :milk_batch        | "Yes, ours has its own vat"       | "What we get back is what we sent."
+  milk_pooled         | :milk_batch        | "No, it's pooled"                 | "It goes in with other farms' milk."
+  goods_apart         | :goods_batch       | "Yes, ours is its own batch"      | "What we get back is what we brought."
+  goods_pooled        | :goods_batch       | "No, it's pooled"                 | "It goes in with what other farms bring."
+  crop_pool_listed    | :crop_pool         | "Yes, it can name them"           | "It will list the growers, and none is too far."
+  crop_pool_unlisted  | :crop_pool         | "No, it can't"                    | "Some growers are unknown, or farther away."
+  milk_pool_listed    | :milk_pool         | "Yes, it can name them"           | "It will list the farms, and none is too far."
+  milk_pool_unlisted  | :milk_pool         | "No, it can't"                    | "Some farms are unknown, or farther away."
+  goods_pool_listed   | :goods_pool        | "Yes, it can name them"           | "It will list the farms, and none is too far."
+  goods_pool_unlisted | :goods_pool        | "No, it can't"                    | "Some farms are unknown, or farther away."
+  own_land            | :land              | "Land that we own"                | "It's on our deed."
+  leased_land         | :land              | "Land that we lease"              | "A field, a block or some rows of another farm."
+  other_land          | :land              | "Someone else's"                  | "We buy the crop."
+  own_work            | :tending           | "We do"                           | "Our crew does the season's work."
+  others_work         | :tending           | "Another farm does"               | "Our landlord or our tenant does the season's work."
+  no_top_up           | :top_up            | "No, it's all ours"               | "When it's gone, it's gone."
+  some_top_up         | :top_up            | "Yes, some"                       | "To cover a frost, a gap or a short year."
+  top_up_farm         | :top_up_seller     | "The farm that grew it"           | "We deal with the grower."
+  top_up_wholesaler   | :top_up_seller     | "A wholesaler or an auction"      | "We can't say whose it was."
+  own_herd            | :herd              | "Ours, on our farm"               | "We own them and look after them."
+  boarded_herd        | :herd              | "Ours, boarded elsewhere"         | "We own them, and they live on another farm."
+  other_herd          | :herd              | "Someone else's"                  | "We buy what they give."
+  farm                | :seller            | "The farm that produced it"       | "We deal with the farmer."
+  wholesaler          | :seller            | "A wholesaler or an auction"      | "We can't say whose it was."
 }
 
 // Saved applications have these two under other names.

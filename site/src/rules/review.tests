@@ -34,12 +34,12 @@ test "resale is on hold until the open trails can't take it over the limit" {
 // This judges a trail by what the grower admitted, without knowing where any answer leads.
 test "on every route through the form, anything that was bought counts as resale" {
   signs_of_buying: List<Answer> = [
-    :choice(:bought), :choice(:crop_pooled), :choice(:milk_pooled), :choice(:other_land),
-    :choice(:others_work), :choice(:other_herd), :number(11),
+    :choice(:bought), :choice(:crop_pooled), :choice(:milk_pooled), :choice(:goods_pooled),
+    :choice(:other_land), :choice(:others_work), :choice(:other_herd), :number(11),
   ]
   grounds_to_bar: List<Answer> = [
     :choice(:wholesaler), :choice(:top_up_wholesaler), :number(51), :choice(:crop_pool_unlisted),
-    :choice(:milk_pool_unlisted),
+    :choice(:milk_pool_unlisted), :choice(:goods_pool_unlisted),
   ]
 
   var asked = Set<Question>()
@@ -64,8 +64,8 @@ test "on every route through the form, anything that was bought counts as resale
 test "on every route, what counts as the grower's own was asked about its land or its herd" {
   own = every_route().filter(item => item.origin is :grown | :made)
 
-  // Six routes reach a crop, which has four ways to be yours, and three a herd, which has two.
-  expect own.size == 6 * 4 + 3 * 2
+  // Eight routes reach a crop, which has four ways to be yours, and five a herd, which has two.
+  expect own.size == 8 * 4 + 5 * 2
   for item in own {
     said = item.trail.steps.map(step => step.answer)
     asked = item.trail.steps.map(step => step.blank.question)

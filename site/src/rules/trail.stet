@@ -51,7 +51,7 @@ pub fn allowing_for_pool(next: Lead, steps: [Step]) -> Lead {
 }
 
 pub fn is_pooled(steps: [Step]) -> Bool {
-  steps.any(step => step.answer is :choice(:crop_pooled | :milk_pooled))
+  steps.any(step => step.answer is :choice(:crop_pooled | :milk_pooled | :goods_pooled))
 }
 
 spec fn questions_left(next: Lead) -> Int {
@@ -99,7 +99,8 @@ pub proof fn goes_on_from(trail: Trail, answers: Answers, product: Int, blank: B
 }
 
 pub proof fn reaches_only_its_own_batch(answers: Answers, product: Int, blank: Blank) {
-  require blank.question is :crop_batch | :milk_batch | :crop_pool | :milk_pool
+  require blank.question is :crop_batch | :milk_batch | :goods_batch | :crop_pool | :milk_pool
+    | :goods_pool
   claim if follow(answers, product).reaches(blank) {
     blank.subject is :batch(id, _) and id == product
   }
