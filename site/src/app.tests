@@ -42,9 +42,9 @@ test "a note points to each crate that breaks a rule, and says why" {
   tab = open_tab("/")
   expect tab.texts(css(".notes h3")) == ["1 Sour cherries", "2 Maple syrup", "3 Sweet corn"]
   expect tab.texts(css(".notes p")) == [
-    "Over the limit. Another farm tends the cherries. From Voss Farm, 9 miles away.",
+    "Over the limit. Another farm tends the cherries. From Voss Farm, 9 miles away. All $3,500 is bought in.",
     "Not allowed. Bought ready to sell. The trail goes cold at a wholesaler.",
-    "Over the limit. Bought ready to sell. From Dunmore Farm, 14 miles away.",
+    "Over the limit. Bought ready to sell. From Dunmore Farm, 14 miles away. All $6,000 is bought in.",
   ]
 
   crate = tab.bounding_box("Sweet corn, $6,000. Bought in. Over the limit.")

@@ -7,7 +7,7 @@ pub view MarketRules() {
       <Rule title="Sell what you grow.">
         "A crop is yours if you tend it, on land that you own or lease. You may buy in up to "
         "{market.top_up_limit}% of it, not counting what you list separately as bought in. Any "
-        "more, and everything from that crop is resale."
+        "more, and all that you buy of it is resale, in every product that uses it."
       </Rule>
       <Rule title="Made goods follow their source.">
         "A mill, a creamery or any other business may do the work, as long as it keeps your "

@@ -1,5 +1,5 @@
 import test_tabs { open_tab }
-import ./reading { text_of }
+import ./reading { pick, shares_shown, text_of }
 import ./rules/sample { enter }
 
 with test_tabs
@@ -61,4 +61,35 @@ test "cider that was saved as kept apart by its mill is asked that again, and no
   expect text_of(tab, ".stamp, #prompt") == "Unfinished | Does Kessler's Mill keep your crop apart?"
   tab.click("Yes, ours is its own batch")
   expect text_of(tab, ".stamp, #prompt") == "Approved"
+}
+
+test "peaches that were saved as topped up are asked nothing again, and count in proportion" {
+  saved = [
+    `{"farm":"","products":[{"id":1,"name":"Apples","sales":14000},`,
+    `{"id":2,"name":"Peaches","sales":4500}],"answers":[`,
+    `[{"subject":{"product":1},"question":"route"},{"choice":"grown"}],`,
+    `[{"subject":{"product":1},"question":"harvest"},{"choice":"from_crop"}],`,
+    `[{"subject":{"product":1},"question":"crop_name"},{"name":"apples"}],`,
+    `[{"subject":{"crop":"apple"},"question":"land"},{"choice":"own_land"}],`,
+    `[{"subject":{"crop":"apple"},"question":"tending"},{"choice":"own_work"}],`,
+    `[{"subject":{"crop":"apple"},"question":"top_up"},{"choice":"no_top_up"}],`,
+    `[{"subject":{"product":2},"question":"route"},{"choice":"grown"}],`,
+    `[{"subject":{"product":2},"question":"harvest"},{"choice":"from_crop"}],`,
+    `[{"subject":{"product":2},"question":"crop_name"},{"name":"peaches"}],`,
+    `[{"subject":{"crop":"peach"},"question":"land"},{"choice":"own_land"}],`,
+    `[{"subject":{"crop":"peach"},"question":"tending"},{"choice":"own_work"}],`,
+    `[{"subject":{"crop":"peach"},"question":"top_up"},{"choice":"some_top_up"}],`,
+    `[{"subject":{"crop":"peach"},"question":"top_up_share"},{"number":15}],`,
+    `[{"subject":{"crop":"peach"},"question":"top_up_seller"},{"choice":"top_up_farm"}],`,
+    `[{"subject":{"crop":"peach"},"question":"top_up_farm_name"},{"name":"Voss Farm"}],`,
+    `[{"subject":{"business":"voss farm"},"question":"distance"},{"number":9}]],"next_id":3}`,
+  ]
+  tab = open_tab("/")
+  tab.store(:unsent, "application", saved.join(""))
+  tab.reload()
+  expect text_of(tab, ".headline") == "Every crate is traced and approved"
+  expect shares_shown(tab) == ["4% $675", "0% $0", "0% $0", "96% $17,825"]
+  pick(tab, "Peaches")
+  expect text_of(tab, ".ruling p")
+    == "The farm buys in 15% of its peaches. From Voss Farm, 9 miles away. Of its $4,500, $675 is bought in. That's resale, and the stall is within the 20% limit."
 }

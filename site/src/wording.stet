@@ -3,7 +3,7 @@ import ./rules/market
 import ./rules/questions { Blank, Subject }
 import ./rules/review { Item }
 import ./rules/trail { Step }
-import ./words { mid_sentence }
+import ./words { dollars, mid_sentence }
 
 // A subject is known by a key, so its name comes from the answer that led to it.
 pub fn subject_name(item: Item, subject: Subject) -> Text {
@@ -27,8 +27,19 @@ pub fn answer_text(step: Step) -> Text {
   }
 }
 
-// Says what a product's trail has shown.
-pub fn finding_text(item: Item) -> Text {
+// Says what tracing a product has shown, and what that counts toward the limit on resale.
+pub fn ruling_text(item: Item) -> Text {
+  (found, sales) = (finding_text(item), dollars(item.product.sales))
+  if item.bought == 0 or item.standing == :barred {
+    found
+  } else if item.origin == :bought {
+    "{found} All {sales} is bought in."
+  } else {
+    "{found} Of its {sales}, {dollars(item.bought)} is bought in."
+  }
+}
+
+fn finding_text(item: Item) -> Text {
   :end(finding) = item.trail.next else return "Its trail isn't finished."
   last = item.trail.steps.last() else panic("a trail can't end before its first answer")
   source = subject_name(item, last.blank.subject)

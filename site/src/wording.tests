@@ -60,7 +60,7 @@ test "on every route, a question names its subject, and resale is put down to it
     }
 
     causes = item.trail.steps.filter_map(step => why_resale(item, step))
-    if item.origin == :bought {
+    if item.bought > 0 {
       has_two_causes = trail.is_pooled(item.trail.steps)
         and item.trail.next is not :end(:own_in_pool | :unlisted_pool)
       expect causes.size == if has_two_causes { 2 } else { 1 }

@@ -4,13 +4,13 @@ import ../place
 import ../rules/application { Sales }
 import ../rules/market
 import ../rules/review { Item }
-import ../wording { finding_text }
+import ../wording { ruling_text }
 import ../words { dollars, mid_sentence }
 
 pub view Ruling(item: Item) {
   <div class="ruling" id={if place.asking is none { "current" } else { "ruling" }} tabindex="-1">
     <h3>{item.origin.label}</h3>
-    <p>"{finding_text(item)} {consequence(item)}"</p>
+    <p>"{ruling_text(item)} {consequence(item)}"</p>
     <div class="row">
       if place.first_unfinished is some(next) {
         <button class="primary" on.click={place.go_on()}>
@@ -42,7 +42,7 @@ view Remedies(item: Item) {
 fn consequence(item: Item) -> Text {
   limit = "the {market.resale_limit}% limit"
   match item.standing {
-    :approved if item.origin == :bought => "That's resale, and the stall is within {limit}."
+    :approved if item.bought > 0 => "That's resale, and the stall is within {limit}."
     :approved => "It doesn't count as resale."
     :waiting => "That's resale, and the unfinished trails could still take the stall over {limit}."
     :over_limit => "That's resale, and the stall is over {limit}."

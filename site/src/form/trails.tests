@@ -126,7 +126,7 @@ test "two tabs that answer at once keep each other's answers" {
   expect shares_shown(second) == shares_shown(first)
 }
 
-test "buying in too many apples turns all that's made from them into resale" {
+test "buying in too many apples turns that much of all that's made from them into resale" {
   tab = open_tab("/")
   pick(tab, "Apple butter")
   expect text_of(tab, ".shared") == "Shared with the apples and apple pies"
@@ -140,7 +140,7 @@ test "buying in too many apples turns all that's made from them into resale" {
   tab.type(css("#current"), "dun")
   tab.click(role(:option, "Dunmore Farm"))
   expect answers_shown(tab).last() == "14 miles"
-  expect shares_shown(tab) == ["68% $32,500", "32% $15,500", "0% $0", "0% $0"]
+  expect shares_shown(tab) == ["42% $20,200", "32% $15,500", "8% $3,900", "18% $8,400"]
 
   tab.click("Change: {top_up_question("apples")}")
   tab.click("No, it's all ours")

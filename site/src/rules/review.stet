@@ -1,8 +1,8 @@
 // The market's ruling on each product, and on the stall as a whole.
 import ./application { Application, Product }
-import ./leads { Lead }
 import ./questions { Blank }
 import ./shares { Origin, Resale, Shares, is_allowed }
+import ./tracing { Outcome, outcome_of }
 import ./trail { Trail }
 
 pub table Standing | label: Str {
@@ -13,7 +13,10 @@ pub table Standing | label: Str {
   barred           | "Not allowed"
 }
 
-pub data Item { product: Product, trail: Trail, origin: Origin, standing: Standing }
+// `bought` is how many of its dollars are resale, and the rest count under `origin`. That's only
+// :bought if there is no rest.
+pub data Item { product: Product, trail: Trail, bought: Size, origin: Origin, standing: Standing }
+
 pub data Review { items: List<Item>, shares: Shares }
 
 pub fn review(application: Application) -> Review {
@@ -22,13 +25,14 @@ pub fn review(application: Application) -> Review {
   claim every i, item in result.items {
     item.product == application.products[i]
       and item.trail == application.trail(item.product.id)
-      and item.origin == origin_of(item.trail)
+      and item.bought == outcome_of(item.trail).dollars_bought(item.product.sales)
   }
 
-  // Each product counts once in the shares, under its own origin.
+  // Each product counts once in the shares: its bought dollars as resale, and the rest under its
+  // origin.
   claim result.shares.total() == application.products.sum(product => product.sales)
   claim every origin: Origin {
-    result.shares.dollars(origin) == sales_from(application, application.products, origin)
+    result.shares.dollars(origin) == result.items.sum(item => item.dollars(origin))
   }
 
   // An unfinished trail is never approved, and is never credited to the grower.
@@ -61,51 +65,43 @@ pub fn review(application: Application) -> Review {
   Review { items, shares: totals }
 }
 
+spec fn Item.dollars(self, origin: Origin) -> Int {
+  (if origin == :bought { @bought } else { 0 })
+    + (if origin == @origin { @product.sales - @bought } else { 0 })
+}
+
 fn rule_on(product: Product, trail: Trail, resale: Resale) -> Item {
-  Item { product, trail, origin: origin_of(trail), standing: standing_of(trail.next, resale) }
+  (bought, origin) = divide(product, trail)
+  Item { product, trail, bought, origin, standing: standing_of(outcome_of(trail), resale) }
 }
 
-fn origin_of(trail: Trail) -> Origin {
-  // Whatever was bought counts as resale, even if the market won't allow it.
-  claim (result == :bought) == (trail.next is :end(finding) and finding != :own)
-
-  match trail.next {
-    :ask(_) => :untraced
-    :end(:own) => if trail.steps.first()?.answer == :choice(:made) { :made } else { :grown }
-    :end(:nearby | :own_in_pool | :too_far | :untraceable | :unlisted_pool) => :bought
-  }
+// Returns the dollars that are bought, and the origin of the rest.
+fn divide(product: Product, trail: Trail) -> (Size, Origin) {
+  outcome = outcome_of(trail)
+  bought = outcome.dollars_bought(product.sales)
+  if outcome == :unfinished { return (bought, :untraced) }
+  if bought == product.sales { return (bought, :bought) }
+  (bought, if trail.steps.first()?.answer == :choice(:made) { :made } else { :grown })
 }
 
-table standing_of(next: Lead, resale: Resale) -> Standing {
-  :ask(_)                              | _          => :unfinished
-  :end(:own)                           | _          => :approved
-  :end(:nearby) or :end(:own_in_pool)  | :within    => :approved
-  :end(:nearby) or :end(:own_in_pool)  | :unsettled => :waiting
-  :end(:nearby) or :end(:own_in_pool)  | :over      => :over_limit
-  :end(:too_far) or :end(:untraceable) | _          => :barred
-  :end(:unlisted_pool)                 | _          => :barred
+table standing_of(outcome: Outcome, resale: Resale) -> Standing {
+  :barred     | _          => :barred
+  :unfinished | _          => :unfinished
+  :traced(0)  | _          => :approved
+  :traced(_)  | :within    => :approved
+  :traced(_)  | :unsettled => :waiting
+  :traced(_)  | :over      => :over_limit
 }
 
 fn add_up(application: Application) -> Shares {
   var totals = Shares {}
   for product in application.products {
-    match origin_of(application.trail(product.id)) {
-      :grown => totals.grown += product.sales
-      :made => totals.made += product.sales
-      :untraced => totals.untraced += product.sales
-      :bought => totals.bought += product.sales
-    }
+    (bought, origin) = divide(product, application.trail(product.id))
+    totals.add(:bought, bought)
+    totals.add(origin, product.sales - bought)
   }
 
   totals
-}
-
-spec fn sales_from(application: Application, products: [Product], origin: Origin) -> Int {
-  products.sum(product => if origin_of(application.trail(product.id)) == origin {
-    product.sales
-  } else {
-    0
-  })
 }
 
 // An answer that no listed product's trail reaches makes no difference to any ruling or share.
@@ -128,9 +124,5 @@ pub proof fn only_current_answers_count(one: Application, other: Application) {
 
   prove every product in one.products { other.trail(product.id) == one.trail(product.id) } by {
     trail.only_its_own_answers_count(one.answers, other.answers, product.id)
-  }
-
-  prove every origin: Origin {
-    sales_from(one, one.products, origin) == sales_from(other, other.products, origin)
   }
 }

@@ -35,7 +35,7 @@ test "resale is on hold until the open trails can't take it over the limit" {
 test "on every route through the form, anything that was bought counts as resale" {
   signs_of_buying: List<Answer> = [
     :choice(:bought), :choice(:crop_pooled), :choice(:milk_pooled), :choice(:goods_pooled),
-    :choice(:other_land), :choice(:others_work), :choice(:other_herd), :number(11),
+    :choice(:other_land), :choice(:others_work), :choice(:other_herd),
   ]
   grounds_to_bar: List<Answer> = [
     :choice(:wholesaler), :choice(:top_up_wholesaler), :number(51), :choice(:crop_pool_unlisted),
@@ -45,7 +45,7 @@ test "on every route through the form, anything that was bought counts as resale
   var asked = Set<Question>()
   for item in every_route() {
     said = item.trail.steps.map(step => step.answer)
-    expected: Origin = if said.any(answer => signs_of_buying.has(answer)) {
+    expected: Origin = if said.any(answer => (signs_of_buying + grounds_to_bar).has(answer)) {
       :bought
     } else if said.has(:choice(:grown)) {
       :grown
@@ -54,6 +54,8 @@ test "on every route through the form, anything that was bought counts as resale
     }
 
     expect item.origin == expected
+    expect item.bought
+      == if expected == :bought { 100 } else if said.has(:number(11)) { 11 } else { 0 }
     expect (item.standing == :barred) == said.any(answer => grounds_to_bar.has(answer))
     for step in item.trail.steps { asked.add(step.blank.question) }
   }
@@ -62,7 +64,7 @@ test "on every route through the form, anything that was bought counts as resale
 }
 
 test "on every route, what counts as the grower's own was asked about its land or its herd" {
-  own = every_route().filter(item => item.origin is :grown | :made)
+  own = every_route().filter(item => item.bought == 0)
 
   // Eight routes reach a crop, which has four ways to be yours, and five a herd, which has two.
   expect own.size == 8 * 4 + 5 * 2
@@ -112,4 +114,31 @@ test "a grower may resell a neighbor's apples, and press only their own" {
   ])
   expect standings(form) == [:approved, :approved]
   expect review(form).shares == Shares { made: 5_000, bought: 1_000 }
+}
+
+test "a crop that's topped up by more than a tenth is bought in that proportion" {
+  var form = Application()
+  grown: List<Answer> = [:choice(:grown), :choice(:from_crop)]
+  tended: List<Answer> = [:choice(:own_land), :choice(:own_work)]
+  enter(edit form, "Apples", 14_000, grown + [:name("apples")] + tended + [:choice(:no_top_up)])
+  enter(
+    edit form,
+    "Peaches",
+    4_500,
+    grown
+      + [:name("peaches")]
+      + tended
+      + [:choice(:some_top_up), :number(15), :choice(:top_up_farm), :name("Voss Farm"), :number(9)],
+  )
+
+  share = Blank { subject: :crop("peach"), question: :top_up_share }
+  for (percent, bought) in [(10, 0), (11, 495), (100, 4_500), (15, 675)] {
+    form.answer(share, :number(percent))
+    expect review(form).shares == Shares { grown: 18_500 - bought, bought }
+    expect standings(form) == [:approved, if percent == 100 { :over_limit } else { :approved }]
+  }
+
+  form.answer(Blank { ..share, question: :top_up_seller }, :choice(:top_up_wholesaler))
+  expect review(form).shares == Shares { grown: 14_000, bought: 4_500 }
+  expect standings(form) == [:approved, :barred]
 }

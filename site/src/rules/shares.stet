@@ -26,6 +26,15 @@ pub fn Shares.dollars(self, origin: Origin) -> Int {
   }
 }
 
+pub fn Shares.add(edit self, origin: Origin, dollars: Size) {
+  match origin {
+    :grown => @grown += dollars
+    :made => @made += dollars
+    :untraced => @untraced += dollars
+    :bought => @bought += dollars
+  }
+}
+
 pub spec fn is_allowed(bought: Int, total: Int) -> Bool {
   bought * 100 <= total * market.resale_limit
 }

@@ -9,6 +9,8 @@ import ./questions { Answer, Blank, Question }
 // Everything that has been typed, whether or not a trail now reaches it.
 pub type Answers = Map<Blank, Answer>
 
+pub type Percent = Int where 0 <= it <= 100
+
 // A question alone won't do as a key, since a product and its crop can each have a seller.
 pub data Step { key blank: Blank, answer: Answer }
 
@@ -24,6 +26,16 @@ pub fn Trail.open_blank(self) -> Blank? {
 
 pub fn Trail.reaches(self, blank: Blank) -> Bool {
   @next == :ask(blank) or @steps.any(step => step.blank == blank)
+}
+
+// How much of its crop or herd a finished trail found to be bought.
+pub fn Trail.percent_bought(self) -> Percent {
+  if @next == :end(:own) { return 0 }
+  for step in @steps {
+    if step.blank.question == :top_up_share and step.answer is :number(percent) { return percent }
+  }
+
+  100
 }
 
 pub fn follow(answers: Answers, product: Int) -> Trail {

@@ -1,5 +1,5 @@
 // The notes beside the stall, and the lines from them to their crates.
-import ../wording { finding_text }
+import ../wording { ruling_text }
 import ./notes { Note }
 
 // This is drawn over the pile, whose size its percentages refer to.
@@ -27,7 +27,7 @@ pub view Margin(notes: List<Note>) {
       for note in notes key note.item.product.id {
         <li class="is-{note.item.standing.name}">
           <h3><span class="pin">{note.number}</span>" {note.item.product.name}"</h3>
-          <p><strong>"{note.item.standing.label}."</strong>" {finding_text(note.item)}"</p>
+          <p><strong>"{note.item.standing.label}."</strong>" {ruling_text(note.item)}"</p>
         </li>
       }
     </ol>
