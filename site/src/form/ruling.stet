@@ -4,6 +4,8 @@ import ../place
 import ../rules/application { Sales }
 import ../rules/market
 import ../rules/review { Item }
+import ../rules/shares { Shares }
+import ../rules/tracing
 import ../wording { ruling_text }
 import ../words { dollars, mid_sentence }
 
@@ -25,18 +27,23 @@ pub view Ruling(item: Item) {
 }
 
 view Remedies(item: Item) {
-  // This is none if even giving up the whole product wouldn't leave room.
-  live sales_that_fit = Sales.of(item.product.sales - desk.shares.resale_to_drop())
-
   // What isn't allowed has to go anyway, and cutting before it has gone would cut too much.
   live has_barred = desk.items.any(other => other.standing == :barred)
 
-  if item.standing == :over_limit and not @has_barred and @sales_that_fit is some(sales) {
+  if item.standing == :over_limit
+      and not @has_barred
+      and sales_that_fit(item, desk.shares) is some(sales) {
     <button on.click={desk.set_sales(item.product.id, sales)}>"Cut it to {dollars(sales)}"</button>
   }
   if item.standing is :over_limit | :barred {
     <button on.click={desk.remove(item.product.id)}>"Take it off the stall"</button>
   }
+}
+
+fn sales_that_fit(item: Item, stall: Shares) -> Sales? {
+  :traced(part) = tracing.outcome_of(item.trail) else return none
+  sales = item.product.sales
+  tracing.sales_that_fit(sales, part, stall.bought - item.bought, stall.total() - sales)
 }
 
 fn consequence(item: Item) -> Text {
