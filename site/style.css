@@ -47,7 +47,7 @@ h1, h2, h3, p { margin: 0 }
 
 .lede { font: 1.1rem / 1.4 var(--serif) }
 .problem { color: var(--red); font-size: 0.85rem }
-.swatch { flex: none; width: 0.9rem; height: 0.9rem; border: 1px solid var(--ink) }
+.swatch { position: relative; isolation: isolate; flex: none; width: 0.9rem; height: 0.9rem; border: 1px solid var(--ink) }
 .swatch.shade-untraced { border-style: dashed }
 
 /* Each origin has a texture as well as a color, so that the diagram survives a photocopier. */

@@ -91,5 +91,5 @@ test "peaches that were saved as topped up are asked nothing again, and count in
   expect shares_shown(tab) == ["4% $675", "0% $0", "0% $0", "96% $17,825"]
   pick(tab, "Peaches")
   expect text_of(tab, ".ruling p")
-    == "The farm buys in 15% of its peaches. From Voss Farm, 9 miles away. Of its $4,500, $675 is bought in. That's resale, and the stall is within the 20% limit."
+    == "The farm buys in 15% of its peaches. From Voss Farm, 9 miles away. $675 of its $4,500 is bought in. That's resale, and the stall is within the 20% limit."
 }

@@ -2,7 +2,7 @@
 import json
 import test_tabs { BrowserTab, css, open_tab }
 import ./printer { Printer }
-import ./reading { shares_shown, text_of }
+import ./reading { open_with, shares_shown, text_of }
 import ./rules/application { Application }
 import ./rules/sample { enter }
 
@@ -106,4 +106,19 @@ test "a long list with long names fits the sheet, above the stall" {
   reasons = tab.bounding_boxes(css(".reason"))
   expect reasons.size == 30
   expect reasons.all(reason => reason.y + reason.height <= list.y + list.height)
+}
+
+test "a product that's partly bought has one crate, shaded in proportion, on paper too" {
+  var form = Application()
+  enter(edit form, "Peaches", 4_500, [
+    :choice(:grown), :choice(:from_crop), :name("peaches"), :choice(:own_land), :choice(:own_work),
+    :choice(:some_top_up), :number(15), :choice(:top_up_farm), :name("Voss Farm"), :number(9),
+  ])
+  tab = open_with(form)
+  if each(true, false) { print(tab) }
+
+  crate = tab.bounding_box("Peaches, $4,500. Grown here, with $675 bought in. Approved.")
+  bought = tab.bounding_box(css(".crate.shade-grown .shade-bought"))
+  expect (bought.width * bought.height / (crate.width * crate.height) - 0.15).abs() < 0.002
+  expect tab.count(css(".crate")) == 1
 }

@@ -27,6 +27,11 @@ pub fn answer_text(step: Step) -> Text {
   }
 }
 
+pub fn origin_text(item: Item) -> Text {
+  if not item.is_partly_bought() { return item.origin.label }
+  "{item.origin.label}, with {dollars(item.bought)} bought in"
+}
+
 // Says what tracing a product has shown, and what that counts toward the limit on resale.
 pub fn ruling_text(item: Item) -> Text {
   (found, sales) = (finding_text(item), dollars(item.product.sales))
@@ -35,7 +40,7 @@ pub fn ruling_text(item: Item) -> Text {
   } else if item.origin == :bought {
     "{found} All {sales} is bought in."
   } else {
-    "{found} Of its {sales}, {dollars(item.bought)} is bought in."
+    "{found} {dollars(item.bought)} of its {sales} is bought in."
   }
 }
 

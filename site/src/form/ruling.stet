@@ -6,12 +6,12 @@ import ../rules/market
 import ../rules/review { Item }
 import ../rules/shares { Shares }
 import ../rules/tracing
-import ../wording { ruling_text }
+import ../wording { origin_text, ruling_text }
 import ../words { dollars, mid_sentence }
 
 pub view Ruling(item: Item) {
   <div class="ruling" id={if place.asking is none { "current" } else { "ruling" }} tabindex="-1">
-    <h3>{item.origin.label}</h3>
+    <h3>{origin_text(item)}</h3>
     <p>"{ruling_text(item)} {consequence(item)}"</p>
     <div class="row">
       if place.first_unfinished is some(next) {

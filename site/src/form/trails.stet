@@ -1,6 +1,7 @@
 // The interview: one product at a time, with its answers so far and its next question.
 import icons { Icon }
 import widgets/tabs
+import ../bought_part { BoughtPart }
 import ../desk
 import ../place
 import ../rules/questions { Blank }
@@ -30,7 +31,7 @@ pub view Trails() {
   >
     view label(id) {
       listed = desk.items.first_where(it => it.product.id == id) else return
-      <span class="swatch shade-{listed.origin.name}"></span>
+      <span class="swatch shade-{listed.origin.name}"><BoughtPart item={listed}/></span>
       {listed.product.name}
     }
   </tabs.Tabs>

@@ -19,6 +19,8 @@ pub data Item { product: Product, trail: Trail, bought: Size, origin: Origin, st
 
 pub data Review { items: List<Item>, shares: Shares }
 
+pub fn Item.is_partly_bought(self) -> Bool { 0 < @bought < @product.sales }
+
 pub fn review(application: Application) -> Review {
   // Each product is ruled on once, by its own trail.
   claim result.items.size == application.products.size

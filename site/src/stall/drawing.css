@@ -63,7 +63,7 @@
   min-height: 0;
   padding: 0;
   border-radius: 0;
-  box-shadow: inset 0 0 0 1.5px var(--paper);
+  isolation: isolate;
   container-type: size;
 }
 
@@ -76,6 +76,7 @@
   position: absolute;
   inset: 1.5px;
   border: 1.5px solid var(--edge);
+  box-shadow: 0 0 0 1.5px var(--paper);
   background:
     var(--nails) left top / var(--batten) 24px no-repeat round,
     var(--nails) right top / var(--batten) 24px no-repeat round,

@@ -1,6 +1,8 @@
 // Draws the stall: an awning, the pile of crates, and a table with the farm's name on it.
+import ../bought_part { BoughtPart }
 import ../desk
 import ../place
+import ../wording { origin_text }
 import ../words { dollars }
 import ./crates { Crate, stack }
 import ./margin { Margin, Pointers }
@@ -30,7 +32,7 @@ pub view Drawing() {
 view CrateFront(crate: Crate) {
   live item = crate.item
   live sales = dollars(@item.product.sales)
-  live description = "{@item.product.name}, {@sales}. {@item.origin.label}. {@item.standing.label}."
+  live description = "{@item.product.name}, {@sales}. {origin_text(@item)}. {@item.standing.label}."
 
   <button
     class="plain crate shade-{@item.origin.name} is-{@item.standing.name}"
@@ -43,6 +45,7 @@ view CrateFront(crate: Crate) {
     aria-current={place.stage == :trails and place.item?.product.id == @item.product.id}
     on.click={place.go_to(@item.product.id)}
   >
+    <BoughtPart item={@item}/>
     <span class="label"><b>{@item.product.name}</b> <span class="sales">{@sales}</span></span>
   </button>
 }

@@ -13,8 +13,8 @@ pub view StallFigure() {
     <Drawing/>
     <ShareBar shares={desk.shares}/>
     <small>
-      "A crate's area is its expected sales. Each share is rounded to the nearest point, so they "
-      "needn't total 100. Source: the grower."
+      "A crate's area is its expected sales, and it's shaded in proportion. Each share is rounded "
+      "to the nearest point, so they needn't total 100. Source: the grower."
     </small>
   </figure>
 }

@@ -1,0 +1,1 @@
+.bought-part { position: absolute; inset: 0 0 auto; z-index: -1 }
