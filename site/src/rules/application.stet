@@ -1,7 +1,8 @@
 // One farm's application: what it means to sell, and everything that it has answered.
 import json { Json }
+import ./blend { Blend, Source }
 import ./names
-import ./questions { Answer, Blank }
+import ./questions { Answer, Blank, Subject }
 import ./trail { Answers, Trail }
 
 pub const max_sales = 1_000_000
@@ -9,7 +10,7 @@ pub const max_sales = 1_000_000
 // A product's expected sales for the season, in whole dollars.
 pub type Sales = Int where 1 <= it <= max_sales
 
-pub data Product { key id: Int, name: Text, sales: Sales }
+pub data Product { key id: Int, name: Text, sales: Sales, blend: Blend = Blend() }
 pub type NameProblem = blank | taken
 
 pub type Application {
@@ -88,6 +89,25 @@ pub fn Application.set_sales(edit self, id: Int, sales: Sales) {
   @products[position].sales = sales
 }
 
+pub fn Application.put_source(edit self, id: Int, source: Source, replacing: Subject? = none) {
+  claim differ_only_in_blend(old @products, @products, id)
+  claim if fails { @products == old @products }
+  claim identical(self, Application { ..old self, products: @products })
+
+  position = @position_of(id) else return
+  first = @trail(id).first_source()?.subject()
+  @products[position].blend.put(source, replacing, first)
+}
+
+// The answers about its crop or herd stay.
+pub fn Application.remove_source(edit self, id: Int, subject: Subject) {
+  claim differ_only_in_blend(old @products, @products, id)
+  claim identical(self, Application { ..old self, products: @products })
+
+  position = @position_of(id) else return
+  @products[position].blend.remove(subject)
+}
+
 // The product's answers stay, so that `put_back` brings its trail back with it.
 pub fn Application.remove(edit self, id: Int) -> Product? {
   claim match result {
@@ -125,6 +145,13 @@ spec fn lists(products: [Product], id: Int) -> Bool {
 // Whether `longer` is `shorter` with just this product put in somewhere.
 spec fn is_inserted(product: Product, shorter: [Product], longer: [Product]) -> Bool {
   any at in 0..=shorter.size { longer == shorter[..at] + [product] + shorter[at..] }
+}
+
+spec fn differ_only_in_blend(before: [Product], after: [Product], id: Int) -> Bool {
+  after.size == before.size and every i, product in before {
+    after[i]
+      == if product.id == id { Product { ..product, blend: after[i].blend } } else { product }
+  }
 }
 
 spec fn is_free_name(products: [Product], id: Int, typed: Str) -> Bool {

@@ -3,6 +3,7 @@
 // No answer is ever erased. A trail starts at the product's first question and goes where the
 // answers lead, and the result is worked out from trails alone. So an answer that a trail no longer
 // reaches has no effect, and is still there if the trail comes back to it.
+import ./blend { Source }
 import ./leads { Lead, lead }
 import ./questions { Answer, Blank, Question }
 
@@ -26,6 +27,18 @@ pub fn Trail.open_blank(self) -> Blank? {
 
 pub fn Trail.reaches(self, blank: Blank) -> Bool {
   @next == :ask(blank) or @steps.any(step => step.blank == blank)
+}
+
+// The crop or herd that a product's trail names. It's all of the product until others are added.
+pub fn Trail.first_source(self) -> Source? { @steps.filter_map(step => step.source()).first() }
+
+pub fn Step.source(self) -> Source? {
+  :name(name) = @answer else return none
+  match @blank.question {
+    :crop_name => Source { kind: :crop, name, percent: 100 }
+    :milk_name | :animal_name => Source { kind: :herd, name, percent: 100 }
+    else => none
+  }
 }
 
 // How much of its crop or herd a finished trail found to be bought.

@@ -1,0 +1,67 @@
+// The sources that have been added to a product, besides the first, which its trail names.
+import fields { Fields }
+import json { Json }
+import ./names
+import ./questions { Subject }
+
+pub table Kind | label: Str {
+  crop         | "A crop"
+  herd         | "Animals"
+}
+
+// `percent` is how much of the product it makes up, leaving out pantry goods.
+pub data Source { kind: Kind, name: Text, percent: Int }
+
+pub fn Source.subject(self) -> Subject {
+  match @kind {
+    :crop => :crop(names.stem(@name))
+    :herd => :herd(names.stem(@name))
+  }
+}
+
+pub type SourceProblem = blank | repeated | too_small | too_large(most: Int)
+
+pub type Blend { pub readonly added: List<Source> = [] }
+  // Every source is at least 1% of the product, including the first, which has the rest.
+  claim every source in @added { 1 <= source.percent <= 99 }
+  claim @added.sum(source => source.percent) <= 99
+
+pub Blend is Json
+pub Blend is Fields
+
+pub fn Blend.new() -> Blend { Blend {} }
+
+// Adds a source, or puts it in the place of the one that it's `replacing`.
+pub fn Blend.put(edit self, source: Source, replacing: Subject?, first: Subject?) {
+  spec before = old @added
+  spec at = before.find_where(it => it.subject() == replacing) else before.size
+  spec after = before[min(at + 1, before.size)..]
+  spec others = before[..at] + after
+  claim succeeds
+    == (not source.name.is_blank()
+      and source.subject() != first
+      and others.all(other => other.subject() != source.subject())
+      and 1 <= source.percent <= 99 - others.sum(other => other.percent))
+  claim @added == if fails { before } else { before[..at] + [source] + after }
+
+  position = @added.find_where(it => it.subject() == replacing) else @added.size
+  var kept = @added
+  if position < kept.size { _ = kept.remove(position) }
+  most = 99 - kept.sum(other => other.percent)
+
+  if source.name.is_blank() { fail SourceProblem.blank }
+  if source.subject() == first or kept.any(other => other.subject() == source.subject()) {
+    fail SourceProblem.repeated
+  }
+
+  if source.percent < 1 { fail SourceProblem.too_small }
+  if source.percent > most { fail SourceProblem.too_large(most) }
+  kept.insert(position, source)
+  @added = kept
+}
+
+pub fn Blend.remove(edit self, subject: Subject) {
+  claim @added == (old @added).filter(source => source.subject() != subject)
+
+  @added = @added.filter(source => source.subject() != subject)
+}
