@@ -28,10 +28,10 @@ pub live item = desk.items.first_where(it => it.product.id == @chosen_id)
   else desk.items.first()
 
 // The question that's being put: one that was reopened, or else the first that has no answer.
-pub live asking = if @reopened is some(blank) and @item?.trail.reaches(blank) == true {
+pub live asking = if @reopened is some(blank) and @item?.trail().reaches(blank) == true {
   some(blank)
 } else {
-  @item?.trail.open_blank()
+  @item?.trail().open_blank()
 }
 
 pub fn begin(next: Application) {

@@ -8,7 +8,7 @@ import ./words { dollars, mid_sentence }
 // A subject is known by a key, so its name comes from the answer that led to it.
 pub fn subject_name(item: Item, subject: Subject) -> Text {
   if subject is :product(_) { return mid_sentence(item.product.name) }
-  steps = item.trail.steps
+  steps = item.trail().steps
   start = steps.find_where(step => step.blank.subject == subject) else steps.size
   name = answer_text(steps[start - 1])
   if subject is :business(_) | :batch(_, _) { name } else { mid_sentence(name) }
@@ -45,10 +45,10 @@ pub fn ruling_text(item: Item) -> Text {
 }
 
 fn finding_text(item: Item) -> Text {
-  :end(finding) = item.trail.next else return "Its trail isn't finished."
-  last = item.trail.steps.last() else panic("a trail can't end before its first answer")
+  :end(finding) = item.trail().next else return "Its trail isn't finished."
+  last = item.trail().steps.last() else panic("a trail can't end before its first answer")
   source = subject_name(item, last.blank.subject)
-  cause = item.trail.steps.filter_map(step => why_resale(item, step)).join(" ")
+  cause = item.trail().steps.filter_map(step => why_resale(item, step)).join(" ")
   match finding {
     :own => "The trail ends at the farm's own {source}."
     :nearby => "{cause} From {source}, {answer_text(last)} away."

@@ -12,7 +12,7 @@ fn traced(answers: [Answer]) -> Item {
 
 fn next_prompt(answers: [Answer]) -> Text? {
   item = traced(answers)
-  prompt(item, try item.trail.open_blank())
+  prompt(item, try item.trail().open_blank())
 }
 
 const milled: List<Answer> = [:choice(:made), :choice(:pressed), :choice(:mill), :name("Kessler's")]
@@ -53,16 +53,16 @@ test "a pooled product's finding tells of the pool, and then of the grower's par
 test "on every route, a question names its subject, and resale is put down to its pool or source" {
   for item in every_route() {
     var latest_name = ""
-    for step in item.trail.steps {
+    for step in item.trail().steps {
       expected = if step.blank.subject is :product(_) { "anything" } else { latest_name }
       expect subject_name(item, step.blank.subject) == expected
       if step.answer is :name(name) { latest_name = name }
     }
 
-    causes = item.trail.steps.filter_map(step => why_resale(item, step))
+    causes = item.trail().steps.filter_map(step => why_resale(item, step))
     if item.bought > 0 {
-      has_two_causes = trail.is_pooled(item.trail.steps)
-        and item.trail.next is not :end(:own_in_pool | :unlisted_pool)
+      has_two_causes = trail.is_pooled(item.trail().steps)
+        and item.trail().next is not :end(:own_in_pool | :unlisted_pool)
       expect causes.size == if has_two_causes { 2 } else { 1 }
       expect finding_text(item).starts_with(causes.join(" "))
     } else {

@@ -41,7 +41,7 @@ view Remedies(item: Item) {
 }
 
 fn sales_that_fit(item: Item, stall: Shares) -> Sales? {
-  :traced(part) = tracing.outcome_of(item.trail) else return none
+  :traced(part) = tracing.outcome_of(item.strands) else return none
   sales = item.product.sales
   tracing.sales_that_fit(sales, part, stall.bought - item.bought, stall.total() - sales)
 }

@@ -45,9 +45,9 @@ view ProductTrail(item: Item) {
     <Stamp standing={item.standing}/>
   </header>
   <ol class="trail">
-    for i, step in item.trail.steps {
+    for i, step in item.trail().steps {
       <li>
-        <SharedWith item={item} blank={step.blank} previous={item.trail.steps.get(i - 1)?.blank}/>
+        <SharedWith item={item} blank={step.blank} previous={item.trail().steps.get(i - 1)?.blank}/>
         if place.asking == step.blank {
           <QuestionCard item={item} blank={step.blank} given={step.answer}/>
         } else {
@@ -56,10 +56,10 @@ view ProductTrail(item: Item) {
       </li>
     }
     <li class="last is-{item.standing.name}">
-      if item.trail.next is :ask(blank) {
-        <SharedWith item={item} blank={blank} previous={item.trail.steps.last()?.blank}/>
+      if item.trail().next is :ask(blank) {
+        <SharedWith item={item} blank={blank} previous={item.trail().steps.last()?.blank}/>
       }
-      match item.trail.next {
+      match item.trail().next {
         :ask(blank) if place.asking == blank => <QuestionCard
           key={blank}
           item={item}

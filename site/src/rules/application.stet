@@ -187,7 +187,12 @@ pub proof fn going_back_restores(
     == start.trail(product)
 
   spec restored = answered(answered(start, blank, second), blank, first)
-  trail.only_its_own_answers_count(start.answers, restored.answers, product)
+  trail.only_its_own_answers_count(
+    start.answers,
+    restored.answers,
+    product,
+    trail.first_blank(product),
+  )
 }
 
 // An answer about one product's batch never changes another product's trail.
@@ -207,7 +212,12 @@ pub proof fn a_batch_speaks_for_one_product(
 
   // The blank is filed under the first product, so the other's trail can't reach it.
   trail.reaches_only_its_own_batch(start.answers, other, blank)
-  trail.only_its_own_answers_count(start.answers, answered(start, blank, answer).answers, other)
+  trail.only_its_own_answers_count(
+    start.answers,
+    answered(start, blank, answer).answers,
+    other,
+    trail.first_blank(other),
+  )
 }
 
 fn answered(take application: Application, blank: Blank, answer: Answer) -> Application {

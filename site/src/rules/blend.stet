@@ -2,7 +2,7 @@
 import fields { Fields }
 import json { Json }
 import ./names
-import ./questions { Subject }
+import ./questions { Blank, Subject }
 
 pub table Kind | label: Str {
   crop         | "A crop"
@@ -17,6 +17,10 @@ pub fn Source.subject(self) -> Subject {
     :crop => :crop(names.stem(@name))
     :herd => :herd(names.stem(@name))
   }
+}
+
+pub fn Source.first_blank(self) -> Blank {
+  Blank { subject: @subject(), question: if @kind == :crop { :land } else { :herd } }
 }
 
 pub type SourceProblem = blank | repeated | too_small | too_large(most: Int)

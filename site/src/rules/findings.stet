@@ -6,8 +6,8 @@ import ./market
 import ./names
 import ./questions { Blank, Choice, Question, Subject }
 import ./trail {
-  Answers, Step, Trail, allowing_for_pool, follow, goes_on_from, is_chain, is_pooled, is_trail,
-  lead_after, lead_from,
+  Answers, Step, Trail, allowing_for_pool, first_blank, follow, goes_on_from, is_chain, is_pooled,
+  is_trail, lead_after, lead_from,
 }
 
 part proofs/findings
@@ -75,8 +75,8 @@ pub proof fn one_source_has_one_finding(
       and b.next is :end(:own | :own_in_pool))
 
   spec question = if source is :crop(_) { Question.land } else { Question.herd }
-  spec one = Walk { trail: a, answers, product: first }
-  spec other = Walk { trail: b, answers, product: second }
+  spec one = walk_of(answers, first)
+  spec other = walk_of(answers, second)
   advance(one, first_naming.blank.subject, first_naming.blank.question)
   advance(other, second_naming.blank.subject, second_naming.blank.question)
   never_part(one, other, source, question)
@@ -95,7 +95,7 @@ spec fn source_named(step: Step) -> Subject? {
 pub proof fn own_is_what_the_rules_say(answers: Answers, product: Int) {
   claim (follow(answers, product).next == :end(:own)) == is_own(answers, :product(product))
 
-  from_route(Walk { trail: follow(answers, product), answers, product })
+  from_route(walk_of(answers, product))
 }
 
 spec fn is_own(answers: Answers, product: Subject) -> Bool {
@@ -209,7 +209,7 @@ pub proof fn pooled_is_never_own(answers: Answers, product: Int, pooling: Step) 
     }
   }
 
-  spec walk = Walk { trail, answers, product }
+  spec walk = walk_of(answers, product)
   advance(walk, pooling.blank.subject, pooling.blank.question)
   advance(
     walk,
@@ -243,7 +243,7 @@ pub proof fn source_decides(answers: Answers, product: Int, naming: Step, source
       is_allowed_herd(answers, source)
     }
 
-  spec walk = Walk { trail, answers, product }
+  spec walk = walk_of(answers, product)
   advance(walk, naming.blank.subject, naming.blank.question)
   if source is :crop(_) { from_land(walk, source) } else { from_herd(walk, source) }
 }

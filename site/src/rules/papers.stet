@@ -37,7 +37,7 @@ pub fn to_bring(items: [Item]) -> List<Requirement> {
 
 // No paper would help a product that the market doesn't allow, so none is asked for.
 pub fn relies_on(item: Item, step: Step) -> Bool {
-  item.standing != :barred and item.trail.steps.has(step)
+  item.standing != :barred and item.steps().has(step)
 }
 
 fn reasons_for(paper: Paper, items: [Item]) -> List<Step> {
@@ -48,7 +48,7 @@ fn reasons_for(paper: Paper, items: [Item]) -> List<Step> {
   var reasons = List<Step>()
   for item in items {
     if item.standing == :barred { continue }
-    for step in item.trail.steps {
+    for step in item.steps() {
       if paper_for(step) == paper and not reasons.has(step) { reasons.push(step) }
     }
   }
@@ -83,7 +83,7 @@ pub proof fn nothing_is_taken_on_trust(items: [Item], item: Item, step: Step) {
   spec is_business =
     question.entry == :name and question is not :crop_name | :milk_name | :animal_name
 
-  require items.has(item) and item.standing != :barred and item.trail.steps.has(step)
+  require items.has(item) and item.standing != :barred and item.steps().has(step)
   require claims_land_or_herd(step)
     or step.answer is :choice(:crop_apart | :milk_apart | :goods_apart)
     or step.answer is :choice(:crop_pool_listed | :milk_pool_listed | :goods_pool_listed)

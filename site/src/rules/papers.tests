@@ -82,7 +82,7 @@ test "every route through the form lists just its own papers, each with its answ
   for item in every_route() {
     var expected = List<Requirement>()
     for paper in Paper.all {
-      reasons = item.trail.steps.filter(step => called_for_by(paper).has(step.answer))
+      reasons = item.trail().steps.filter(step => called_for_by(paper).has(step.answer))
       if item.standing != :barred and not reasons.is_empty() {
         expected.push(Requirement { paper, reasons })
       }
@@ -98,7 +98,7 @@ test "on every route, made goods that may be sold need one license, permit or ac
     :processors_license,
   ]
   for item in every_route().filter(item => item.standing != :barred) {
-    expected = if item.trail.steps[0].answer == :choice(:made) { 1 } else { 0 }
+    expected = if item.trail().steps[0].answer == :choice(:made) { 1 } else { 0 }
     expect to_bring([item]).count(needed => licenses.has(needed.paper)) == expected
   }
 }

@@ -1,9 +1,10 @@
 // The market's ruling on each product, and on the stall as a whole.
 import ./application { Application, Product }
+import ./findings { may_be_sold }
 import ./questions { Blank }
 import ./shares { Origin, Resale, Shares, is_allowed }
-import ./tracing { Outcome, outcome_of }
-import ./trail { Trail }
+import ./tracing { Outcome, Strand, agree_along, outcome_of, trace, whole }
+import ./trail { Step, Trail, is_pooled }
 
 pub table Standing | label: Str {
   approved         | "Approved"
@@ -15,19 +16,34 @@ pub table Standing | label: Str {
 
 // `bought` is how many of its dollars are resale, and the rest count under `origin`. That's only
 // :bought if there is no rest.
-pub data Item { product: Product, trail: Trail, bought: Size, origin: Origin, standing: Standing }
+pub data Item {
+  product: Product,
+  strands: List<Strand>,
+  bought: Size,
+  origin: Origin,
+  standing: Standing,
+}
 
 pub data Review { items: List<Item>, shares: Shares }
+
+// The trail that starts at the product, and goes on to its first source.
+pub fn Item.trail(self) -> read Trail { @strands[0].trail }
+
+pub fn Item.steps(self) -> List<Step> { @strands.flat_map(strand => strand.trail.steps) }
+
+pub fn Item.reaches(self, blank: Blank) -> Bool {
+  @strands.any(strand => strand.trail.reaches(blank))
+}
 
 pub fn Item.is_partly_bought(self) -> Bool { 0 < @bought < @product.sales }
 
 pub fn review(application: Application) -> Review {
-  // Each product is ruled on once, by its own trail.
+  // Each product is ruled on once, by its own trails.
   claim result.items.size == application.products.size
   claim every i, item in result.items {
     item.product == application.products[i]
-      and item.trail == application.trail(item.product.id)
-      and item.bought == outcome_of(item.trail).dollars_bought(item.product.sales)
+      and item.strands == trace(application.answers, item.product)
+      and is_divided_by_the_rules(item)
   }
 
   // Each product counts once in the shares: its bought dollars as resale, and the rest under its
@@ -37,34 +53,50 @@ pub fn review(application: Application) -> Review {
     result.shares.dollars(origin) == result.items.sum(item => item.dollars(origin))
   }
 
-  // An unfinished trail is never approved, and is never credited to the grower.
-  claim every item in result.items {
-    if item.trail.next is :ask(_) { item.standing == :unfinished and item.origin == :untraced }
-  }
-
-  // Nothing is approved that could break the limit, however the unfinished trails turn out.
+  // A product is never approved while any of its sources is unfinished or not allowed, nor if it
+  // could break the limit, however the unfinished trails turn out.
   spec has_room = is_allowed(result.shares.bought + result.shares.untraced, result.shares.total())
   claim every item in result.items {
-    (item.standing == :approved)
-      == (item.trail.next == :end(:own)
-        or (item.trail.next is :end(:nearby | :own_in_pool) and has_room))
+    (item.standing == :approved) == (may_all_be_sold(item) and (item.bought == 0 or has_room))
   }
 
-  // Whatever breaks a rule is marked with that rule, and nothing else is.
   spec is_over = not is_allowed(result.shares.bought, result.shares.total())
   claim every item in result.items {
-    (item.standing == :barred)
-        == (item.trail.next is :end(:too_far | :untraceable | :unlisted_pool))
-      and (item.standing == :over_limit)
-        == (item.trail.next is :end(:nearby | :own_in_pool) and is_over)
-      and (item.standing == :unfinished) == (item.trail.next is :ask(_))
+    (item.standing == :over_limit) == (may_all_be_sold(item) and item.bought > 0 and is_over)
   }
 
   totals = add_up(application)
   resale = totals.resale()
-  items =
-    application.products.map(product => rule_on(product, application.trail(product.id), resale))
+  items = application.products.map(
+    product => rule_on(product, trace(application.answers, product), resale)
+  )
   Review { items, shares: totals }
+}
+
+spec fn may_all_be_sold(item: Item) -> Bool {
+  every strand in item.strands { may_be_sold(strand.trail) }
+}
+
+// The market's four rules for a product's sales, of which the first that fits decides.
+spec fn is_divided_by_the_rules(item: Item) -> Bool {
+  (strands, sales) = (item.strands, item.product.sales)
+  if strands.any(it => it.trail.next is :end(:too_far | :untraceable | :unlisted_pool)) {
+    return item.standing == :barred and item.bought == sales and item.origin == :bought
+  }
+
+  if strands.any(it => it.trail.next is :ask(_)) {
+    return item.standing == :unfinished and item.bought == 0 and item.origin == :untraced
+  }
+
+  part = if strands.any(it => is_pooled(it.trail.steps)) {
+    whole
+  } else {
+    strands.sum(it => it.percent() * it.trail.percent_bought())
+  }
+
+  item.standing is not :barred | :unfinished
+    and 0 <= item.bought * whole - sales * part < whole
+    and if item.bought < sales { item.origin is :grown | :made } else { item.origin == :bought }
 }
 
 spec fn Item.dollars(self, origin: Origin) -> Int {
@@ -72,18 +104,18 @@ spec fn Item.dollars(self, origin: Origin) -> Int {
     + (if origin == @origin { @product.sales - @bought } else { 0 })
 }
 
-fn rule_on(product: Product, trail: Trail, resale: Resale) -> Item {
-  (bought, origin) = divide(product, trail)
-  Item { product, trail, bought, origin, standing: standing_of(outcome_of(trail), resale) }
+fn rule_on(product: Product, strands: [Strand], resale: Resale) -> Item {
+  (bought, origin) = divide(product, strands)
+  Item { product, strands, bought, origin, standing: standing_of(outcome_of(strands), resale) }
 }
 
 // Returns the dollars that are bought, and the origin of the rest.
-fn divide(product: Product, trail: Trail) -> (Size, Origin) {
-  outcome = outcome_of(trail)
+fn divide(product: Product, strands: [Strand]) -> (Size, Origin) {
+  outcome = outcome_of(strands)
   bought = outcome.dollars_bought(product.sales)
   if outcome == :unfinished { return (bought, :untraced) }
   if bought == product.sales { return (bought, :bought) }
-  (bought, if trail.steps.first()?.answer == :choice(:made) { :made } else { :grown })
+  (bought, if strands[0].trail.steps.first()?.answer == :choice(:made) { :made } else { :grown })
 }
 
 table standing_of(outcome: Outcome, resale: Resale) -> Standing {
@@ -98,7 +130,7 @@ table standing_of(outcome: Outcome, resale: Resale) -> Standing {
 fn add_up(application: Application) -> Shares {
   var totals = Shares {}
   for product in application.products {
-    (bought, origin) = divide(product, application.trail(product.id))
+    (bought, origin) = divide(product, trace(application.answers, product))
     totals.add(:bought, bought)
     totals.add(origin, product.sales - bought)
   }
@@ -106,25 +138,23 @@ fn add_up(application: Application) -> Shares {
   totals
 }
 
-// An answer that no listed product's trail reaches makes no difference to any ruling or share.
+// An answer that no listed product's trails reach makes no difference to any ruling or share.
 pub proof fn only_current_answers_count(one: Application, other: Application) {
   require one.products == other.products
 
   // These leave out only an application that's too large to work out.
   require review(one) returns _ and review(other) returns _
   require every product in one.products {
-    one.trail(product.id) returns _ and other.trail(product.id) returns _
+    trace(one.answers, product) returns _ and trace(other.answers, product) returns _
   }
 
-  require every product in one.products {
-    every blank: Blank {
-      if one.trail(product.id).reaches(blank) { other.answers.get(blank) == one.answers.get(blank) }
-    }
-  }
+  require every product in one.products { agree_along(one.answers, other.answers, product) }
 
   claim review(one) == review(other)
 
-  prove every product in one.products { other.trail(product.id) == one.trail(product.id) } by {
-    trail.only_its_own_answers_count(one.answers, other.answers, product.id)
+  prove every product in one.products {
+    trace(other.answers, product) == trace(one.answers, product)
+  } by {
+    tracing.only_its_strands_count(one.answers, other.answers, product)
   }
 }

@@ -44,7 +44,7 @@ test "on every route through the form, anything that was bought counts as resale
 
   var asked = Set<Question>()
   for item in every_route() {
-    said = item.trail.steps.map(step => step.answer)
+    said = item.trail().steps.map(step => step.answer)
     expected: Origin = if said.any(answer => (signs_of_buying + grounds_to_bar).has(answer)) {
       :bought
     } else if said.has(:choice(:grown)) {
@@ -57,7 +57,7 @@ test "on every route through the form, anything that was bought counts as resale
     expect item.bought
       == if expected == :bought { 100 } else if said.has(:number(11)) { 11 } else { 0 }
     expect (item.standing == :barred) == said.any(answer => grounds_to_bar.has(answer))
-    for step in item.trail.steps { asked.add(step.blank.question) }
+    for step in item.trail().steps { asked.add(step.blank.question) }
   }
 
   expect asked.size == Question.all.size
@@ -69,8 +69,8 @@ test "on every route, what counts as the grower's own was asked about its land o
   // Eight routes reach a crop, which has four ways to be yours, and five a herd, which has two.
   expect own.size == 8 * 4 + 5 * 2
   for item in own {
-    said = item.trail.steps.map(step => step.answer)
-    asked = item.trail.steps.map(step => step.blank.question)
+    said = item.trail().steps.map(step => step.answer)
+    asked = item.trail().steps.map(step => step.blank.question)
     is_from_animals = said.has(:choice(:from_animals)) or said.has(:choice(:cultured))
     expect asked.has(if is_from_animals { :herd } else { :land })
     expect item.standing == :approved

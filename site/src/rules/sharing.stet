@@ -7,23 +7,23 @@ import ./trail { Answers, Step }
 // The names of the other products whose trails pass through this blank.
 pub fn shared_with(items: [Item], product: Int, blank: Blank) -> List<Text> {
   items
-    .filter(other => other.product.id != product and other.trail.reaches(blank))
+    .filter(other => other.product.id != product and other.reaches(blank))
     .map(other => other.product.name)
 }
 
-// The answers about a product, or its batch, crop or herd, that its trail no longer reaches. Those
+// The answers about a product, or its batch, crops or herds, that its trails no longer reach. Those
 // about another business are left out, since they may belong to some other product's trail.
 pub fn set_aside(answers: Answers, item: Item) -> List<Step> {
   // Each was really typed, and none is on the trail.
   claim every step in result {
-    answers.get(step.blank) == step.answer and not item.trail.reaches(step.blank)
+    answers.get(step.blank) == step.answer and not item.reaches(step.blank)
   }
 
   // None is missing, of those about a product, batch, crop or herd that the trail has an answer on.
   claim every blank, answer in answers {
     if blank.subject is not :business(_)
-        and not item.trail.reaches(blank)
-        and item.trail.steps.any(step => step.blank.subject == blank.subject) {
+        and not item.reaches(blank)
+        and item.steps().any(step => step.blank.subject == blank.subject) {
       result.has(Step { blank, answer })
     }
   }
@@ -33,10 +33,10 @@ pub fn set_aside(answers: Answers, item: Item) -> List<Step> {
     every earlier in 0..later { result[earlier].blank != result[later].blank }
   }
 
-  subjects = item.trail.steps.map(step => step.blank.subject)
+  subjects = item.steps().map(step => step.blank.subject)
   var steps = List<Step>()
   for blank, answer in answers {
-    if blank.subject is :business(_) or item.trail.reaches(blank) { continue }
+    if blank.subject is :business(_) or item.reaches(blank) { continue }
     if subjects.has(blank.subject) { steps.push(Step { blank, answer }) }
   }
 
@@ -46,7 +46,7 @@ pub fn set_aside(answers: Answers, item: Item) -> List<Step> {
 // The names that trails already use for this sort of question, and that contain what's been typed.
 pub fn names_in_use(items: [Item], question: Question, typed: Str) -> List<Text> {
   var found = Map<Text, Text>()
-  for step in items.flat_map(item => item.trail.steps) {
+  for step in items.flat_map(item => item.steps()) {
     :name(name) = step.answer else continue
     if sort_of_name(step.blank.question) == sort_of_name(question) {
       _ = found.get_or_insert(names.key(name), name)

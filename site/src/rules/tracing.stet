@@ -1,7 +1,50 @@
-// What tracing a product has shown, and how many of its dollars that makes resale.
-import ./application { Sales }
+// Traces every source of a product, and works out how many of its dollars are resale.
+import ./application { Product, Sales }
+import ./blend { Source }
+import ./questions { Blank }
 import ./shares { Shares, is_allowed }
-import ./trail { Trail, is_pooled }
+import ./trail { Answers, Trail, follow, follow_from, is_pooled }
+
+// One source of a product, with its trail. A product's first strand has the trail that starts at
+// the product itself, and has no source until that names one.
+pub data Strand { source: Source?, trail: Trail }
+
+pub fn Strand.percent(self) -> Int { @source?.percent else 100 }
+
+pub fn trace(answers: Answers, product: Product) -> List<Strand> {
+  claim result.size >= 1 and result[0].trail == follow(answers, product.id)
+
+  // The sources make up the whole product, and none is under 1%.
+  claim result.sum(strand => strand.percent()) == 100
+  claim every strand in result { strand.percent() >= 1 }
+
+  trail = follow(answers, product.id)
+  first = trail.first_source() else return [Strand { source: none, trail }]
+
+  // A changed answer can bring the trail back to a crop that has since been added.
+  added = product.blend.added.filter(source => source.subject() != first.subject())
+  rest = 100 - added.sum(source => source.percent)
+  others = added.map(source => Strand {
+    source,
+    trail: follow_from(answers, product.id, source.first_blank()),
+  })
+
+  [Strand { source: Source { ..first, percent: rest }, trail }] + others
+}
+
+pub spec fn agree_along(answers: Answers, others: Answers, product: Product) -> Bool {
+  every strand in trace(answers, product) {
+    every blank: Blank {
+      if strand.trail.reaches(blank) { others.get(blank) == answers.get(blank) }
+    }
+  }
+}
+
+// An answer that none of a product's trails reaches makes no difference to any of them.
+pub proof fn only_its_strands_count(answers: Answers, others: Answers, product: Product) {
+  require agree_along(answers, others, product)
+  claim trace(others, product) == trace(answers, product)
+}
 
 // A part of a product is counted in percents of a percent, so that it's exact.
 pub const whole = 100 * 100
@@ -9,13 +52,11 @@ pub type Part = Int where 0 <= it <= whole
 
 pub type Outcome = barred | unfinished | traced(bought: Part)
 
-pub fn outcome_of(trail: Trail) -> Outcome {
-  match trail.next {
-    :end(:too_far | :untraceable | :unlisted_pool) => :barred
-    :ask(_) => :unfinished
-    :end(_) if is_pooled(trail.steps) => :traced(whole)
-    :end(_) => :traced(100 * trail.percent_bought())
-  }
+pub fn outcome_of(strands: [Strand]) -> Outcome {
+  if strands.any(strand => strand.trail.is_barred()) { return :barred }
+  if strands.any(strand => strand.trail.next is :ask(_)) { return :unfinished }
+  if strands.any(strand => is_pooled(strand.trail.steps)) { return :traced(whole) }
+  :traced(strands.sum(strand => strand.percent() * strand.trail.percent_bought()))
 }
 
 // What isn't allowed counts as resale, for as long as it's listed.

@@ -29,6 +29,8 @@ pub fn Trail.reaches(self, blank: Blank) -> Bool {
   @next == :ask(blank) or @steps.any(step => step.blank == blank)
 }
 
+pub fn Trail.is_barred(self) -> Bool { @next is :end(:too_far | :untraceable | :unlisted_pool) }
+
 // The crop or herd that a product's trail names. It's all of the product until others are added.
 pub fn Trail.first_source(self) -> Source? { @steps.filter_map(step => step.source()).first() }
 
@@ -52,12 +54,18 @@ pub fn Trail.percent_bought(self) -> Percent {
 }
 
 pub fn follow(answers: Answers, product: Int) -> Trail {
-  claim is_trail(result, answers, product)
+  follow_from(answers, product, first_blank(product))
+}
+
+// An added source's trail starts at the first question about its crop or herd.
+pub fn follow_from(answers: Answers, product: Int, start: Blank) -> Trail {
+  claim is_trail(result, answers, product, start)
   claim terminates
 
-  var steps = List<Step>(), next = Lead.ask(first_blank(product))
+  var steps = List<Step>(), next = Lead.ask(start)
   while next is :ask(blank) {
-    invariant is_chain(steps, answers, product) and lead_after(steps, steps.size, product) == next
+    invariant is_chain(steps, answers, product, start)
+      and lead_after(steps, steps.size, product, start) == next
 
     decreases questions_left(next)
 
@@ -85,23 +93,23 @@ spec fn questions_left(next: Lead) -> Int {
 }
 
 // Where the first `count` steps lead.
-pub spec fn lead_after(steps: [Step], count: Int, product: Int) -> Lead? {
-  step = steps.get(count - 1) else return Lead.ask(first_blank(product))
+pub spec fn lead_after(steps: [Step], count: Int, product: Int, start: Blank) -> Lead? {
+  step = steps.get(count - 1) else return Lead.ask(start)
   lead(product, step.blank, step.answer)
 }
 
 // Each step is the question that the one before led to, with the answer that was given there.
-pub spec fn is_chain(steps: [Step], answers: Answers, product: Int) -> Bool {
+pub spec fn is_chain(steps: [Step], answers: Answers, product: Int, start: Blank) -> Bool {
   every i in 0..steps.size {
-    lead_after(steps, i, product) == Lead.ask(steps[i].blank)
+    lead_after(steps, i, product, start) == Lead.ask(steps[i].blank)
       and answers.get(steps[i].blank) == steps[i].answer
   }
 }
 
 // A trail skips no question, and stops only at its end or where it has no usable answer.
-pub spec fn is_trail(trail: Trail, answers: Answers, product: Int) -> Bool {
-  is_chain(trail.steps, answers, product)
-    and lead_after(trail.steps, trail.steps.size, product) is some(last)
+pub spec fn is_trail(trail: Trail, answers: Answers, product: Int, start: Blank) -> Bool {
+  is_chain(trail.steps, answers, product, start)
+    and lead_after(trail.steps, trail.steps.size, product, start) is some(last)
     and trail.next == allowing_for_pool(last, trail.steps)
     and if trail.next is :ask(blank) and answers.get(blank) is some(answer) {
       not blank.question.accepts(answer)
@@ -114,8 +122,14 @@ pub spec fn lead_from(answers: Answers, product: Int, blank: Blank) -> Lead? {
 }
 
 // A trail that reaches a blank goes on to wherever the answer there leads.
-pub proof fn goes_on_from(trail: Trail, answers: Answers, product: Int, blank: Blank) {
-  require is_trail(trail, answers, product) and trail.reaches(blank)
+pub proof fn goes_on_from(
+  trail: Trail,
+  answers: Answers,
+  product: Int,
+  start: Blank,
+  blank: Blank,
+) {
+  require is_trail(trail, answers, product, start) and trail.reaches(blank)
   claim match lead_from(answers, product, blank) {
     some(:ask(next)) => trail.reaches(next)
     some(:end(finding)) => trail.next == allowing_for_pool(:end(finding), trail.steps)
@@ -133,28 +147,43 @@ pub proof fn reaches_only_its_own_batch(answers: Answers, product: Int, blank: B
 
 // Answers that are off a trail make no difference to it, whatever they are. So once the answers
 // along a trail are put back, the trail is as it was, whatever else was typed in between.
-pub proof fn only_its_own_answers_count(answers: Answers, others: Answers, product: Int) {
+pub proof fn only_its_own_answers_count(
+  answers: Answers,
+  others: Answers,
+  product: Int,
+  start: Blank,
+) {
   require every blank: Blank {
-    if follow(answers, product).reaches(blank) { others.get(blank) == answers.get(blank) }
+    if follow_from(answers, product, start).reaches(blank) {
+      others.get(blank) == answers.get(blank)
+    }
   }
 
-  claim follow(others, product) == follow(answers, product)
+  claim follow_from(others, product, start) == follow_from(answers, product, start)
 
   // The first trail also fits the other answers. So the two start alike, and neither can stop
   // sooner.
-  spec first = follow(answers, product)
-  spec second = follow(others, product)
-  prove is_trail(first, others, product)
+  spec first = follow_from(answers, product, start)
+  spec second = follow_from(others, product, start)
+  prove is_trail(first, others, product, start)
   spec common = min(first.steps.size, second.steps.size)
-  start_alike(first.steps, second.steps, others, product, common)
-  prove lead_after(first.steps, common, product) == lead_after(second.steps, common, product)
+  start_alike(first.steps, second.steps, others, product, start, common)
+  prove lead_after(first.steps, common, product, start)
+    == lead_after(second.steps, common, product, start)
   prove first.steps.size == second.steps.size
 }
 
-proof fn start_alike(a: [Step], b: [Step], answers: Answers, product: Int, count: Int) {
-  require is_chain(a, answers, product) and is_chain(b, answers, product)
+proof fn start_alike(
+  a: [Step],
+  b: [Step],
+  answers: Answers,
+  product: Int,
+  start: Blank,
+  count: Int,
+) {
+  require is_chain(a, answers, product, start) and is_chain(b, answers, product, start)
   require 0 <= count <= min(a.size, b.size)
   claim every i in 0..count { a[i] == b[i] }
 
-  if count > 0 { start_alike(a, b, answers, product, count - 1) }
+  if count > 0 { start_alike(a, b, answers, product, start, count - 1) }
 }

@@ -1,9 +1,9 @@
 part of findings
 
 proof fn source_comes_first(steps: [Step], answers: Answers, product: Int, count: Int) {
-  require is_chain(steps, answers, product) and 0 <= count <= steps.size
+  require is_chain(steps, answers, product, first_blank(product)) and 0 <= count <= steps.size
 
-  spec next = lead_after(steps, count, product)
+  spec next = lead_after(steps, count, product, first_blank(product))
   claim if next == Lead.end(:own)
       or (next is some(:ask(blank)) and blank.question is :tending | :top_up | :top_up_share) {
     any step in steps { claims_land_or_herd(step) }
@@ -13,9 +13,9 @@ proof fn source_comes_first(steps: [Step], answers: Answers, product: Int, count
 }
 
 proof fn naming_comes_first(steps: [Step], answers: Answers, product: Int, count: Int) {
-  require is_chain(steps, answers, product) and 0 <= count <= steps.size
+  require is_chain(steps, answers, product, first_blank(product)) and 0 <= count <= steps.size
 
-  spec next = lead_after(steps, count, product)
+  spec next = lead_after(steps, count, product, first_blank(product))
   claim if next is some(:end(:own | :own_in_pool | :nearby))
       or (next is some(:ask(blank)) and Int(blank.question) >= Int(Question.land)) {
     any step in steps {
@@ -27,7 +27,7 @@ proof fn naming_comes_first(steps: [Step], answers: Answers, product: Int, count
 }
 
 proof fn moves_down(steps: [Step], answers: Answers, product: Int, count: Int) {
-  require is_chain(steps, answers, product) and 0 <= count <= steps.size
+  require is_chain(steps, answers, product, first_blank(product)) and 0 <= count <= steps.size
   claim every later in 0..count {
     every earlier in 0..later {
       Int(steps[earlier].blank.question) < Int(steps[later].blank.question)
@@ -38,11 +38,15 @@ proof fn moves_down(steps: [Step], answers: Answers, product: Int, count: Int) {
 }
 
 // A trail, with what it was followed from.
-data Walk { trail: Trail, answers: Answers, product: Int }
+data Walk { trail: Trail, answers: Answers, product: Int, start: Blank }
+
+spec fn walk_of(answers: Answers, product: Int) -> Walk {
+  Walk { trail: follow(answers, product), answers, product, start: first_blank(product) }
+}
 
 spec fn Walk.is_at(self, subject: Subject, question: Question) -> Bool {
   opaque
-  is_trail(@trail, @answers, @product) and @trail.reaches(Blank { subject, question })
+  is_trail(@trail, @answers, @product, @start) and @trail.reaches(Blank { subject, question })
 }
 
 spec fn Walk.ends_own(self) -> Bool { @trail.next == :end(:own) }
@@ -62,7 +66,7 @@ proof fn advance(walk: Walk, subject: Subject, question: Question) {
     none => walk.trail.next == :ask(Blank { subject, question })
   }
 
-  goes_on_from(walk.trail, walk.answers, walk.product, Blank { subject, question })
+  goes_on_from(walk.trail, walk.answers, walk.product, walk.start, Blank { subject, question })
 }
 
 proof fn never_part(one: Walk, other: Walk, subject: Subject, question: Question) {
@@ -98,7 +102,8 @@ proof fn from_pooling(walk: Walk, subject: Subject, question: Question) {
 proof fn from_route(walk: Walk) {
   spec product = Subject.product(walk.product)
 
-  require is_trail(walk.trail, walk.answers, walk.product)
+  require is_trail(walk.trail, walk.answers, walk.product, walk.start)
+  require walk.start == first_blank(walk.product)
 
   claim walk.ends_own() == is_own(walk.answers, product)
 

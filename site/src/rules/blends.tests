@@ -1,0 +1,62 @@
+// Helpers for the tests of products that have several sources.
+import ./application { Application }
+import ./blend { Kind, Source }
+import ./questions { Answer }
+import ./sample { enter }
+import ./trail { follow_from }
+
+pub const all_ours: List<Answer> = [:choice(:own_land), :choice(:own_work), :choice(:no_top_up)]
+
+pub const from_voss: List<Answer> = [
+  :choice(:other_land), :choice(:farm), :name("Voss Farm"), :number(9),
+]
+
+// Adds a source, and gives it as many of these answers as it's asked for.
+pub fn blend_in(
+  edit form: Application,
+  id: Int,
+  name: Str,
+  percent: Int,
+  answers: [Answer],
+  kind: Kind = :crop,
+) {
+  source = Source { kind, name, percent }
+  form.put_source(id, source) catch _ { panic("the source was refused") }
+  for answer in answers {
+    blank = follow_from(form.answers, id, source.first_blank()).open_blank() else return
+    form.answer(blank, answer)
+  }
+}
+
+// The cider is product 2.
+pub fn apples_and_cider() -> Application {
+  var form = Application()
+  apples: List<Answer> = [:choice(:grown), :choice(:from_crop), :name("apples")]
+  enter(edit form, "Apples", 2_000, apples + all_ours)
+  enter(edit form, "Cider", 8_000, [
+    :choice(:made), :choice(:pressed), :choice(:own_press), :name("apples"),
+  ])
+  form
+}
+
+pub fn cider_with_pears(percent: Int = 25) -> Application {
+  var form = apples_and_cider()
+  blend_in(edit form, 2, "pears", percent, from_voss)
+  form
+}
+
+// The salsa is product 2.
+pub fn eggs_and_salsa() -> Application {
+  var form = Application()
+  enter(edit form, "Eggs", 9_000, [
+    :choice(:grown), :choice(:from_animals), :name("hens"), :choice(:own_herd),
+  ])
+  enter(edit form, "Salsa", 1_001, [
+    :choice(:made), :choice(:cooked), :choice(:home_kitchen), :name("tomatoes"), :choice(:own_land),
+    :choice(:own_work), :choice(:some_top_up), :number(15), :choice(:top_up_farm),
+    :name("Voss Farm"), :number(9),
+  ])
+  blend_in(edit form, 2, "peppers", 30, from_voss)
+  blend_in(edit form, 2, "onions", 10, all_ours)
+  form
+}
