@@ -2,16 +2,24 @@
 import ./rules/market
 import ./rules/questions { Blank, Subject }
 import ./rules/review { Item }
-import ./rules/trail { Step }
-import ./words { dollars, mid_sentence }
+import ./rules/tracing { Strand }
+import ./rules/trail { Step, Trail }
+import ./words { dollars, mid_sentence, series }
 
-// A subject is known by a key, so its name comes from the answer that led to it.
+// A subject is known by a key, so its name comes from the source or the answer that led to it.
 pub fn subject_name(item: Item, subject: Subject) -> Text {
   if subject is :product(_) { return mid_sentence(item.product.name) }
-  steps = item.trail().steps
-  start = steps.find_where(step => step.blank.subject == subject) else steps.size
-  name = answer_text(steps[start - 1])
-  if subject is :business(_) | :batch(_, _) { name } else { mid_sentence(name) }
+  for strand in item.strands {
+    start = strand.trail.steps_before(subject) else continue
+    if subject is :crop(_) | :herd(_) { return source_name(strand) }
+    return answer_text(strand.trail.steps[start - 1])
+  }
+
+  panic("none of the product's trails reaches this subject")
+}
+
+pub fn source_name(strand: Strand) -> Text {
+  mid_sentence(strand.source?.name else panic("the trail hasn't named a source"))
 }
 
 pub fn prompt(item: Item, blank: Blank) -> Text {
@@ -44,24 +52,45 @@ pub fn ruling_text(item: Item) -> Text {
   }
 }
 
+// Tells of any pool, and then of each source that's responsible for the ruling.
 fn finding_text(item: Item) -> Text {
-  :end(finding) = item.trail().next else return "Its trail isn't finished."
-  last = item.trail().steps.last() else panic("a trail can't end before its first answer")
-  source = subject_name(item, last.blank.subject)
-  cause = item.trail().steps.filter_map(step => why_resale(item, step)).join(" ")
-  match finding {
-    :own => "The trail ends at the farm's own {source}."
-    :nearby => "{cause} From {source}, {answer_text(last)} away."
-    :own_in_pool =>
-      "{cause} The pool's farms are nearby, and this farm's part is from its own {source}."
-    :too_far => "{cause} {source} is {answer_text(last)} away, and the limit is {market.radius}."
-    :untraceable => "{cause} The trail goes cold at a wholesaler."
-    :unlisted_pool =>
-      "{cause} {source} can't name every farm in the pool, all within {market.radius} miles."
+  if item.standing == :unfinished { return "Its trail isn't finished." }
+
+  batch = item.trail().steps.filter(step => step.blank.subject is :batch(_, _))
+  pooling = batch.filter_map(step => why_resale(item, step))
+  responsible = item.strands.filter(strand => if item.standing == :barred {
+    strand.trail.is_barred()
+  } else {
+    strand.trail.next == :end(:nearby)
+  })
+
+  if not responsible.is_empty() {
+    return (pooling + responsible.map(strand => bought_text(item, strand.trail))).join(" ")
   }
+
+  own = series(item.strands.map(source_name))
+  pool = pooling.first() else return "The trail ends at the farm's own {own}."
+  "{pool} The pool's farms are nearby, and this farm's part is from its own {own}."
 }
 
-// Returns none unless this is an answer that makes the product resale.
+// Says why a trail left the farm, and where it ended.
+fn bought_text(item: Item, trail: Trail) -> Text {
+  last = trail.steps.last() else panic("a trail can't end before its first answer")
+  place = subject_name(item, last.blank.subject)
+  ending: Text = match trail.next {
+    :end(:nearby) => "From {place}, {answer_text(last)} away."
+    :end(:too_far) => "{place} is {answer_text(last)} away, and the limit is {market.radius}."
+    :end(:untraceable) => "The trail goes cold at a wholesaler."
+    :end(:unlisted_pool) =>
+      "{place} can't name every farm in the pool, all within {market.radius} miles."
+    :ask(_) | :end(:own | :own_in_pool) => panic("the trail found nothing that was bought")
+  }
+
+  steps = trail.steps.filter(step => step.blank.subject is not :batch(_, _))
+  (steps.filter_map(step => why_resale(item, step)) + [ending]).join(" ")
+}
+
+// Returns none unless this is an answer that makes some of the product resale.
 fn why_resale(item: Item, step: Step) -> Text? {
   name = subject_name(item, step.blank.subject)
   match step.answer {

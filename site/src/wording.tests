@@ -1,4 +1,5 @@
 import ./rules/application { Application }
+import ./rules/blends { all_ours, apples_and_cider, blend_in, eggs_and_salsa }
 import ./rules/questions { Answer }
 import ./rules/review { review }
 import ./rules/routes { every_route }
@@ -69,4 +70,31 @@ test "on every route, a question names its subject, and resale is put down to it
       expect finding_text(item) == "The trail ends at the farm's own {latest_name}."
     }
   }
+}
+
+test "a blend's ruling gives its bought dollars, and names just the sources behind them" {
+  expect ruling_text(review(eggs_and_salsa()).items[1])
+    == [
+      "The farm buys in 15% of its tomatoes. From Voss Farm, 9 miles away.",
+      "Someone else grew the peppers. From Voss Farm, 9 miles away.",
+      "$391 of its $1,001 is bought in.",
+    ].join(" ")
+
+  var form = apples_and_cider()
+  blend_in(edit form, 2, "Pears", 25, all_ours)
+  expect ruling_text(review(form).items[1]) == "The trail ends at the farm's own apples and pears."
+}
+
+test "a blend that isn't allowed names each source that isn't, and no other" {
+  var form = eggs_and_salsa()
+  blend_in(edit form, 2, "limes", 2, [:choice(:other_land), :choice(:wholesaler)])
+  blend_in(edit form, 2, "garlic", 2, [])
+  blend_in(edit form, 2, "corn", 2, [
+    :choice(:other_land), :choice(:farm), :name("Far Farm"), :number(80),
+  ])
+  expect ruling_text(review(form).items[1])
+    == [
+      "Someone else grew the limes. The trail goes cold at a wholesaler.",
+      "Someone else grew the corn. Far Farm is 80 miles away, and the limit is 50.",
+    ].join(" ")
 }

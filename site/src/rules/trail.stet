@@ -5,7 +5,7 @@
 // reaches has no effect, and is still there if the trail comes back to it.
 import ./blend { Source }
 import ./leads { Lead, lead }
-import ./questions { Answer, Blank, Question }
+import ./questions { Answer, Blank, Question, Subject }
 
 // Everything that has been typed, whether or not a trail now reaches it.
 pub type Answers = Map<Blank, Answer>
@@ -27,6 +27,12 @@ pub fn Trail.open_blank(self) -> Blank? {
 
 pub fn Trail.reaches(self, blank: Blank) -> Bool {
   @next == :ask(blank) or @steps.any(step => step.blank == blank)
+}
+
+// How many steps the trail takes to reach a subject, if it does.
+pub fn Trail.steps_before(self, subject: Subject) -> Size? {
+  if @steps.find_where(step => step.blank.subject == subject) is some(count) { return count }
+  if @open_blank()?.subject == subject { @steps.size } else { none }
 }
 
 pub fn Trail.is_barred(self) -> Bool { @next is :end(:too_far | :untraceable | :unlisted_pool) }
