@@ -2,6 +2,7 @@
 import ./desk
 import ./rules/application { Application }
 import ./rules/questions { Answer, Blank }
+import ./rules/review { Item }
 
 pub table Stage | label: Str {
   products      | "Products"
@@ -12,6 +13,12 @@ pub table Stage | label: Str {
 pub var stage = Stage.trails
 var chosen_id: Int? = none
 var reopened: Blank? = none
+
+// The position of the source whose questions come first.
+var chosen_strand = 0
+
+// A question on one source's trail. Two sources from one farm both reach the same blank.
+pub data Spot { strand: Int, blank: Blank }
 
 // What's been typed but not yet entered is kept while the person looks at something else.
 pub type DraftOf = answer(Blank) | product_name | product_sales
@@ -27,16 +34,29 @@ pub live item = desk.items.first_where(it => it.product.id == @chosen_id)
   else @first_unfinished
   else desk.items.first()
 
-// The question that's being put: one that was reopened, or else the first that has no answer.
-pub live asking = if @reopened is some(blank) and @item?.trail().reaches(blank) == true {
-  some(blank)
+pub live asking = if @item is some(shown) {
+  question_to_put(shown, @chosen_strand, @reopened)
 } else {
-  @item?.trail().open_blank()
+  none
+}
+
+// One that was reopened, or else the first that has no answer.
+fn question_to_put(shown: Item, first_strand: Int, wanted: Blank?) -> Spot? {
+  var spots = List<Spot>()
+  for i, strand in shown.strands {
+    if wanted is some(blank) and strand.trail.reaches(blank) {
+      spots.push(Spot { strand: i, blank })
+    }
+
+    if strand.trail.next is :ask(blank) { spots.push(Spot { strand: i, blank }) }
+  }
+
+  spots.min_by(spot => (spot.blank != wanted, spot.strand != first_strand, spot.strand))
 }
 
 pub fn begin(next: Application) {
   desk.begin(next)
-  (@chosen_id, @reopened, @drafts) = (none, none, Map())
+  (@chosen_id, @chosen_strand, @reopened, @drafts) = (none, 0, none, Map())
   @sitting += 1
   turn_to(if next.products.is_empty() { :products } else { :trails })
 }
@@ -49,11 +69,12 @@ pub fn turn_to(next: Stage) {
   Window.focus("current")
 }
 
-pub fn choose(product: Int) { (@chosen_id, @reopened) = (product, none) }
+pub fn choose(product: Int) { (@chosen_id, @chosen_strand, @reopened) = (product, 0, none) }
 
 // Shows a product's trail, with the focus on the given question or else on where the trail stops.
-pub fn go_to(product: Int, blank: Blank? = none) {
-  (@stage, @chosen_id, @reopened) = (:trails, product, blank)
+pub fn go_to(product: Int, blank: Blank? = none, strand: Int = 0) {
+  choose(product)
+  (@stage, @chosen_strand, @reopened) = (:trails, strand, blank)
   Window.focus("current")
 }
 
@@ -62,14 +83,14 @@ pub fn go_on() {
   go_to(next.product.id)
 }
 
-pub fn answer(product: Int, blank: Blank, given: Answer) {
-  desk.answer(blank, given)
-  close_question(product, blank)
+pub fn answer(product: Int, spot: Spot, given: Answer) {
+  desk.answer(spot.blank, given)
+  close_question(product, spot)
 }
 
-pub fn close_question(product: Int, blank: Blank) {
-  _ = @drafts.swap_remove(:answer(blank))
-  go_to(product)
+pub fn close_question(product: Int, spot: Spot) {
+  _ = @drafts.swap_remove(:answer(spot.blank))
+  go_to(product, strand: spot.strand)
 }
 
 pub fn keep_draft(field: DraftOf, text: Str) { @drafts[field] = text }

@@ -1,6 +1,6 @@
 // Made goods that another business processes, from the questions through to the papers.
-import test_tabs { BrowserTab, css }
-import ./reading { open_with, pick, reply, shares_shown, text_of }
+import test_tabs
+import ./reading { open_with, papers, pick, reply, shares_shown, standings, text_of }
 import ./rules/application { Application }
 import ./rules/sample { enter }
 
@@ -16,17 +16,6 @@ fn egg_farm() -> Application {
   ])
   form
 }
-
-fn on_last_step(tab: BrowserTab, selector: Str) -> List<Text> {
-  tab.click("3. Papers")
-  shown = tab.texts(css(selector))
-  tab.click("2. Trails")
-  shown
-}
-
-fn standings(tab: BrowserTab) -> List<Text> { on_last_step(tab, ".standings > *") }
-
-fn papers(tab: BrowserTab) -> List<Text> { on_last_step(tab, ".paper h3") }
 
 test "pooled perry is only allowed if its pears are, and the mill can name the pool's farms" {
   var form = egg_farm()

@@ -23,3 +23,14 @@ pub fn reply(tab: BrowserTab, text: Str) {
   tab.type(css("#current"), text)
   tab.press("enter")
 }
+
+fn on_last_step(tab: BrowserTab, selector: Str) -> List<Text> {
+  tab.click("3. Papers")
+  shown = tab.texts(css(selector))
+  tab.click("2. Trails")
+  shown
+}
+
+pub fn standings(tab: BrowserTab) -> List<Text> { on_last_step(tab, ".standings > *") }
+
+pub fn papers(tab: BrowserTab) -> List<Text> { on_last_step(tab, ".paper h3") }

@@ -6,7 +6,7 @@ import ../printer { Printer }
 import ../rules/papers { Requirement }
 import ../rules/review { Item, Standing }
 import ../rules/trail { Step }
-import ../wording { answer_text, prompt }
+import ../wording { answer_text, prompt_alone }
 import ../words { mid_sentence, series }
 import ./products { NothingListed }
 import ./stamp { Stamp }
@@ -51,7 +51,7 @@ view Reason(step: Step) {
   first = @products.first() else return
 
   <button class="plain reason" on.click={place.go_to(first.product.id, blank: step.blank)}>
-    "{prompt(first, step.blank)} "
+    "{prompt_alone(first, step.blank)} "
     <b>"“{answer_text(step)}”"</b>" "
     <i>"For the {names_of(@products)}."</i>
   </button>

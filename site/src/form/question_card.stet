@@ -1,21 +1,21 @@
 // The one question that's being put to the grower.
-import ../place
-import ../rules/questions { Answer, Blank, Choice }
+import ../place { Spot }
+import ../rules/questions { Answer, Choice }
 import ../rules/review { Item }
 import ../wording { prompt }
 import ./typed_answer { TypedAnswer }
 
 // `given` is the answer that a reopened question already has.
-pub view QuestionCard(item: Item, blank: Blank, given: Answer?) {
-  live asked = prompt(item, blank)
+pub view QuestionCard(item: Item, spot: Spot, given: Answer?) {
+  live asked = prompt(item, spot.blank)
 
-  fn answer(chosen: Answer) { place.answer(item.product.id, blank, chosen) }
+  fn answer(chosen: Answer) { place.answer(item.product.id, spot, chosen) }
 
   <div class="question">
     <h3 id="prompt">{@asked}</h3>
-    if blank.question.entry == :choice {
+    if spot.blank.question.entry == :choice {
       <div class="choices" id="current" role="group" aria-labelledby="prompt" tabindex="-1">
-        for choice in blank.question.choices() {
+        for choice in spot.blank.question.choices() {
           <ChoiceButton
             choice={choice}
             is_chosen={given == :choice(choice)}
@@ -24,10 +24,10 @@ pub view QuestionCard(item: Item, blank: Blank, given: Answer?) {
         }
       </div>
     } else {
-      <TypedAnswer blank={blank} label={@asked} given={given} on.answer={answer(value)}/>
+      <TypedAnswer blank={spot.blank} label={@asked} given={given} on.answer={answer(value)}/>
     }
     if given is not none {
-      <button class="link" on.click={place.close_question(item.product.id, blank)}>
+      <button class="link" on.click={place.close_question(item.product.id, spot)}>
         "Leave it as it was"
       </button>
     }

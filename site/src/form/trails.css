@@ -28,7 +28,7 @@ h2 { min-width: 0; font: 700 1.8rem / 1.2 var(--serif) }
 li { position: relative; margin: 0; padding: 0 0 0.55rem 1.4rem }
 li::before, li::after { content: ""; position: absolute }
 li::before { inset: 0.7rem auto -0.7rem 4px; border-left: 2px solid var(--ink) }
-li.last::before { content: none }
+li:last-child::before { content: none }
 
 li::after {
   inset: 0.45rem auto auto 0;

@@ -3,16 +3,18 @@ import icons { Icon }
 import widgets/tabs
 import ../bought_part { BoughtPart }
 import ../desk
-import ../place
+import ../place { Spot }
 import ../rules/questions { Blank }
 import ../rules/review { Item }
 import ../rules/sharing
+import ../rules/tracing { Strand }
 import ../rules/trail { Step }
-import ../wording { answer_text, prompt }
+import ../wording { answer_text, prompt, prompt_alone }
 import ../words { dollars, mid_sentence, series }
 import ./products { NothingListed }
 import ./question_card { QuestionCard }
 import ./ruling { Ruling }
+import ./sources { SourceHeading }
 import ./stamp { Stamp }
 
 pub view Trails() {
@@ -45,40 +47,58 @@ view ProductTrail(item: Item) {
     <Stamp standing={item.standing}/>
   </header>
   <ol class="trail">
-    for i, step in item.trail().steps {
-      <li>
-        <SharedWith item={item} blank={step.blank} previous={item.trail().steps.get(i - 1)?.blank}/>
-        if place.asking == step.blank {
-          <QuestionCard item={item} blank={step.blank} given={step.answer}/>
-        } else {
-          <Answered item={item} step={step}/>
-        }
-      </li>
+    for position, strand in item.strands key position {
+      <Stops item={item} strand={strand} position={position}/>
     }
-    <li class="last is-{item.standing.name}">
-      if item.trail().next is :ask(blank) {
-        <SharedWith item={item} blank={blank} previous={item.trail().steps.last()?.blank}/>
-      }
-      match item.trail().next {
-        :ask(blank) if place.asking == blank => <QuestionCard
-          key={blank}
-          item={item}
-          blank={blank}
-          given={none}
-        />
-        :ask(blank) => <p class="asked">{prompt(item, blank)}</p>
-        :end(_) => <Ruling item={item}/>
-      }
-    </li>
+    if item.standing != :unfinished {
+      <li class="last is-{item.standing.name}"><Ruling item={item}/></li>
+    }
   </ol>
   <SetAside steps={sharing.set_aside(desk.form.answers, item)}/>
 }
 
+view Stops(item: Item, strand: Strand, position: Int) {
+  steps = strand.trail.steps
+
+  for i, step in steps {
+    spot = Spot { strand: position, blank: step.blank }
+    <li>
+      <Signposts item={item} spot={spot} previous={steps.get(i - 1)?.blank}/>
+      if place.asking == spot {
+        <QuestionCard item={item} spot={spot} given={step.answer}/>
+      } else {
+        <ClosedQuestion item={item} spot={spot} answer={answer_text(step)}/>
+      }
+    </li>
+  }
+  if strand.trail.next is :ask(blank) {
+    spot = Spot { strand: position, blank }
+    <li class="last is-unfinished">
+      <Signposts item={item} spot={spot} previous={steps.last()?.blank}/>
+      if place.asking == spot {
+        <QuestionCard key={blank} item={item} spot={spot} given={none}/>
+      } else {
+        <ClosedQuestion item={item} spot={spot} answer={none}/>
+      }
+    </li>
+  }
+}
+
+// What's said where a trail turns to another subject.
+view Signposts(item: Item, spot: Spot, previous: Blank?) {
+  if previous?.subject == spot.blank.subject { return }
+
+  if item.strands.size > 1 and spot.blank.subject is :crop(_) | :herd(_) {
+    <SourceHeading item={item} position={spot.strand}/>
+  }
+  <SharedWith item={item} blank={spot.blank}/>
+}
+
 // Marks the first of a run of answers that other products rely on too.
-view SharedWith(item: Item, blank: Blank, previous: Blank?) {
+view SharedWith(item: Item, blank: Blank) {
   live others = sharing.shared_with(desk.items, item.product.id, blank)
 
-  if previous?.subject != blank.subject and not @others.is_empty() {
+  if not @others.is_empty() {
     <p class="shared">
       <Icon name={icons.merge}/>"Shared with the {series(@others.map(name => mid_sentence(name)))}"
     </p>
@@ -97,17 +117,21 @@ view SetAside(steps: List<Step>) {
   </aside>
 }
 
-view Answered(item: Item, step: Step) {
-  live asked = prompt(item, step.blank)
+view ClosedQuestion(item: Item, spot: Spot, answer: Text?) {
+  live asked = prompt(item, spot.blank)
+  live verb = if answer is none { "Answer" } else { "Change" }
 
   <div class="answered">
-    <p><span class="asked">{@asked}</span>" "<b class="answer">{answer_text(step)}</b></p>
+    <p>
+      <span class="asked">{@asked}</span>
+      if answer is some(text) { " "<b class="answer">{text}</b> }
+    </p>
     <button
       class="link"
-      aria-label="Change: {@asked}"
-      on.click={place.go_to(item.product.id, blank: step.blank)}
+      aria-label="{@verb}: {prompt_alone(item, spot.blank)}"
+      on.click={place.go_to(item.product.id, blank: spot.blank, strand: spot.strand)}
     >
-      "Change"
+      {@verb}
     </button>
   </div>
 }

@@ -1,0 +1,71 @@
+import test_tabs { css }
+import ../reading { open_with, papers, pick, reply, shares_shown, standings, text_of }
+import ../rules/blends { apples_and_cider, blend_in, cider_with_pears, eggs_and_salsa }
+
+with test_tabs
+
+test "any source can be answered first, and its questions then follow on" {
+  var form = apples_and_cider()
+  blend_in(edit form, 2, "pears", 25, [])
+  blend_in(edit form, 2, "quinces", 5, [])
+  tab = open_with(form)
+  expect text_of(tab, ".source h3") == "Apples, 70% | Pears, 25% | Quinces, 5%"
+  expect text_of(tab, "#prompt") == "Whose land grew the pears?"
+
+  tab.click("Answer: Whose land grew the quinces?")
+  tab.click("Someone else's")
+  tab.click("A wholesaler or an auction")
+  expect text_of(tab, ".stamp, #prompt, .ruling h3")
+    == "Not allowed | Whose land grew the pears? | Bought in"
+}
+
+test "two sources from one farm share its distance, and the papers tell them apart" {
+  tab = open_with(eggs_and_salsa())
+  tab.click("3. Papers")
+  expect tab.texts(css(".paper:last-child .reason")) == [
+    "Which farm grew the extra tomatoes? “Voss Farm” For the salsa.",
+    "Which farm do you buy from? (peppers) “Voss Farm” For the salsa.",
+  ]
+  tab.click(css(".paper:last-child .reason:last-child"))
+  expect text_of(tab, "#prompt") == "Which farm do you buy from?"
+
+  tab.click(css(".trail li:has(.question) + li button"))
+  expect text_of(tab, "#prompt") == "How many miles is Voss Farm from the market?"
+  reply(tab, "12")
+  expect tab.texts(css(".answer")).count(answer => answer == "12 miles") == 2
+}
+
+test "pooled salsa keeps its three sources, and is wholly resale" {
+  tab = open_with(eggs_and_salsa())
+  pick(tab, "Salsa")
+  expect shares_shown(tab) == ["4% $391", "0% $0", "6% $610", "90% $9,000"]
+  tab.click("Change: Whose kitchen cooked the salsa?")
+  tab.click("A co-packer's")
+  reply(tab, "Kessler's")
+  tab.click("No, it's pooled")
+  tab.click("Yes, it can name them")
+  expect text_of(tab, ".source h3") == "Tomatoes, 60% | Peppers, 30% | Onions, 10%"
+  expect standings(tab) == ["Approved", "Eggs, Salsa"]
+  expect shares_shown(tab) == ["10% $1,001", "0% $0", "0% $0", "90% $9,000"]
+}
+
+test "added sources are set aside while the cider is bought in, and then return" {
+  tab = open_with(cider_with_pears())
+  pick(tab, "Cider")
+  blended = text_of(tab, ".trail, figure")
+  tab.click("Change: How do you come by the cider?")
+  tab.click("Bought in")
+  tab.click("The farm that produced it")
+  reply(tab, "Dunmore Farm")
+  reply(tab, "14")
+  expect shares_shown(tab)[0] == "80% $8,000"
+  expect text_of(tab, ".notes p")
+    == "Over the limit. Bought ready to sell. From Dunmore Farm, 14 miles away. All $8,000 is bought in."
+  tab.click("3. Papers")
+  expect text_of(tab, ".reason b") == "“Land that we own” | “Dunmore Farm”"
+
+  tab.click("2. Trails")
+  tab.click("Change: How do you come by the cider?")
+  tab.click("Made from what we grow or raise")
+  expect text_of(tab, ".trail, figure") == blended
+}
