@@ -50,6 +50,18 @@ h1, h2, h3, p { margin: 0 }
 .swatch { position: relative; isolation: isolate; flex: none; width: 0.9rem; height: 0.9rem; border: 1px solid var(--ink) }
 .swatch.shade-untraced { border-style: dashed }
 
+.question {
+  display: grid;
+  grid-template-columns: minmax(0, 1fr);
+  gap: 0.7rem;
+  padding: 0.9rem 1rem 1rem;
+  border: 1.5px solid var(--ink);
+  background: var(--white);
+  box-shadow: 4px 4px 0 var(--hairline);
+}
+
+.question h3 { font: 700 1.4rem / 1.2 var(--serif) }
+
 /* Each origin has a texture as well as a color, so that the diagram survives a photocopier. */
 .shade-grown { background: #4f7d58 }
 

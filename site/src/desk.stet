@@ -4,7 +4,8 @@ import widgets/toasts
 import ./older_save
 import ./place
 import ./rules/application { Application, Sales }
-import ./rules/questions { Answer, Blank }
+import ./rules/blend { Source }
+import ./rules/questions { Answer, Blank, Subject }
 import ./rules/review
 import ./rules/sample
 
@@ -43,6 +44,12 @@ pub fn add(name: Str, sales: Sales) { _ = @saved.change(it => it.add(name, sales
 pub fn rename(id: Int, name: Str) { @saved.change(it => it.rename(id, name)) }
 
 pub fn set_sales(id: Int, sales: Sales) { @saved.change(it => it.set_sales(id, sales)) }
+
+pub fn put_source(id: Int, source: Source, replacing: Subject?) {
+  @saved.change(it => it.put_source(id, source, replacing: replacing))
+}
+
+pub fn remove_source(id: Int, subject: Subject) { @saved.change(it => it.remove_source(id, subject)) }
 
 pub action remove(id: Int) {
   overlap if running

@@ -1,7 +1,7 @@
 // Where in the form the manager and the grower are.
 import ./desk
 import ./rules/application { Application }
-import ./rules/questions { Answer, Blank }
+import ./rules/questions { Answer, Blank, Subject }
 import ./rules/review { Item }
 
 pub table Stage | label: Str {
@@ -20,8 +20,12 @@ var chosen_strand = 0
 // A question on one source's trail. Two sources from one farm both reach the same blank.
 pub data Spot { strand: Int, blank: Blank }
 
+// One of a product's added sources, or with no subject, its next one.
+pub data SourceSlot { product: Int, subject: Subject? }
+var opened_source: SourceSlot? = none
+
 // What's been typed but not yet entered is kept while the person looks at something else.
-pub type DraftOf = answer(Blank) | product_name | product_sales
+pub type DraftOf = answer(Blank) | product_name | product_sales | source_kind(SourceSlot) | source_name(SourceSlot) | source_percent(SourceSlot)
 pub var drafts = Map<DraftOf, Text>()
 
 // The form is keyed by this, so that one applicant's half-filled fields aren't left for the next.
@@ -34,7 +38,19 @@ pub live item = desk.items.first_where(it => it.product.id == @chosen_id)
   else @first_unfinished
   else desk.items.first()
 
-pub live asking = if @item is some(shown) {
+// The source that's being added or changed, unless another tab has removed it or set it aside.
+pub live editing = if @opened_source is some(slot) and @item is some(shown) and shows(shown, slot) {
+  some(slot)
+} else {
+  none
+}
+
+fn shows(shown: Item, slot: SourceSlot) -> Bool {
+  if shown.product.id != slot.product { return false }
+  if slot.subject is some(subject) { shown.has_added(subject) } else { shown.names_a_source() }
+}
+
+pub live asking = if @item is some(shown) and @editing is none {
   question_to_put(shown, @chosen_strand, @reopened)
 } else {
   none
@@ -56,7 +72,8 @@ fn question_to_put(shown: Item, first_strand: Int, wanted: Blank?) -> Spot? {
 
 pub fn begin(next: Application) {
   desk.begin(next)
-  (@chosen_id, @chosen_strand, @reopened, @drafts) = (none, 0, none, Map())
+  (@chosen_id, @chosen_strand, @reopened, @opened_source) = (none, 0, none, none)
+  forget_drafts()
   @sitting += 1
   turn_to(if next.products.is_empty() { :products } else { :trails })
 }
@@ -69,7 +86,7 @@ pub fn turn_to(next: Stage) {
   Window.focus("current")
 }
 
-pub fn choose(product: Int) { (@chosen_id, @chosen_strand, @reopened) = (product, 0, none) }
+pub fn choose(product: Int) { (@chosen_id, @chosen_strand, @reopened, @opened_source) = (product, 0, none, none) }
 
 // Shows a product's trail, with the focus on the given question or else on where the trail stops.
 pub fn go_to(product: Int, blank: Blank? = none, strand: Int = 0) {
@@ -91,6 +108,19 @@ pub fn answer(product: Int, spot: Spot, given: Answer) {
 pub fn close_question(product: Int, spot: Spot) {
   _ = @drafts.swap_remove(:answer(spot.blank))
   go_to(product, strand: spot.strand)
+}
+
+pub fn open_source(slot: SourceSlot) {
+  go_to(slot.product)
+  @opened_source = slot
+}
+
+// Goes on to the questions about the source that was `entered`, if there is one.
+pub fn close_source(slot: SourceSlot, entered: Subject? = none) {
+  fields: List<DraftOf> = [:source_kind(slot), :source_name(slot), :source_percent(slot)]
+  for field in fields { _ = @drafts.swap_remove(field) }
+  position = @item?.strands.find_where(strand => strand.source?.subject() == entered)
+  go_to(slot.product, strand: position else 0)
 }
 
 pub fn keep_draft(field: DraftOf, text: Str) { @drafts[field] = text }

@@ -1,14 +1,3 @@
-.question {
-  display: grid;
-  grid-template-columns: minmax(0, 1fr);
-  gap: 0.7rem;
-  padding: 0.9rem 1rem 1rem;
-  border: 1.5px solid var(--ink);
-  background: var(--white);
-  box-shadow: 4px 4px 0 var(--hairline);
-}
-
-h3 { font: 700 1.4rem / 1.2 var(--serif) }
 .link { justify-self: start; font-size: 0.85rem }
 .choices { display: grid; gap: 0.45rem; outline: 0; scroll-margin-block: 9rem 3rem }
 

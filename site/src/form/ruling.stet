@@ -10,7 +10,9 @@ import ../wording { origin_text, ruling_text }
 import ../words { dollars, mid_sentence }
 
 pub view Ruling(item: Item) {
-  <div class="ruling" id={if place.asking is none { "current" } else { "ruling" }} tabindex="-1">
+  live is_current = place.asking is none and place.editing is none
+
+  <div class="ruling" id={if @is_current { "current" } else { "ruling" }} tabindex="-1">
     <h3>{origin_text(item)}</h3>
     <p>"{ruling_text(item)} {consequence(item)}"</p>
     <div class="row">

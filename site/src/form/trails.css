@@ -41,7 +41,7 @@ li::after {
 }
 
 li.last::after { scale: 1.4; border-color: var(--tone); background: var(--tone) }
-li.is-unfinished::after { background: var(--paper) }
+li.is-unfinished::after, li.offer::after { background: var(--paper) }
 
 .answered { display: flex; align-items: baseline; justify-content: space-between; gap: 1rem }
 .answered p { min-width: 0 }

@@ -14,7 +14,7 @@ import ../words { dollars, mid_sentence, series }
 import ./products { NothingListed }
 import ./question_card { QuestionCard }
 import ./ruling { Ruling }
-import ./sources { SourceHeading }
+import ./sources { AddSource, SourceHeading }
 import ./stamp { Stamp }
 
 pub view Trails() {
@@ -50,6 +50,7 @@ view ProductTrail(item: Item) {
     for position, strand in item.strands key position {
       <Stops item={item} strand={strand} position={position}/>
     }
+    if item.names_a_source() { <li class="offer"><AddSource item={item}/></li> }
     if item.standing != :unfinished {
       <li class="last is-{item.standing.name}"><Ruling item={item}/></li>
     }

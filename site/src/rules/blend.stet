@@ -2,11 +2,11 @@
 import fields { Fields }
 import json { Json }
 import ./names
-import ./questions { Blank, Subject }
+import ./questions { Blank, Question, Subject }
 
-pub table Kind | label: Str {
-  crop         | "A crop"
-  herd         | "Animals"
+pub table Kind | label: Str | naming: Question {
+  crop         | "A crop" | :crop_name
+  herd         | "Animals" | :animal_name
 }
 
 // `percent` is how much of the product it makes up, leaving out pantry goods.

@@ -1,7 +1,7 @@
 // The market's ruling on each product, and on the stall as a whole.
 import ./application { Application, Product }
 import ./findings { may_be_sold }
-import ./questions { Blank }
+import ./questions { Blank, Subject }
 import ./shares { Origin, Resale, Shares, is_allowed }
 import ./tracing { Outcome, Strand, agree_along, outcome_of, trace, whole }
 import ./trail { Step, Trail, is_pooled }
@@ -33,6 +33,13 @@ pub fn Item.steps(self) -> List<Step> { @strands.flat_map(strand => strand.trail
 
 pub fn Item.reaches(self, blank: Blank) -> Bool {
   @strands.any(strand => strand.trail.reaches(blank))
+}
+
+pub fn Item.names_a_source(self) -> Bool { @strands[0].source is not none }
+
+// A source that's set aside doesn't count.
+pub fn Item.has_added(self, subject: Subject) -> Bool {
+  @strands[1..].any(strand => strand.source?.subject() == subject)
 }
 
 pub fn Item.is_partly_bought(self) -> Bool { 0 < @bought < @product.sales }

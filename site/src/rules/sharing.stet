@@ -2,6 +2,7 @@
 import ./names
 import ./questions { Blank, Question, Subject }
 import ./review { Item }
+import ./tracing { Strand }
 import ./trail { Answers, Step }
 
 // The names of the other products whose trails pass through this blank.
@@ -46,14 +47,23 @@ pub fn set_aside(answers: Answers, item: Item) -> List<Step> {
 // The names that trails already use for this sort of question, and that contain what's been typed.
 pub fn names_in_use(items: [Item], question: Question, typed: Str) -> List<Text> {
   var found = Map<Text, Text>()
-  for step in items.flat_map(item => item.steps()) {
-    :name(name) = step.answer else continue
-    if sort_of_name(step.blank.question) == sort_of_name(question) {
-      _ = found.get_or_insert(names.key(name), name)
+  for strand in items.flat_map(item => item.strands) {
+    for (asked, name) in names_on(strand) {
+      if sort_of_name(asked) == sort_of_name(question) { _ = found.get_or_insert(names.key(name), name) }
     }
   }
 
   found.values().filter(name => names.key(name).contains(names.key(typed)))
+}
+
+fn names_on(strand: Strand) -> List<(Question, Text)> {
+  var given = List<(Question, Text)>()
+  if strand.source is some(source) { given.push((source.kind.naming, source.name)) }
+  for step in strand.trail.steps {
+    if step.answer is :name(name) { given.push((step.blank.question, name)) }
+  }
+
+  given
 }
 
 fn sort_of_name(question: Question) -> Question {

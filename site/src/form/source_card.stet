@@ -1,0 +1,116 @@
+// The form that adds a source to a product, or changes one that was added.
+import widgets/combobox
+import ../desk
+import ../place { SourceSlot }
+import ../rules/blend { Kind, Source, SourceProblem }
+import ../rules/names
+import ../rules/review { Item }
+import ../rules/sharing
+import ../wording { source_name }
+import ../words { mid_sentence, read_number }
+
+// `given` is the source that's being changed.
+pub view SourceCard(item: Item, slot: SourceSlot, given: Source?) {
+  var kind =
+    Kind.from_name(place.drafts.get(:source_kind(slot)) else "") else given?.kind else Kind.crop
+  var name = place.drafts.get(:source_name(slot)) else given?.name else ""
+  var typed_percent =
+    place.drafts.get(:source_percent(slot)) else given.map(it => "{it.percent}") else ""
+  var problem: Text? = none
+  live product = mid_sentence(item.product.name)
+
+  fn keep(new_kind: Kind, new_name: Text, new_percent: Text) {
+    (@kind, @name, @typed_percent, @problem) = (new_kind, new_name, new_percent, none)
+    place.keep_draft(:source_kind(slot), new_kind.name)
+    place.keep_draft(:source_name(slot), new_name)
+    place.keep_draft(:source_percent(slot), new_percent)
+  }
+
+  fn refuse(reason: Str) { @problem = reason }
+
+  fn submit() {
+    percent = read_percent(@typed_percent) else return refuse("Give a whole percentage.")
+    source = Source { kind: @kind, name: names.tidy(@name), percent }
+    desk.put_source(slot.product, source, slot.subject) catch refusal {
+      return refuse(source_advice(item, refusal))
+    }
+
+    place.close_source(slot, entered: source.subject())
+  }
+
+  <form class="question" aria-labelledby="prompt" on.submit={submit()}>
+    <h3 id="prompt">"What else goes into the {@product}?"</h3>
+    <div class="segmented" role="group" aria-label="Kind of source">
+      for choice in Kind.all {
+        <button
+          type="button"
+          aria-pressed={choice == @kind}
+          on.click={keep(choice, @name, @typed_percent)}
+        >
+          {choice.label}
+        </button>
+      }
+    </div>
+    <div class="fields">
+      <label>
+        if @kind == :crop { "Which crop?" } else { "Which animals?" }
+        <combobox.Combobox
+          id="current"
+          text={@name}
+          options={sharing.names_in_use(desk.items, @kind.naming, @name)}
+          no_options=""
+          on.input={keep(@kind, value, @typed_percent)}
+          on.pick={keep(@kind, value, @typed_percent)}
+        >
+          view row(known) { {known} }
+        </combobox.Combobox>
+      </label>
+      <label>
+        "Percentage"
+        <input
+          autocomplete="off"
+          inputmode="numeric"
+          value={@typed_percent}
+          on.input={keep(@kind, @name, value)}
+        />
+      </label>
+    </div>
+    <small>
+      "That's its part of the {@product}, leaving out pantry goods such as sugar and spices. The "
+      "rest is put down to the {source_name(item.strands[0])}."
+    </small>
+    if @problem is some(reason) { <p class="problem" role="alert">{reason}</p> }
+    <div class="row">
+      <button class="primary">"Continue"</button>
+      <button type="button" class="link" on.click={place.close_source(slot)}>
+        "Leave it as it was"
+      </button>
+    </div>
+  </form>
+}
+
+pub fn source_advice(item: Item, problem: SourceProblem) -> Text {
+  match problem {
+    :blank => "Give the source a name."
+    :repeated => "That's already a source of the {mid_sentence(item.product.name)}."
+    :too_small => "A source has to be at least 1%."
+    :too_large(most) => {
+      remedy: Text = if most == 0 {
+        "Lower or remove another source first."
+      } else {
+        "Give {most}% at most."
+      }
+
+      "That would leave the {source_name(item.strands[0])} under 1%. {remedy}"
+    }
+  }
+}
+
+fn read_percent(typed: Str) -> Int? {
+  text = names.tidy(typed)
+  read_number((text.strip_suffix("%") else text).trim())
+}
+
+expect read_percent(" 25 %") == 25
+expect read_percent("2.5") is none
+expect read_percent("2,5") is none
