@@ -20,7 +20,11 @@ pub view SourceHeading(item: Item, position: Int) {
     if position == 0 {
       <small>"The first source has the rest."</small>
     } else {
-      <button class="link" aria-label="Change the source: {source.name}" on.click={place.open_source(slot)}>
+      <button
+        class="link"
+        aria-label="Change the source: {source.name}"
+        on.click={place.open_source(slot)}
+      >
         "Change"
       </button>
       <RemoveSource product={item.product.id} source={source}/>
@@ -34,7 +38,9 @@ pub view RemoveSource(product: Int, source: Source) {
     place.close_source(SourceSlot { product, subject: source.subject() })
   }
 
-  <button class="link" aria-label="Remove the source: {source.name}" on.click={remove()}>"Remove"</button>
+  <button class="link" aria-label="Remove the source: {source.name}" on.click={remove()}>
+    "Remove"
+  </button>
 }
 
 pub view AddSource(item: Item) {
@@ -43,6 +49,8 @@ pub view AddSource(item: Item) {
   if place.editing == slot {
     <SourceCard item={item} slot={slot} given={none}/>
   } else {
-    <button class="small" on.click={place.open_source(slot)}><Icon name={icons.plus}/>"Add another source"</button>
+    <button class="small" on.click={place.open_source(slot)}>
+      <Icon name={icons.plus}/>"Add another source"
+    </button>
   }
 }

@@ -1,4 +1,4 @@
-import test_tabs { css }
+import test_tabs { css, role }
 import ../reading { open_with, papers, pick, reply, shares_shown, standings, text_of }
 import ../rules/blends { apples_and_cider, blend_in, cider_with_pears, eggs_and_salsa }
 
@@ -68,4 +68,16 @@ test "added sources are set aside while the cider is bought in, and then return"
   tab.click("Change: How do you come by the cider?")
   tab.click("Made from what we grow or raise")
   expect text_of(tab, ".trail, figure") == blended
+}
+
+test "the first source can't be renamed to one that was added" {
+  tab = open_with(cider_with_pears())
+  pick(tab, "Cider")
+  tab.click("Change: Which crop is behind the cider?")
+  tab.type(css("#current"), "Pear")
+  if each(true, false) { tab.press("enter") } else { tab.click(role(:option, "pears")) }
+  expect text_of(tab, ".problem") == "That's already a source of the cider."
+
+  reply(tab, "plums")
+  expect text_of(tab, ".source h3") == "Plums, 75% | Pears, 25%"
 }

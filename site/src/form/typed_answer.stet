@@ -4,38 +4,45 @@ import ../desk
 import ../place
 import ../rules/names
 import ../rules/questions { Answer, Blank, Entry, Question }
+import ../rules/review { Item }
 import ../rules/sharing
+import ../rules/trail { Step }
 import ../words { read_number }
+import ./source_card { source_advice }
 
-pub view TypedAnswer(blank: Blank, label: Str, given: Answer?, on.answer: Answer) {
+pub view TypedAnswer(item: Item, blank: Blank, label: Str, given: Answer?, on.answer: Answer) {
   var typed = place.drafts.get(:answer(blank)) else as_typed(given) else ""
-  var is_refused = false
+  var problem: Text? = none
   live known = sharing.names_in_use(desk.items, blank.question, "")
 
   fn set_typed(text: Str) {
-    (@typed, @is_refused) = (text, false)
+    (@typed, @problem) = (text, none)
     place.keep_draft(:answer(blank), text)
   }
 
-  fn submit() {
-    if read_answer(blank.question, @typed) is some(answer) {
-      on.answer(answer)
-    } else {
-      @is_refused = true
+  fn refuse(reason: Str) { @problem = reason }
+
+  fn submit(text: Str) {
+    answer = read_answer(blank.question, text) else return refuse(advice(blank.question.entry))
+    named = Step { blank, answer }.source()
+    if named is some(source) and item.has_added(source.subject()) {
+      return refuse(source_advice(item, :repeated))
     }
+
+    on.answer(answer)
   }
 
-  <form on.submit={submit()}>
+  <form on.submit={submit(@typed)}>
     if blank.question.entry == :name {
       <combobox.Combobox
         id="current"
         aria-label={label}
-        aria-invalid={@is_refused}
+        aria-invalid={@problem is not none}
         text={@typed}
         options={sharing.names_in_use(desk.items, blank.question, @typed)}
         no_options=""
         on.input={set_typed(value)}
-        on.pick={on.answer(:name(value))}
+        on.pick={submit(value)}
       >
         view row(name) { {name} }
       </combobox.Combobox>
@@ -43,7 +50,7 @@ pub view TypedAnswer(blank: Blank, label: Str, given: Answer?, on.answer: Answer
       <input
         id="current"
         aria-label={label}
-        aria-invalid={@is_refused}
+        aria-invalid={@problem is not none}
         autocomplete="off"
         inputmode="numeric"
         value={@typed}
@@ -52,8 +59,8 @@ pub view TypedAnswer(blank: Blank, label: Str, given: Answer?, on.answer: Answer
     }
     <button class="primary">"Continue"</button>
   </form>
-  if @is_refused {
-    <p class="problem" role="alert">{advice(blank.question.entry)}</p>
+  if @problem is some(reason) {
+    <p class="problem" role="alert">{reason}</p>
   }
   if not @known.is_empty() {
     <small class="known">
