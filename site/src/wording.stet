@@ -33,6 +33,8 @@ pub fn prompt_alone(item: Item, blank: Blank) -> Text {
   "{blank.question.prompt} ({subject_name(item, blank.subject)})"
 }
 
+pub fn source_prompt(item: Item) -> Text { "What else goes into the {mid_sentence(item.product.name)}?" }
+
 pub fn answer_text(step: Step) -> Text {
   match step.answer {
     :choice(choice) => choice.label

@@ -6,7 +6,7 @@ import ../rules/blend { Kind, Source, SourceProblem }
 import ../rules/names
 import ../rules/review { Item }
 import ../rules/sharing
-import ../wording { source_name }
+import ../wording { source_name, source_prompt }
 import ../words { mid_sentence, read_number }
 
 // `given` is the source that's being changed.
@@ -39,7 +39,7 @@ pub view SourceCard(item: Item, slot: SourceSlot, given: Source?) {
   }
 
   <form class="question" aria-labelledby="prompt" on.submit={submit()}>
-    <h3 id="prompt">"What else goes into the {@product}?"</h3>
+    <h3 id="prompt">{source_prompt(item)}</h3>
     <div class="segmented" role="group" aria-label="Kind of source">
       for choice in Kind.all {
         <button
@@ -101,7 +101,8 @@ pub fn source_advice(item: Item, problem: SourceProblem) -> Text {
         "Give {most}% at most."
       }
 
-      "That would leave the {source_name(item.strands[0])} under 1%. {remedy}"
+      held = if sharing.sources_set_aside(item).is_empty() { "" } else { ", counting what's set aside" }
+      "That would leave the {source_name(item.strands[0])} under 1%{held}. {remedy}"
     }
   }
 }

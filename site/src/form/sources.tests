@@ -1,6 +1,7 @@
 import test_tabs { css, role }
 import ../reading { open_with, papers, pick, reply, shares_shown, standings, text_of }
 import ../rules/blends { apples_and_cider, blend_in, cider_with_pears, eggs_and_salsa }
+import ../rules/questions { Blank }
 
 with test_tabs
 
@@ -59,6 +60,12 @@ test "added sources are set aside while the cider is bought in, and then return"
   reply(tab, "Dunmore Farm")
   reply(tab, "14")
   expect shares_shown(tab)[0] == "80% $8,000"
+  expect tab.texts(css(".set-aside p")) == [
+    "What sort of product is it? Cider or juice",
+    "Who pressed the cider? We did, on our own press",
+    "Which crop is behind the cider? apples",
+    "What else goes into the cider? pears, 25% Remove",
+  ]
   expect text_of(tab, ".notes p")
     == "Over the limit. Bought ready to sell. From Dunmore Farm, 14 miles away. All $8,000 is bought in."
   tab.click("3. Papers")
@@ -80,4 +87,29 @@ test "the first source can't be renamed to one that was added" {
 
   reply(tab, "plums")
   expect text_of(tab, ".source h3") == "Plums, 75% | Pears, 25%"
+}
+
+test "an added source is set aside while the trail comes back to it as the first" {
+  var form = apples_and_cider()
+  process = Blank { subject: :product(2), question: :process }
+  form.answer(process, :choice(:cultured))
+  form.answer(Blank { ..process, question: :creamery }, :choice(:own_creamery))
+  form.answer(Blank { ..process, question: :milk_name }, :name("cows"))
+  blend_in(edit form, 2, "Apple", 30, [])
+  form.answer(process, :choice(:pressed))
+
+  tab = open_with(form)
+  pick(tab, "Cider")
+  expect text_of(tab, ".stamp, .source h3") == "Approved"
+  expect tab.texts(css(".set-aside s")).last() == "Apple, 30%"
+
+  tab.click("Add another source")
+  tab.type("Percentage", "70")
+  reply(tab, "pears")
+  expect text_of(tab, ".problem")
+    == "That would leave the apples under 1%, counting what's set aside. Give 69% at most."
+  tab.click("Remove the source: Apple")
+  tab.click("Add another source")
+  tab.click("Continue")
+  expect text_of(tab, ".source h3") == "Apples, 30% | Pears, 70%"
 }

@@ -61,6 +61,3 @@ li.is-unfinished::after, li.offer::after { background: var(--paper) }
   font-size: 0.78rem;
   font-weight: 700;
 }
-
-.set-aside { margin: 0.6rem 0 0 1.4rem; padding: 0.7rem 1rem; border: 1px dashed #a79e8c; color: var(--faint-ink) }
-.set-aside p { display: flex; flex-wrap: wrap; gap: 0 1rem; font: 1.05rem / 1.6 var(--serif) }

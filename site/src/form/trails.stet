@@ -8,12 +8,12 @@ import ../rules/questions { Blank }
 import ../rules/review { Item }
 import ../rules/sharing
 import ../rules/tracing { Strand }
-import ../rules/trail { Step }
 import ../wording { answer_text, prompt, prompt_alone }
 import ../words { dollars, mid_sentence, series }
 import ./products { NothingListed }
 import ./question_card { QuestionCard }
 import ./ruling { Ruling }
+import ./set_aside { SetAside }
 import ./sources { AddSource, SourceHeading }
 import ./stamp { Stamp }
 
@@ -55,7 +55,7 @@ view ProductTrail(item: Item) {
       <li class="last is-{item.standing.name}"><Ruling item={item}/></li>
     }
   </ol>
-  <SetAside steps={sharing.set_aside(desk.form.answers, item)}/>
+  <SetAside item={item}/>
 }
 
 view Stops(item: Item, strand: Strand, position: Int) {
@@ -104,18 +104,6 @@ view SharedWith(item: Item, blank: Blank) {
       <Icon name={icons.merge}/>"Shared with the {series(@others.map(name => mid_sentence(name)))}"
     </p>
   }
-}
-
-view SetAside(steps: List<Step>) {
-  if steps.is_empty() { return }
-
-  <aside class="set-aside">
-    <h3 class="kicker">"Set aside"</h3>
-    <p>
-      for step in steps { <s>{answer_text(step)}</s> }
-    </p>
-    <small>"These don't count now. They return if the trail goes back their way."</small>
-  </aside>
 }
 
 view ClosedQuestion(item: Item, spot: Spot, answer: Text?) {

@@ -144,7 +144,11 @@ test "buying in too many apples turns that much of all that's made from them int
 
   tab.click("Change: {top_up_question("apples")}")
   tab.click("No, it's all ours")
-  expect text_of(tab, ".set-aside s") == "40% | The farm that grew it | Dunmore Farm"
+  expect tab.texts(css(".set-aside p")) == [
+    "What percentage of the apples do you buy in, apart from any listed separately? 40%",
+    "Who sells you the extra apples? The farm that grew it",
+    "Which farm grew the extra apples? Dunmore Farm",
+  ]
   expect tab.count(css(".crate.is-approved")) == 3
 }
 

@@ -1,4 +1,5 @@
 // What a trail has in common with the others, and what it has left behind.
+import ./blend { Source }
 import ./names
 import ./questions { Blank, Question, Subject }
 import ./review { Item }
@@ -42,6 +43,11 @@ pub fn set_aside(answers: Answers, item: Item) -> List<Step> {
   }
 
   steps.sorted_by(step => Int(step.blank.question))
+}
+
+pub fn sources_set_aside(item: Item) -> List<Source> {
+  counted = item.strands[1..].filter_map(strand => strand.source)
+  item.product.blend.added.filter(source => not counted.has(source))
 }
 
 // The names that trails already use for this sort of question, and that contain what's been typed.
