@@ -2,7 +2,7 @@ footer { padding-top: 0.7rem; border-top: 2px solid var(--ink) }
 
 ol {
   display: grid;
-  grid-template-columns: repeat(auto-fit, minmax(14rem, 1fr));
+  grid-template-columns: repeat(auto-fit, minmax(12.5rem, 1fr));
   gap: 1rem 2rem;
   margin-block: 0.7rem 1.5rem;
   padding: 0;

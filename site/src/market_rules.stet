@@ -9,9 +9,11 @@ pub view MarketRules() {
         "{market.top_up_limit}% of it, not counting what you list separately as bought in. Any "
         "more, and all that you buy of it is resale, in every product that uses it."
       </Rule>
-      <Rule title="Goods follow their sources.">
+      <Rule title="Every source counts.">
         "A blend's sales divide by its crops and herds, leaving out pantry goods, and what's bought "
-        "is rounded up to a dollar. If one source isn't allowed, nor is the product. "
+        "is rounded up to a dollar. If one source isn't allowed, nor is the product."
+      </Rule>
+      <Rule title="Keep your batch apart.">
         "A mill, a creamery or any other business may do the work, as long as it keeps your "
         "batch apart. A pooled batch is resale. It's only allowed if your part of it is, "
         "and the processor can name every farm in the pool, all within {market.radius} miles."

@@ -66,7 +66,7 @@ test "the printout has each paper, its reasons, the standings and the stall" {
   ]
   expect text_of(tab, ".sign") == "Crabtree Hill Orchard"
   expect text_of(tab, ".headline") == "Too much of this stall is bought in"
-  expect tab.texts(css(".crate b")).size == 9 and tab.texts(css("footer li")).size == 4
+  expect tab.texts(css(".crate b")).size == 9 and tab.texts(css("footer li")).size == 5
   expect text_of(tab, ".notes h3") == "1 Sour cherries | 2 Maple syrup | 3 Sweet corn"
   expect shares_shown(tab) == ["25% $12,000", "32% $15,500", "14% $6,500", "29% $14,000"]
 }
