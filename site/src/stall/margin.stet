@@ -6,12 +6,14 @@ import ./notes { Note }
 pub view Pointers(notes: List<Note>) {
   for note in notes key note.item.product.id {
     <div class="pointer is-{note.item.standing.name}" aria-hidden="true">
-      <svg class="level" viewBox="0 0 100 100" preserveAspectRatio="none">
-        <path d="M{note.pin_x} {note.pin_y} H100"/>
-      </svg>
-      <svg class="gutter" viewBox="0 0 100 100" preserveAspectRatio="none">
-        <path d="M0 {note.pin_y} H40 L85 {note.note_y} H100"/>
-      </svg>
+      if note.has_line {
+        <svg class="level" viewBox="0 0 100 100" preserveAspectRatio="none">
+          <path d="M{note.pin_x} {note.pin_y} H100"/>
+        </svg>
+        <svg class="gutter" viewBox="0 0 100 100" preserveAspectRatio="none">
+          <path d="M0 {note.pin_y} H40 L85 {note.note_y} H100"/>
+        </svg>
+      }
       <span class="pin" style.left="{note.pin_x}%" style.top="{note.pin_y}%">{note.number}</span>
     </div>
   }

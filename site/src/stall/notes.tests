@@ -21,6 +21,9 @@ test "each pin is in its own crate, and no lines cross" (products: List<(Sales, 
     crate = pile.first_where(it => it.item == note.item) else panic("the note has no crate")
     expect crate.left < note.pin_x < crate.left + crate.width
     expect crate.top < note.pin_y < crate.top + crate.height
-    expect notes[..i].all(above => above.pin_y < note.pin_y and above.note_y < note.note_y)
+    for above in notes[..i] {
+      expect above.note_y < note.note_y
+      if above.has_line and note.has_line { expect above.pin_y < note.pin_y }
+    }
   }
 }
