@@ -31,11 +31,20 @@ def pooled(product):
     ]
 
 
+def blended(product):
+    """A note that names each of ten sources."""
+    trail = {"route": {"choice": "grown"}, "harvest": {"choice": "from_crop"}, "crop_name": {"name": "gourd 0"}}
+    bought = {"land": {"choice": "other_land"}, "seller": {"choice": "wholesaler"}}
+    return [({"product": product}, trail)] + [({"crop": f"gourd {n}"}, bought) for n in range(10)]
+
+
 def stall_with_notes(count, trail):
     """An application whose products are all resale, so that each gets a note."""
     products = [{"id": n, "name": f"Squash {n}", "sales": 100 * n} for n in range(1, count + 1)]
     answers = []
     for product in products:
+        if trail is blended:
+            product["blend"] = {"added": [{"kind": "crop", "name": f"gourd {n}", "percent": n} for n in range(1, 10)]}
         for subject, given in trail(product["id"]):
             for question, answer in given.items():
                 entry = [{"subject": subject, "question": question}, answer]
@@ -80,6 +89,7 @@ with new_profile() as profile, open_tab(address, profile) as tab:
     tab.wait_for(key)
 
     stalls = [(n, bought_in) for n in [1, 3, 5, 7, 9, 11, 14, 20, 30]] + [(n, pooled) for n in [3, 4, 30]]
+    stalls += [(n, blended) for n in [1, 4]]
     for notes, trail in stalls:
         tab.run(f"localStorage[{key}] = {json.dumps(stall_with_notes(notes, trail))}")
         tab.load()

@@ -4,6 +4,7 @@ import test_tabs { BrowserTab, css, open_tab }
 import ./printer { Printer }
 import ./reading { open_with, shares_shown, text_of }
 import ./rules/application { Application }
+import ./rules/blends { apples_and_cider, blend_in, from_voss }
 import ./rules/sample { enter }
 
 with test_tabs
@@ -121,4 +122,14 @@ test "a product that's partly bought has one crate, shaded in proportion, on pap
   bought = tab.bounding_box(css(".crate.shade-grown .shade-bought"))
   expect (bought.width * bought.height / (crate.width * crate.height) - 0.15).abs() < 0.002
   expect tab.count(css(".crate")) == 1
+}
+
+test "a note that names many sources doesn't make the stall taller than a sheet" {
+  var form = apples_and_cider()
+  for n in 1..=20 { blend_in(edit form, 2, "pear {n}", 4, from_voss) }
+  enter(edit form, "Limes", 500, [:choice(:bought), :choice(:wholesaler)])
+  tab = open_with(form)
+  print(tab, width: landscape)
+  expect tab.has_text(css(".notes"), "Someone else grew the pear 20.")
+  expect tab.bounding_box(css(".pile")).height < F64(portrait) / 2.0
 }

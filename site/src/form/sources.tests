@@ -113,3 +113,10 @@ test "an added source is set aside while the trail comes back to it as the first
   tab.click("Continue")
   expect text_of(tab, ".source h3") == "Apples, 30% | Pears, 70%"
 }
+
+test "random use of a blend doesn't break the page" {
+  set_time_limit(120s)
+  tab = open_with(eggs_and_salsa())
+  pick(tab, "Salsa")
+  tab.run_random_steps(60)
+}

@@ -12,7 +12,10 @@ pub view Drawing() {
   live pile = stack(desk.items)
   live remarks = annotate(@pile)
 
-  <div class="scene" class.crowded={@remarks.size > 4}>
+  // Every note gets as much room as the longest, which may tell of each of its sources.
+  live most_sources = @remarks.map(note => note.item.strands.size).max() else 0
+
+  <div class="scene" class.crowded={@remarks.size * @most_sources > 4}>
     <Awning/>
     <div class="bay">
       <div class="pile" role="group" aria-label="Crates">

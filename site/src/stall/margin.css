@@ -56,9 +56,9 @@ strong { color: var(--tone) }
   .notes, .no-notes { grid-auto-rows: auto; margin: 0.6rem 0 0 }
 }
 
-/* So they do on paper, where many notes in the margin would make the stall taller than a sheet. */
+/* So they do on paper, where many or long notes in the margin would make the stall taller than a sheet. */
 @media print {
   :global(.crowded) .pointer svg { display: none }
-  :global(.crowded) .notes { grid-template-columns: repeat(3, minmax(0, 1fr)); gap: 0 1rem; margin-left: 0 }
+  :global(.crowded) .notes { grid-template-columns: repeat(3, minmax(0, 1fr)); grid-auto-rows: auto; align-items: start; gap: 0 1rem; margin-left: 0 }
   li { break-inside: avoid }
 }
