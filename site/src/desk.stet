@@ -49,7 +49,9 @@ pub fn put_source(id: Int, source: Source, replacing: Subject?) {
   @saved.change(it => it.put_source(id, source, replacing: replacing))
 }
 
-pub fn remove_source(id: Int, subject: Subject) { @saved.change(it => it.remove_source(id, subject)) }
+pub fn remove_source(id: Int, subject: Subject) {
+  @saved.change(it => it.remove_source(id, subject))
+}
 
 pub action remove(id: Int) {
   overlap if running

@@ -25,7 +25,14 @@ pub data SourceSlot { product: Int, subject: Subject? }
 var opened_source: SourceSlot? = none
 
 // What's been typed but not yet entered is kept while the person looks at something else.
-pub type DraftOf = answer(Blank) | product_name | product_sales | source_kind(SourceSlot) | source_name(SourceSlot) | source_percent(SourceSlot)
+pub type DraftOf =
+  | answer(Blank)
+  | product_name
+  | product_sales
+  | source_kind(SourceSlot)
+  | source_name(SourceSlot)
+  | source_percent(SourceSlot)
+
 pub var drafts = Map<DraftOf, Text>()
 
 // The form is keyed by this, so that one applicant's half-filled fields aren't left for the next.
@@ -86,7 +93,9 @@ pub fn turn_to(next: Stage) {
   Window.focus("current")
 }
 
-pub fn choose(product: Int) { (@chosen_id, @chosen_strand, @reopened, @opened_source) = (product, 0, none, none) }
+pub fn choose(product: Int) {
+  (@chosen_id, @chosen_strand, @reopened, @opened_source) = (product, 0, none, none)
+}
 
 // Shows a product's trail, with the focus on the given question or else on where the trail stops.
 pub fn go_to(product: Int, blank: Blank? = none, strand: Int = 0) {

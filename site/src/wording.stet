@@ -26,14 +26,17 @@ pub fn prompt(item: Item, blank: Blank) -> Text {
   blank.question.prompt.replace("#", subject_name(item, blank.subject))
 }
 
-// Away from its trail, a question such as "Who do you buy from?" has to say which source it's about.
+// Away from its trail, a question such as "Who do you buy from?" has to say which source it's
+// about.
 pub fn prompt_alone(item: Item, blank: Blank) -> Text {
   is_of_a_blend = item.strands.size > 1 and blank.subject is :crop(_) | :herd(_)
   if not is_of_a_blend or blank.question.prompt.has('#') { return prompt(item, blank) }
   "{blank.question.prompt} ({subject_name(item, blank.subject)})"
 }
 
-pub fn source_prompt(item: Item) -> Text { "What else goes into the {mid_sentence(item.product.name)}?" }
+pub fn source_prompt(item: Item) -> Text {
+  "What else goes into the {mid_sentence(item.product.name)}?"
+}
 
 pub fn answer_text(step: Step) -> Text {
   match step.answer {

@@ -24,7 +24,13 @@ pub view QuestionCard(item: Item, spot: Spot, given: Answer?) {
         }
       </div>
     } else {
-      <TypedAnswer item={item} blank={spot.blank} label={@asked} given={given} on.answer={answer(value)}/>
+      <TypedAnswer
+        item={item}
+        blank={spot.blank}
+        label={@asked}
+        given={given}
+        on.answer={answer(value)}
+      />
     }
     if given is not none {
       <button class="link" on.click={place.close_question(item.product.id, spot)}>

@@ -13,7 +13,9 @@ pub view SetAside(item: Item) {
 
   <aside class="set-aside">
     <h3 class="kicker">"Set aside"</h3>
-    for step in @steps { <p>"{prompt_alone(item, step.blank)} "<s>{answer_text(step)}</s></p> }
+    for step in @steps {
+      <p>"{prompt_alone(item, step.blank)} "<s>{answer_text(step)}</s></p>
+    }
     for source in @sources key source.subject() {
       <p>
         "{source_prompt(item)} "<s>"{source.name}, {source.percent}%"</s>" "

@@ -101,7 +101,12 @@ pub fn source_advice(item: Item, problem: SourceProblem) -> Text {
         "Give {most}% at most."
       }
 
-      held = if sharing.sources_set_aside(item).is_empty() { "" } else { ", counting what's set aside" }
+      held = if sharing.sources_set_aside(item).is_empty() {
+        ""
+      } else {
+        ", counting what's set aside"
+      }
+
       "That would leave the {source_name(item.strands[0])} under 1%{held}. {remedy}"
     }
   }

@@ -5,8 +5,8 @@ import ./names
 import ./questions { Blank, Question, Subject }
 
 pub table Kind | label: Str | naming: Question {
-  crop         | "A crop" | :crop_name
-  herd         | "Animals" | :animal_name
+  crop         | "A crop"   | :crop_name
+  herd         | "Animals"  | :animal_name
 }
 
 // `percent` is how much of the product it makes up, leaving out pantry goods.

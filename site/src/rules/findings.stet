@@ -1,13 +1,14 @@
 // The market's rules on whose a product is and whether it may be sold, stated without regard to
 // where any answer leads, and the proof that trails keep them. Nothing here runs. Keep it apart
 // from leads.stet, which it checks.
+import ./blend { Source }
 import ./leads { Finding, Lead }
 import ./market
 import ./names
 import ./questions { Blank, Choice, Question, Subject }
 import ./trail {
-  Answers, Step, Trail, allowing_for_pool, first_blank, follow, goes_on_from, is_chain, is_pooled,
-  is_trail, lead_after, lead_from,
+  Answers, Step, Trail, allowing_for_pool, first_blank, follow, follow_from, goes_on_from, is_chain,
+  is_pooled, is_trail, lead_after, lead_from,
 }
 
 part proofs/findings
@@ -211,11 +212,9 @@ pub proof fn pooled_is_never_own(answers: Answers, product: Int, pooling: Step) 
 
   spec walk = walk_of(answers, product)
   advance(walk, pooling.blank.subject, pooling.blank.question)
-  advance(
-    walk,
-    pooling.blank.subject,
-    if pooling.answer == :choice(:crop_pooled) { :crop_pool } else { :milk_pool },
-  )
+  if lead_from(answers, product, pooling.blank) is some(:ask(pool)) {
+    advance(walk, pool.subject, pool.question)
+  }
 }
 
 // Nothing that's grown or made may be sold until it has named its crop or herd.
@@ -236,16 +235,59 @@ pub proof fn source_decides(answers: Answers, product: Int, naming: Step, source
 
   require trail.steps.has(naming) and source_named(naming) == source
 
-  claim may_be_sold(trail)
-    == if source is :crop(_) {
-      is_allowed_crop(answers, source)
-    } else {
-      is_allowed_herd(answers, source)
-    }
+  claim may_be_sold(trail) == is_allowed_source(answers, source)
+  claim credits(trail, own_percent(answers, source))
 
   spec walk = walk_of(answers, product)
   advance(walk, naming.blank.subject, naming.blank.question)
+  if source is :herd(_) {
+    passes_the_top_up(walk, naming.blank.subject, naming.blank.question)
+  }
+
   if source is :crop(_) { from_land(walk, source) } else { from_herd(walk, source) }
+}
+
+// A source that's added is judged just as a first one is.
+pub proof fn added_source_decides(answers: Answers, product: Int, added: Source) {
+  spec trail = follow_from(answers, product, added.first_blank())
+  spec source = added.subject()
+  claim may_be_sold(trail) == is_allowed_source(answers, source)
+  claim credits(trail, own_percent(answers, source))
+
+  spec walk = Walk { trail, answers, product, start: added.first_blank() }
+  moves_down(trail.steps, answers, product, walk.start, trail.steps.size)
+  if source is :crop(_) { from_land(walk, source) } else { from_herd(walk, source) }
+}
+
+// If the trail's source may be sold, and isn't pooled, it counts all but this percentage as bought.
+pub spec fn credits(trail: Trail, percent: Int) -> Bool {
+  if may_be_sold(trail) and not is_pooled(trail.steps) { trail.percent_bought() == 100 - percent }
+}
+
+// How much of an allowed crop or herd counts as the grower's own.
+pub spec fn own_percent(answers: Answers, source: Subject) -> Int {
+  if source is :crop(_) { return own_percent_of_crop(answers, source) }
+  if is_own_herd(answers, source) { 100 } else { 0 }
+}
+
+spec fn own_percent_of_crop(answers: Answers, crop: Subject) -> Int {
+  is_grown_here = chosen(answers, crop, :land) is some(:own_land | :leased_land)
+    and chosen(answers, crop, :tending) == :own_work
+  if is_grown_here { percent_not_topped_up(answers, crop) } else { 0 }
+}
+
+spec fn percent_not_topped_up(answers: Answers, crop: Subject) -> Int {
+  if is_little_bought(answers, crop) { return 100 }
+  share = answers.get(Blank { subject: crop, question: :top_up_share })
+  if share is some(:number(percent)) { 100 - percent } else { 0 }
+}
+
+pub spec fn is_allowed_source(answers: Answers, source: Subject) -> Bool {
+  if source is :crop(_) {
+    is_allowed_crop(answers, source)
+  } else {
+    is_allowed_herd(answers, source)
+  }
 }
 
 spec fn is_allowed_crop(answers: Answers, crop: Subject) -> Bool {

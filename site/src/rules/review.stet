@@ -72,12 +72,9 @@ pub fn review(application: Application) -> Review {
     (item.standing == :over_limit) == (may_all_be_sold(item) and item.bought > 0 and is_over)
   }
 
-  totals = add_up(application)
-  resale = totals.resale()
-  items = application.products.map(
-    product => rule_on(product, trace(application.answers, product), resale)
+  rule_on_stall(
+    application.products.map(product => rule_on(product, trace(application.answers, product)))
   )
-  Review { items, shares: totals }
 }
 
 spec fn may_all_be_sold(item: Item) -> Bool {
@@ -111,35 +108,53 @@ spec fn Item.dollars(self, origin: Origin) -> Int {
     + (if origin == @origin { @product.sales - @bought } else { 0 })
 }
 
-fn rule_on(product: Product, strands: [Strand], resale: Resale) -> Item {
-  (bought, origin) = divide(product, strands)
-  Item { product, strands, bought, origin, standing: standing_of(outcome_of(strands), resale) }
-}
+// This supposes that the stall has room for its resale.
+fn rule_on(product: Product, strands: [Strand]) -> Item {
+  claim result.product == product and result.strands == strands and is_divided_by_the_rules(result)
+  claim (result.standing == :approved) == may_all_be_sold(result)
+  claim result.standing is :approved | :unfinished | :barred
 
-// Returns the dollars that are bought, and the origin of the rest.
-fn divide(product: Product, strands: [Strand]) -> (Size, Origin) {
   outcome = outcome_of(strands)
   bought = outcome.dollars_bought(product.sales)
-  if outcome == :unfinished { return (bought, :untraced) }
-  if bought == product.sales { return (bought, :bought) }
-  (bought, if strands[0].trail.steps.first()?.answer == :choice(:made) { :made } else { :grown })
+  is_made = strands[0].trail.steps.first()?.answer == :choice(:made)
+  (origin, standing) = match outcome {
+    :barred => (Origin.bought, Standing.barred)
+    :unfinished => (:untraced, :unfinished)
+    :traced(_) if bought == product.sales => (:bought, :approved)
+    :traced(_) => (if is_made { :made } else { :grown }, :approved)
+  }
+
+  Item { product, strands, bought, origin, standing }
 }
 
-table standing_of(outcome: Outcome, resale: Resale) -> Standing {
-  :barred     | _          => :barred
-  :unfinished | _          => :unfinished
-  :traced(0)  | _          => :approved
-  :traced(_)  | :within    => :approved
-  :traced(_)  | :unsettled => :waiting
-  :traced(_)  | :over      => :over_limit
+fn rule_on_stall(unlimited: [Item]) -> Review {
+  totals = add_up(unlimited)
+  standing = standing_of_resale(totals.resale())
+  items = unlimited.map(item => if item.standing == :approved and item.bought > 0 {
+    Item { ..item, standing }
+  } else {
+    item
+  })
+
+  Review { items, shares: totals }
 }
 
-fn add_up(application: Application) -> Shares {
+table standing_of_resale(resale: Resale) -> Standing {
+  :within    => :approved
+  :unsettled => :waiting
+  :over      => :over_limit
+}
+
+fn add_up(items: [Item]) -> Shares {
+  claim result.total() == items.sum(item => item.product.sales)
+  claim every origin: Origin {
+    result.dollars(origin) == items.sum(item => item.dollars(origin))
+  }
+
   var totals = Shares {}
-  for product in application.products {
-    (bought, origin) = divide(product, trace(application.answers, product))
-    totals.add(:bought, bought)
-    totals.add(origin, product.sales - bought)
+  for item in items {
+    totals.add(:bought, item.bought)
+    totals.add(item.origin, item.product.sales - item.bought)
   }
 
   totals

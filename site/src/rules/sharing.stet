@@ -55,7 +55,9 @@ pub fn names_in_use(items: [Item], question: Question, typed: Str) -> List<Text>
   var found = Map<Text, Text>()
   for strand in items.flat_map(item => item.strands) {
     for (asked, name) in names_on(strand) {
-      if sort_of_name(asked) == sort_of_name(question) { _ = found.get_or_insert(names.key(name), name) }
+      if sort_of_name(asked) == sort_of_name(question) {
+        _ = found.get_or_insert(names.key(name), name)
+      }
     }
   }
 

@@ -3,7 +3,9 @@ import ./application { Product, Sales }
 import ./blend { Source }
 import ./questions { Blank }
 import ./shares { Shares, is_allowed }
-import ./trail { Answers, Trail, follow, follow_from, is_pooled }
+import ./trail {
+  Answers, Trail, first_blank, follow, follow_from, is_pooled, only_its_own_answers_count,
+}
 
 // One source of a product, with its trail. A product's first strand has the trail that starts at
 // the product itself, and has no source until that names one.
@@ -12,7 +14,7 @@ pub data Strand { source: Source?, trail: Trail }
 pub fn Strand.percent(self) -> Int { @source?.percent else 100 }
 
 pub fn trace(answers: Answers, product: Product) -> List<Strand> {
-  claim result.size >= 1 and result[0].trail == follow(answers, product.id)
+  claim are_strands(result, answers, product)
 
   // The sources make up the whole product, and none is under 1%.
   claim result.sum(strand => strand.percent()) == 100
@@ -32,6 +34,31 @@ pub fn trace(answers: Answers, product: Product) -> List<Strand> {
   [Strand { source: Source { ..first, percent: rest }, trail }] + others
 }
 
+// Once a first source is named, every other that was added is traced. Until then, none is.
+pub spec fn are_strands(strands: [Strand], answers: Answers, product: Product) -> Bool {
+  head = strands.first() else return false
+  if not (follow(answers, product.id) returns _ and head.trail == follow(answers, product.id)) {
+    return false
+  }
+
+  first = head.trail.first_source() else return strands.size == 1 and head.source is none
+  added = product.blend.added.filter(source => source.subject() != first.subject())
+  strands.size == 1 + added.size
+    and head.source is some(source)
+    and source.kind == first.kind
+    and source.name == first.name
+    and source.percent == 100 - added.sum(it => it.percent)
+    and every i in 1..strands.size {
+      strands[i].source == added[i - 1]
+        and is_trail_of(strands[i].trail, answers, product.id, added[i - 1])
+    }
+}
+
+spec fn is_trail_of(trail: Trail, answers: Answers, product: Int, source: Source) -> Bool {
+  follow_from(answers, product, source.first_blank()) returns _
+    and trail == follow_from(answers, product, source.first_blank())
+}
+
 pub spec fn agree_along(answers: Answers, others: Answers, product: Product) -> Bool {
   every strand in trace(answers, product) {
     every blank: Blank {
@@ -42,8 +69,19 @@ pub spec fn agree_along(answers: Answers, others: Answers, product: Product) -> 
 
 // An answer that none of a product's trails reaches makes no difference to any of them.
 pub proof fn only_its_strands_count(answers: Answers, others: Answers, product: Product) {
+  require trace(answers, product) returns _ and trace(others, product) returns _
   require agree_along(answers, others, product)
   claim trace(others, product) == trace(answers, product)
+
+  spec strands = trace(answers, product)
+  spec retraced = trace(others, product)
+  only_its_own_answers_count(answers, others, product.id, first_blank(product.id))
+  prove retraced.size == strands.size and retraced[0] == strands[0]
+  prove every i in 1..strands.size { retraced[i] == strands[i] } by {
+    if strands[i].source is some(source) {
+      only_its_own_answers_count(answers, others, product.id, source.first_blank())
+    }
+  }
 }
 
 // A part of a product is counted in percents of a percent, so that it's exact.

@@ -10,8 +10,6 @@ import ./questions { Answer, Blank, Question, Subject }
 // Everything that has been typed, whether or not a trail now reaches it.
 pub type Answers = Map<Blank, Answer>
 
-pub type Percent = Int where 0 <= it <= 100
-
 // A question alone won't do as a key, since a product and its crop can each have a seller.
 pub data Step { key blank: Blank, answer: Answer }
 
@@ -50,7 +48,7 @@ pub fn Step.source(self) -> Source? {
 }
 
 // How much of its crop or herd a finished trail found to be bought.
-pub fn Trail.percent_bought(self) -> Percent {
+pub fn Trail.percent_bought(self) -> Int {
   if @next == :end(:own) { return 0 }
   for step in @steps {
     if step.blank.question == :top_up_share and step.answer is :number(percent) { return percent }

@@ -26,15 +26,15 @@ proof fn naming_comes_first(steps: [Step], answers: Answers, product: Int, count
   if count > 0 { naming_comes_first(steps, answers, product, count - 1) }
 }
 
-proof fn moves_down(steps: [Step], answers: Answers, product: Int, count: Int) {
-  require is_chain(steps, answers, product, first_blank(product)) and 0 <= count <= steps.size
+proof fn moves_down(steps: [Step], answers: Answers, product: Int, start: Blank, count: Int) {
+  require is_chain(steps, answers, product, start) and 0 <= count <= steps.size
   claim every later in 0..count {
     every earlier in 0..later {
       Int(steps[earlier].blank.question) < Int(steps[later].blank.question)
     }
   }
 
-  if count > 0 { moves_down(steps, answers, product, count - 1) }
+  if count > 0 { moves_down(steps, answers, product, start, count - 1) }
 }
 
 // A trail, with what it was followed from.
@@ -86,15 +86,40 @@ proof fn never_part(one: Walk, other: Walk, subject: Subject, question: Question
 proof fn passes_the_pool(walk: Walk, subject: Subject, question: Question) {
   require walk.is_at(subject, question) and Int(question) < Int(Question.crop_pool)
   require lead_from(walk.answers, walk.product, Blank { subject, question }) is some(:ask(next))
-    and Int(next.question) > Int(Question.milk_pool)
+    and Int(next.question) > Int(Question.goods_pool)
   claim not is_pooled(walk.trail.steps)
 
-  moves_down(walk.trail.steps, walk.answers, walk.product, walk.trail.steps.size)
+  moves_down(walk.trail.steps, walk.answers, walk.product, walk.start, walk.trail.steps.size)
+}
+
+// One that jumps over the share that's topped up counts its source as wholly bought.
+proof fn passes_the_top_up(walk: Walk, subject: Subject, question: Question) {
+  require walk.is_at(subject, question) and Int(question) < Int(Question.top_up_share)
+  require lead_from(walk.answers, walk.product, Blank { subject, question }) is some(:ask(next))
+    and Int(next.question) > Int(Question.top_up_share)
+  claim walk.has_no_top_up()
+
+  moves_down(walk.trail.steps, walk.answers, walk.product, walk.start, walk.trail.steps.size)
+}
+
+spec fn Walk.has_no_top_up(self) -> Bool {
+  every step in @trail.steps { step.blank.question != :top_up_share }
+}
+
+proof fn has_one_top_up(walk: Walk, crop: Subject) {
+  spec share = Blank { subject: crop, question: :top_up_share }
+
+  require walk.is_at(crop, :top_up_share) and walk.trail.next == :end(:nearby)
+
+  claim walk.answers.get(share) == :number(walk.trail.percent_bought())
+
+  moves_down(walk.trail.steps, walk.answers, walk.product, walk.start, walk.trail.steps.size)
 }
 
 proof fn from_pooling(walk: Walk, subject: Subject, question: Question) {
   require walk.is_at(subject, question)
-  require chosen(walk.answers, subject, question) is some(:crop_pooled | :milk_pooled)
+  require chosen(walk.answers, subject, question)
+    is some(:crop_pooled | :milk_pooled | :goods_pooled)
   claim not walk.ends_own()
 }
 
@@ -108,11 +133,16 @@ proof fn from_route(walk: Walk) {
   claim walk.ends_own() == is_own(walk.answers, product)
 
   advance(walk, product, :route)
-  if walk.is_at(product, :harvest) { from_harvest(walk) }
+  if chosen(walk.answers, product, :route) == :grown {
+    passes_the_pool(walk, product, :route)
+    from_harvest(walk)
+  }
+
   if walk.is_at(product, :process) { advance(walk, product, :process) }
   if walk.is_at(product, :press) { from_press(walk) }
   if walk.is_at(product, :kitchen) { from_kitchen(walk) }
   if walk.is_at(product, :creamery) { from_creamery(walk) }
+  if walk.is_at(product, :maker) { from_maker(walk) }
   if walk.is_at(product, :seller) { from_seller(walk, product) }
 }
 
@@ -121,13 +151,9 @@ proof fn from_harvest(walk: Walk) {
 
   require walk.is_at(product, :harvest)
 
-  claim walk.ends_own() == is_own_harvest(walk.answers, product)
+  claim walk.has_own_source() == is_own_harvest(walk.answers, product)
 
   advance(walk, product, :harvest)
-  if chosen(walk.answers, product, :harvest) is some(:from_crop | :from_animals) {
-    passes_the_pool(walk, product, :harvest)
-  }
-
   if walk.is_at(product, :crop_name) { from_crop_name(walk) }
   if walk.is_at(product, :animal_name) { from_herd_name(walk, :animal_name) }
 }
@@ -228,6 +254,45 @@ proof fn from_creamery_name(walk: Walk) {
   }
 }
 
+proof fn from_maker(walk: Walk) {
+  spec product = Subject.product(walk.product)
+
+  require walk.is_at(product, :maker)
+
+  claim walk.ends_own() == is_own_goods(walk.answers, product)
+
+  advance(walk, product, :maker)
+  if chosen(walk.answers, product, :maker) == :own_making {
+    passes_the_pool(walk, product, :maker)
+    from_harvest(walk)
+  }
+
+  if chosen(walk.answers, product, :maker) == :other_maker { from_maker_name(walk) }
+}
+
+proof fn from_maker_name(walk: Walk) {
+  spec product = Subject.product(walk.product)
+
+  require walk.is_at(product, :maker_name)
+
+  claim walk.ends_own()
+    == (keeps_goods_apart(walk.answers, product) and is_own_harvest(walk.answers, product))
+
+  advance(walk, product, :maker_name)
+  if name_given(walk.answers, product, :maker_name) is some(name) {
+    spec batch = Subject.batch(walk.product, names.key(name))
+    advance(walk, batch, :goods_batch)
+    if chosen(walk.answers, batch, :goods_batch) == :goods_apart {
+      passes_the_pool(walk, batch, :goods_batch)
+      from_harvest(walk)
+    }
+
+    if chosen(walk.answers, batch, :goods_batch) == :goods_pooled {
+      from_pooling(walk, batch, :goods_batch)
+    }
+  }
+}
+
 proof fn from_crop_name(walk: Walk) {
   spec product = Subject.product(walk.product)
 
@@ -245,10 +310,15 @@ proof fn from_land(walk: Walk, crop: Subject) {
   require walk.is_at(crop, :land)
   claim walk.has_own_source() == is_own_crop(walk.answers, crop)
   claim may_be_sold(walk.trail) == is_allowed_crop(walk.answers, crop)
+  claim credits(walk.trail, own_percent_of_crop(walk.answers, crop))
 
   advance(walk, crop, :land)
   if chosen(walk.answers, crop, :land) == :own_land { from_tending(walk, crop) }
-  if chosen(walk.answers, crop, :land) == :other_land { from_seller(walk, crop) }
+  if chosen(walk.answers, crop, :land) == :other_land {
+    passes_the_top_up(walk, crop, :land)
+    from_seller(walk, crop)
+  }
+
   if chosen(walk.answers, crop, :land) == :leased_land { from_tending(walk, crop) }
 }
 
@@ -259,21 +329,32 @@ proof fn from_tending(walk: Walk, crop: Subject) {
 
   claim walk.has_own_source() == (tender == :own_work and is_little_bought(walk.answers, crop))
   claim may_be_sold(walk.trail) == is_allowed_tending(walk.answers, crop)
+  claim credits(
+    walk.trail,
+    if tender == :own_work { percent_not_topped_up(walk.answers, crop) } else { 0 },
+  )
 
   advance(walk, crop, :tending)
   if tender == :own_work { from_top_up(walk, crop) }
-  if tender == :others_work { from_farm_name(walk, crop, :tender_name) }
+  if tender == :others_work {
+    passes_the_top_up(walk, crop, :tending)
+    from_farm_name(walk, crop, :tender_name)
+  }
 }
 
 proof fn from_top_up(walk: Walk, crop: Subject) {
   require walk.is_at(crop, :top_up)
   claim walk.has_own_source() == is_little_bought(walk.answers, crop)
   claim may_be_sold(walk.trail) == is_allowed_top_up(walk.answers, crop)
+  claim credits(walk.trail, percent_not_topped_up(walk.answers, crop))
 
   advance(walk, crop, :top_up)
   if chosen(walk.answers, crop, :top_up) == :some_top_up { advance(walk, crop, :top_up_share) }
   if walk.is_at(crop, :top_up_seller) { advance(walk, crop, :top_up_seller) }
   if walk.is_at(crop, :top_up_farm_name) { from_farm_name(walk, crop, :top_up_farm_name) }
+  if walk.is_at(crop, :top_up_share) and walk.trail.next == :end(:nearby) {
+    has_one_top_up(walk, crop)
+  }
 }
 
 proof fn from_herd_name(walk: Walk, question: Question) {
@@ -294,6 +375,9 @@ proof fn from_herd(walk: Walk, herd: Subject) {
   require walk.is_at(herd, :herd)
   claim walk.has_own_source() == is_own_herd(walk.answers, herd)
   claim may_be_sold(walk.trail) == is_allowed_herd(walk.answers, herd)
+  claim if walk.has_no_top_up() {
+    credits(walk.trail, if is_own_herd(walk.answers, herd) { 100 } else { 0 })
+  }
 
   advance(walk, herd, :herd)
   if chosen(walk.answers, herd, :herd) == :other_herd { from_seller(walk, herd) }
