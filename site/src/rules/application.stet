@@ -3,7 +3,7 @@ import json { Json }
 import ./blend { Blend, Source }
 import ./names
 import ./questions { Answer, Blank, Subject }
-import ./trail { Answers, Trail }
+import ./trail { Answers, Trail, follow_from }
 
 pub const max_sales = 1_000_000
 
@@ -174,25 +174,23 @@ fn Application.checked_name(self, id: Int, typed: Str) -> Text {
   name
 }
 
-// Changing an answer, and then changing it back, leaves every product's trail as it was.
+// Changing an answer, and then changing it back, leaves every trail as it was, wherever it begins.
 pub proof fn going_back_restores(
   start: Application,
   blank: Blank,
   first: Answer,
   second: Answer,
   product: Int,
+  beginning: Blank,
 ) {
-  require start.answers.get(blank) == first
-  claim answered(answered(start, blank, second), blank, first).trail(product)
-    == start.trail(product)
-
   spec restored = answered(answered(start, blank, second), blank, first)
-  trail.only_its_own_answers_count(
-    start.answers,
-    restored.answers,
-    product,
-    trail.first_blank(product),
-  )
+
+  require start.answers.get(blank) == first
+
+  claim follow_from(restored.answers, product, beginning)
+    == follow_from(start.answers, product, beginning)
+
+  trail.only_its_own_answers_count(start.answers, restored.answers, product, beginning)
 }
 
 // An answer about one product's batch never changes another product's trail.
@@ -218,6 +216,27 @@ pub proof fn a_batch_speaks_for_one_product(
     other,
     trail.first_blank(other),
   )
+}
+
+// Nor does it change any added source's trail, which begins below those questions.
+pub proof fn a_batch_speaks_for_no_source(
+  start: Application,
+  product: Int,
+  beginning: Blank,
+  blank: Blank,
+  answer: Answer,
+) {
+  spec changed = answered(start, blank, answer)
+
+  require beginning.question is :land | :herd
+  require blank.question is :crop_batch | :milk_batch | :goods_batch | :crop_pool | :milk_pool
+    | :goods_pool
+
+  claim follow_from(changed.answers, product, beginning)
+    == follow_from(start.answers, product, beginning)
+
+  trail.stays_below_its_start(start.answers, product, beginning, blank)
+  trail.only_its_own_answers_count(start.answers, changed.answers, product, beginning)
 }
 
 fn answered(take application: Application, blank: Blank, answer: Answer) -> Application {

@@ -69,3 +69,20 @@ pub fn Blend.remove(edit self, subject: Subject) {
 
   @added = @added.filter(source => source.subject() != subject)
 }
+
+// Adding a source and then removing it leaves the blend as it was.
+pub proof fn removing_undoes_adding(start: Blend, source: Source, first: Subject?) {
+  claim if added_and_removed(start, source, first) returns left { left == start }
+}
+
+fn added_and_removed(take blend: Blend, source: Source, first: Subject?) -> Blend {
+  claim if succeeds { result == old blend }
+
+  spec before = blend.added
+  blend.put(source, none, first)
+  prove blend.added == before + [source]
+  prove every other in before { other.subject() != source.subject() }
+  prove before.filter(other => other.subject() != source.subject()) == before
+  blend.remove(source.subject())
+  blend
+}

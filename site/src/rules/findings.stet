@@ -247,6 +247,23 @@ pub proof fn source_decides(answers: Answers, product: Int, naming: Step, source
   if source is :crop(_) { from_land(walk, source) } else { from_herd(walk, source) }
 }
 
+// What may be sold without naming a crop or a herd is wholly resale.
+pub proof fn unnamed_is_wholly_bought(answers: Answers, product: Int) {
+  spec trail = follow(answers, product)
+
+  require every step in trail.steps { step.source() is none }
+
+  claim credits(trail, 0)
+
+  spec walk = walk_of(answers, product)
+  no_source_is_hidden(answers, product)
+  if trail.steps.first_where(step => step.answer == :choice(:bought)) is some(buying) {
+    advance(walk, buying.blank.subject, :route)
+    passes_the_top_up(walk, buying.blank.subject, :route)
+    from_seller(walk, buying.blank.subject)
+  }
+}
+
 // A source that's added is judged just as a first one is.
 pub proof fn added_source_decides(answers: Answers, product: Int, added: Source) {
   spec trail = follow_from(answers, product, added.first_blank())
@@ -322,6 +339,7 @@ spec fn is_bought_nearby(answers: Answers, source: Subject) -> Bool {
 
 spec fn names_nearby_farm(answers: Answers, source: Subject, question: Question) -> Bool {
   name = name_given(answers, source, question) else return false
+  if not (names.key(name) returns _) { return false }  // It's too long to fit in memory.
   distance = answers.get(Blank { subject: :business(names.key(name)), question: :distance })
   distance is some(:number(miles)) and 0 <= miles <= market.radius
 }

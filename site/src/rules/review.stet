@@ -3,7 +3,7 @@ import ./application { Application, Product }
 import ./findings { may_be_sold }
 import ./questions { Blank, Subject }
 import ./shares { Origin, Resale, Shares, is_allowed }
-import ./tracing { Outcome, Strand, agree_along, outcome_of, trace, whole }
+import ./tracing { Strand, agree_along, outcome_of, trace, whole }
 import ./trail { Step, Trail, is_pooled }
 
 pub table Standing | label: Str {
@@ -82,7 +82,7 @@ spec fn may_all_be_sold(item: Item) -> Bool {
 }
 
 // The market's four rules for a product's sales, of which the first that fits decides.
-spec fn is_divided_by_the_rules(item: Item) -> Bool {
+pub spec fn is_divided_by_the_rules(item: Item) -> Bool {
   (strands, sales) = (item.strands, item.product.sales)
   if strands.any(it => it.trail.next is :end(:too_far | :untraceable | :unlisted_pool)) {
     return item.standing == :barred and item.bought == sales and item.origin == :bought

@@ -54,7 +54,7 @@ pub spec fn are_strands(strands: [Strand], answers: Answers, product: Product) -
     }
 }
 
-spec fn is_trail_of(trail: Trail, answers: Answers, product: Int, source: Source) -> Bool {
+pub spec fn is_trail_of(trail: Trail, answers: Answers, product: Int, source: Source) -> Bool {
   follow_from(answers, product, source.first_blank()) returns _
     and trail == follow_from(answers, product, source.first_blank())
 }

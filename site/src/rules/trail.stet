@@ -36,7 +36,21 @@ pub fn Trail.steps_before(self, subject: Subject) -> Size? {
 pub fn Trail.is_barred(self) -> Bool { @next is :end(:too_far | :untraceable | :unlisted_pool) }
 
 // The crop or herd that a product's trail names. It's all of the product until others are added.
-pub fn Trail.first_source(self) -> Source? { @steps.filter_map(step => step.source()).first() }
+pub fn Trail.first_source(self) -> Source? {
+  claim if result is none {
+    every step in @steps { step.source() is none }
+  } else {
+    any step in @steps { step.source() == result }
+  }
+
+  claim never panics
+
+  for step in @steps {
+    if step.source() is some(source) { return source }
+  }
+
+  none
+}
 
 pub fn Step.source(self) -> Source? {
   :name(name) = @answer else return none
@@ -147,6 +161,13 @@ pub proof fn reaches_only_its_own_batch(answers: Answers, product: Int, blank: B
   claim if follow(answers, product).reaches(blank) {
     blank.subject is :batch(id, _) and id == product
   }
+}
+
+pub proof fn stays_below_its_start(answers: Answers, product: Int, start: Blank, blank: Blank) {
+  spec trail = follow_from(answers, product, start)
+  claim if trail.reaches(blank) { Int(blank.question) >= Int(start.question) }
+
+  prove every i in 0..trail.steps.size { Int(trail.steps[i].blank.question) >= Int(start.question) }
 }
 
 // Answers that are off a trail make no difference to it, whatever they are. So once the answers
