@@ -81,7 +81,6 @@ fn added_and_removed(take blend: Blend, source: Source, first: Subject?) -> Blen
   spec before = blend.added
   blend.put(source, none, first)
   prove blend.added == before + [source]
-  prove every other in before { other.subject() != source.subject() }
   prove before.filter(other => other.subject() != source.subject()) == before
   blend.remove(source.subject())
   blend

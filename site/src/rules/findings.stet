@@ -258,7 +258,6 @@ pub proof fn unnamed_is_wholly_bought(answers: Answers, product: Int) {
   spec walk = walk_of(answers, product)
   no_source_is_hidden(answers, product)
   if trail.steps.first_where(step => step.answer == :choice(:bought)) is some(buying) {
-    advance(walk, buying.blank.subject, :route)
     passes_the_top_up(walk, buying.blank.subject, :route)
     from_seller(walk, buying.blank.subject)
   }

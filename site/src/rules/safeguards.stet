@@ -16,8 +16,6 @@ pub proof fn no_source_gets_by(application: Application, item: Item) {
   require every added in item.product.blend.added { added.subject() returns _ }
   claim has_only_allowed_sources(application.answers, item.product, item.strands[0].trail)
 
-  prove are_strands(item.strands, application.answers, item.product)
-
   each_is_judged(application.answers, item.product, item.strands)
   none_is_skipped(application.answers, item.product, item.strands)
 }
@@ -40,7 +38,6 @@ pub proof fn only_their_own_is_credited(application: Application, item: Item) {
     <= sales * item.strands.sum(strand => own_part(application.answers, strand))
 
   each_is_judged(application.answers, item.product, item.strands)
-  prove is_divided_by_the_rules(item) and item.strands.sum(strand => strand.percent()) == 100
   credit_is_own_part(application.answers, item)
 }
 

@@ -76,7 +76,6 @@ pub proof fn only_its_strands_count(answers: Answers, others: Answers, product: 
   spec strands = trace(answers, product)
   spec retraced = trace(others, product)
   only_its_own_answers_count(answers, others, product.id, first_blank(product.id))
-  prove retraced.size == strands.size and retraced[0] == strands[0]
   prove every i in 1..strands.size { retraced[i] == strands[i] } by {
     if strands[i].source is some(source) {
       only_its_own_answers_count(answers, others, product.id, source.first_blank())

@@ -249,7 +249,7 @@ proof fn from_creamery_name(walk: Walk) {
     }
 
     if chosen(walk.answers, batch, :milk_batch) == :milk_pooled {
-      from_pooling(walk, batch, :milk_batch)
+      from_pooling(walk, batch, :milk_batch)  // Whoever's milk it is, the product is resale.
     }
   }
 }
@@ -288,7 +288,7 @@ proof fn from_maker_name(walk: Walk) {
     }
 
     if chosen(walk.answers, batch, :goods_batch) == :goods_pooled {
-      from_pooling(walk, batch, :goods_batch)
+      from_pooling(walk, batch, :goods_batch)  // Whatever its source, the product is resale.
     }
   }
 }
