@@ -1,7 +1,8 @@
-// One farm's application: what it means to sell, and everything that it has answered.
+// One farm's application: what it means to sell, what it has answered and what it has handed in.
 import json { Json }
 import ./blend { Blend, Source }
 import ./names
+import ./papers { Paper }
 import ./questions { Answer, Blank, Subject }
 import ./trail { Answers, Trail, follow_from }
 
@@ -17,6 +18,8 @@ pub type Application {
   pub farm: Text = "",
   pub readonly products: List<Product> = [],
   pub readonly answers: Answers = Map(),
+  // A paper that leaves the list keeps its tick, in case it comes back.
+  pub readonly received: Set<Paper> = Set(),
   next_id: Int = 1,
 }
   // No product is listed twice, and they stay in the order that they were added.
@@ -42,6 +45,18 @@ pub fn Application.answer(edit self, blank: Blank, answer: Answer) {
   }
 
   @answers[blank] = answer
+}
+
+pub fn Application.set_received(edit self, paper: Paper, is_received: Bool) {
+  claim @received.has(paper) == is_received
+  claim identical(self, Application { ..old self, received: @received })
+
+  // No other tick changes.
+  claim every other: Paper {
+    other == paper or @received.has(other) == (old @received).has(other)
+  }
+
+  if is_received { @received.add(paper) } else { @received.swap_remove(paper) }
 }
 
 // Returns the new product's id. Ids aren't reused, so it can't inherit a removed product's answers.

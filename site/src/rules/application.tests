@@ -97,3 +97,18 @@ test "a saved application isn't read if it leaves a source under 1%" {
   saved = json.encode(application).replace(`"percent":74`, each(`"percent":75`, `"percent":0`))
   expect json.try_decode<Application>(saved) is none
 }
+
+test "each paper's tick is as it was last left, and is saved with the application" (
+  changes: List<(Paper, Bool)>,
+) {
+  var application = orchard()
+  for (paper, is_received) in changes { application.set_received(paper, is_received) }
+
+  saved = json.decode<Application>(json.encode(application))
+  for paper in Paper.all {
+    expect saved.received.has(paper)
+      == (changes.last_where(change => change.0 == paper) == (paper, true))
+  }
+
+  expect Application { ..saved, received: Set() } == orchard()
+}
