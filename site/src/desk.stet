@@ -5,6 +5,7 @@ import ./older_save
 import ./place
 import ./rules/application { Application, Sales }
 import ./rules/blend { Source }
+import ./rules/papers { Paper }
 import ./rules/questions { Answer, Blank, Subject }
 import ./rules/review
 import ./rules/sample
@@ -36,6 +37,10 @@ pub fn begin(next: Application) {
 }
 
 pub fn answer(blank: Blank, given: Answer) { @saved.change(it => it.answer(blank, given)) }
+
+pub fn set_received(paper: Paper, is_received: Bool) {
+  @saved.change(it => it.set_received(paper, is_received))
+}
 
 pub fn set_farm(name: Str) { @saved.change(it => it.farm = name) }
 

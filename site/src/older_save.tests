@@ -1,5 +1,5 @@
 import test_tabs { open_tab }
-import ./reading { pick, shares_shown, text_of }
+import ./reading { pick, shares_shown, text_of, ticks }
 import ./rules/sample { enter }
 
 with test_tabs
@@ -92,4 +92,29 @@ test "peaches that were saved as topped up are asked nothing again, and count in
   pick(tab, "Peaches")
   expect text_of(tab, ".ruling p")
     == "The farm buys in 15% of its peaches. From Voss Farm, 9 miles away. $675 of its $4,500 is bought in. That's resale, and the stall is within the 20% limit."
+}
+
+test "an application that was saved before there were ticks has none, and is asked nothing again" {
+  saved = [
+    `{"farm":"Hill Farm","products":[{"id":1,"name":"Eggs","sales":9000,"blend":{"added":[]}},`,
+    `{"id":2,"name":"Jam","sales":1000,"blend":{"added":[]}}],"answers":[`,
+    `[{"subject":{"product":1},"question":"route"},{"choice":"grown"}],`,
+    `[{"subject":{"product":1},"question":"harvest"},{"choice":"from_animals"}],`,
+    `[{"subject":{"product":1},"question":"animal_name"},{"name":"hens"}],`,
+    `[{"subject":{"herd":"hen"},"question":"herd"},{"choice":"own_herd"}],`,
+    `[{"subject":{"product":2},"question":"route"},{"choice":"made"}],`,
+    `[{"subject":{"product":2},"question":"process"},{"choice":"cooked"}],`,
+    `[{"subject":{"product":2},"question":"kitchen"},{"choice":"home_kitchen"}],`,
+    `[{"subject":{"product":2},"question":"crop_name"},{"name":"plums"}],`,
+    `[{"subject":{"crop":"plum"},"question":"land"},{"choice":"own_land"}],`,
+    `[{"subject":{"crop":"plum"},"question":"tending"},{"choice":"own_work"}],`,
+    `[{"subject":{"crop":"plum"},"question":"top_up"},{"choice":"no_top_up"}]],"next_id":3}`,
+  ]
+  tab = open_tab("/")
+  tab.store(:unsent, "application", saved.join(""))
+  tab.reload()
+  expect text_of(tab, ".stamp, #prompt") == "Approved"
+  tab.click("3. Papers")
+  expect text_of(tab, ".standings > *") == "Approved | Eggs, Jam"
+  expect ticks(tab) == "0 of 3 received"
 }

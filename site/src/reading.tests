@@ -34,3 +34,11 @@ fn on_last_step(tab: BrowserTab, selector: Str) -> List<Text> {
 pub fn standings(tab: BrowserTab) -> List<Text> { on_last_step(tab, ".standings > *") }
 
 pub fn papers(tab: BrowserTab) -> List<Text> { on_last_step(tab, ".paper h3") }
+
+pub fn toggle(tab: BrowserTab, paper: Str) { tab.click("Received: {paper}") }
+
+// The count, and then each paper whose box is ticked.
+pub fn ticks(tab: BrowserTab) -> Text {
+  ticked = tab.texts(css(".paper h3")).filter(paper => tab.is_checked("Received: {paper}"))
+  (tab.texts(css(".tally")) + ticked).join(" | ")
+}

@@ -1,10 +1,14 @@
 header { display: flex; align-items: center; justify-content: space-between; margin-bottom: 0.7rem }
 h2 { outline: 0; font: 700 1.8rem / 1.2 var(--serif) }
 .caution { margin-bottom: 0.7rem; padding: 0.6rem 0.8rem; background: #f5e4bb; font-size: 0.88rem }
+.tally { font: 700 1.05rem / 1.3 var(--serif) }
 .papers { margin: 0 0 1.2rem; padding: 0; list-style: none }
 
 .paper {
   position: relative;
+  display: grid;
+  grid-template-columns: minmax(0, 1fr) auto;
+  align-items: start;
   margin: 0;
   padding: 0.7rem 0 0.8rem 1.8rem;
   border-bottom: 1px solid var(--hairline);
@@ -15,6 +19,7 @@ h2 { outline: 0; font: 700 1.8rem / 1.2 var(--serif) }
 .paper::before {
   content: counter(paper);
   position: absolute;
+  top: 0.7rem;
   left: 0;
   color: var(--green);
   font: 700 1.4rem / 1.1 var(--serif);
@@ -22,6 +27,10 @@ h2 { outline: 0; font: 700 1.8rem / 1.2 var(--serif) }
 
 .paper h3 { font: 700 1.2rem / 1.3 var(--serif) }
 .detail { font: 1rem / 1.3 var(--serif) }
+.detail, .reason { grid-column: 1 / -1 }
+
+/* The padding gives a finger more to hit, and the margin keeps it from taking up room. */
+.paper label { align-items: center; margin-block: -0.6rem; padding: 0.7rem 0 0.7rem 0.8rem; cursor: pointer }
 
 .reason {
   display: block;
@@ -54,7 +63,7 @@ dd { margin: 0; font: 1.05rem / 1.3 var(--serif) }
 
 /* On paper, each number becomes a box to tick. */
 @media print {
-  header button, .link { display: none }
+  header button, .link, .paper label { display: none }
   header, h3 { break-after: avoid }
   .paper::before { content: ""; top: 0.95rem; width: 1rem; height: 1rem; border: 1.5px solid var(--ink) }
 }

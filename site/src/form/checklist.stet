@@ -1,4 +1,4 @@
-// The last step: the papers to bring, each with the answers that called for it.
+// The last step: the papers to bring, each with its tick box and the answers that called for it.
 import icons { Icon }
 import ../desk
 import ../place
@@ -13,6 +13,7 @@ import ./stamp { Stamp }
 
 pub view Checklist() {
   live needed = papers.to_bring(desk.items)
+  live received = papers.count_received(@needed, desk.form.received)
   live unfinished = desk.items.filter(item => item.standing == :unfinished)
 
   if desk.items.is_empty() {
@@ -30,7 +31,11 @@ pub view Checklist() {
       <button class="link" on.click={place.go_on()}>"Go on tracing"</button>
     </p>
   }
-  if @needed.is_empty() { <p class="lede">"No answer so far calls for a paper."</p> }
+  if @needed.is_empty() {
+    <p class="lede">"No answer so far calls for a paper."</p>
+  } else {
+    <p class="tally" role="status">"{@received} of {@needed.size} received"</p>
+  }
   <ul class="papers">
     for requirement in @needed { <PaperEntry requirement={requirement}/> }
   </ul>
@@ -40,6 +45,15 @@ pub view Checklist() {
 view PaperEntry(requirement: Requirement) {
   <li class="paper">
     <h3>{requirement.paper.title}</h3>
+    <label>
+      <input
+        type="checkbox"
+        aria-label="Received: {requirement.paper.title}"
+        checked={desk.form.received.has(requirement.paper)}
+        on.change={desk.set_received(requirement.paper, checked)}
+      />
+      <span>"Received"</span>
+    </label>
     <p class="detail">{requirement.paper.detail}</p>
     for step in requirement.reasons { <Reason step={step}/> }
   </li>

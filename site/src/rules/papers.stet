@@ -35,6 +35,11 @@ pub fn to_bring(items: [Item]) -> List<Requirement> {
     .filter(listed => not listed.reasons.is_empty())
 }
 
+// A tick only counts while its paper is listed.
+pub fn count_received(needed: [Requirement], received: Set<Paper>) -> Int {
+  needed.count(listed => received.has(listed.paper))
+}
+
 // No paper would help a product that the market doesn't allow, so none is asked for.
 pub fn relies_on(item: Item, step: Step) -> Bool {
   item.standing != :barred and item.steps().has(step)
