@@ -38,8 +38,10 @@ pub fn begin(next: Application) {
 
 pub fn answer(blank: Blank, given: Answer) { @saved.change(it => it.answer(blank, given)) }
 
+// Another tab may have begun another farm's application, which this one has yet to hear of.
 pub fn set_received(paper: Paper, is_received: Bool) {
-  @saved.change(it => it.set_received(paper, is_received))
+  shown = copy @form
+  @saved.change(it => if it.is_same_farm_as(shown) { it.set_received(paper, is_received) })
 }
 
 pub fn set_farm(name: Str) { @saved.change(it => it.farm = name) }

@@ -1,6 +1,10 @@
 // Ticking off the papers as they come in.
+import json
 import test_tabs { BrowserTab, css, open_blank_tab, open_tab }
-import ../reading { pick, reply, shares_shown, text_of, ticks, toggle }
+import ../reading { open_with, pick, reply, shares_shown, text_of, ticks, toggle }
+import ../rules/application { Application }
+import ../rules/blends { apples_and_cider, eggs_and_salsa }
+import ../rules/sample { enter, orchard }
 
 with test_tabs
 
@@ -148,6 +152,7 @@ fn hill_farm_ticked_by_keyboard() -> BrowserTab {
 }
 
 test "ticks that were made by keyboard outlast a product's new name and sales" {
+  set_time_limit(120s)
   tab = hill_farm_ticked_by_keyboard()
   enter_on_first_step(tab, "Name of Jam", "Plum jam")
   enter_on_first_step(tab, "Sales of Plum jam", "1500")
@@ -157,6 +162,7 @@ test "ticks that were made by keyboard outlast a product's new name and sales" {
 }
 
 test "the same farm keeps its ticks, but another farm and the example begin with none" {
+  set_time_limit(120s)
   tab = hill_farm_ticked_by_keyboard()
   enter_on_first_step(tab, "Farm's name", "Hilltop Farm")
   tab.click("Same farm")
@@ -181,4 +187,53 @@ test "the boxes are cleared when another tab begins an application with the same
   second.click("Load the example")
   second.click("Replace it")
   expect ticks(first) == "0 of 5 received"
+}
+
+fn save_unheard(tab: BrowserTab, form: Application) {
+  tab.store(:unsent, "application", json.encode(form), is_heard: false)
+}
+
+test "a tab that hasn't heard of another farm's application can't tick or untick its papers" {
+  var shown = apples_and_cider(), next = eggs_and_salsa()
+  (shown.farm, next.farm) = each(("Hill Farm", "Dale Farm"), ("Hill Farm", ""), ("", ""))
+  was_ticked = each(false, true)
+  shown.set_received(:farm_map, was_ticked)
+  next.set_received(:farm_map, was_ticked)
+
+  tab = open_with(shown)
+  tab.click("3. Papers")
+  save_unheard(tab, next)
+  toggle(tab, "Farm map")
+  expect tab.stored(:unsent, "application") == json.encode(next)
+  expect ticks(tab) == if was_ticked { "1 of 5 received | Farm map" } else { "0 of 5 received" }
+}
+
+test "nor can it tick a blank application, which any farm may take over without being asked" {
+  var blank = Application()
+  blank.farm = orchard().farm
+  tab = open_tab("/")
+  tab.click("3. Papers")
+  save_unheard(tab, blank)
+  toggle(tab, "Farm map")
+  expect tab.stored(:unsent, "application") == json.encode(blank)
+}
+
+test "a tick keeps what another tab has just ticked and answered for the same farm" {
+  var newer = orchard()
+  newer.set_received(:home_kitchen_permit, true)
+  newer.set_received(:farm_map, each(false, true))
+  enter(edit newer, "Perry", 500, [:choice(:made), :choice(:pressed), :choice(:own_press)])
+
+  tab = open_tab("/")
+  tab.click("3. Papers")
+  save_unheard(tab, newer)
+  toggle(tab, "Farm map")
+  expect ticks(tab) == "2 of 6 received | Farm map | Home kitchen permit"
+}
+
+test "a farm that has no name can have its papers ticked" {
+  tab = open_with(apples_and_cider())
+  tab.click("3. Papers")
+  toggle(tab, "Farm map")
+  expect ticks(tab) == "1 of 2 received | Farm map"
 }

@@ -59,6 +59,15 @@ pub fn Application.set_received(edit self, paper: Paper, is_received: Bool) {
   if is_received { @received.add(paper) } else { @received.swap_remove(paper) }
 }
 
+// A farm that has no name is known only by its answers. An application with no answers is nobody's
+// yet, since it can be renamed without a question.
+pub fn Application.is_same_farm_as(self, other: Application) -> Bool {
+  name = names.key(@farm)
+  @answers.size > 0
+    and name == names.key(other.farm)
+    and (not name.is_empty() or @answers == other.answers)
+}
+
 // Returns the new product's id. Ids aren't reused, so it can't inherit a removed product's answers.
 pub fn Application.add(edit self, name: Str, sales: Sales) -> Int {
   claim succeeds == is_free_name(old @products, old @next_id, name)
