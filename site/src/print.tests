@@ -2,7 +2,7 @@
 import json
 import test_tabs { BrowserTab, css, open_tab }
 import ./printer { Printer }
-import ./reading { open_with, shares_shown, text_of }
+import ./reading { open_with, shares_shown, text_of, ticks, toggle }
 import ./rules/application { Application }
 import ./rules/blends { apples_and_cider, blend_in, from_voss }
 import ./rules/sample { enter }
@@ -70,6 +70,25 @@ test "the printout has each paper, its reasons, the standings and the stall" {
   expect tab.texts(css(".crate b")).size == 9 and tab.texts(css("footer li")).size == 5
   expect text_of(tab, ".notes h3") == "1 Sour cherries | 2 Maple syrup | 3 Sweet corn"
   expect shares_shown(tab) == ["25% $12,000", "32% $15,500", "14% $6,500", "29% $14,000"]
+}
+
+test "the printout has the count, and one box beside each paper" {
+  tab = open_tab("/")
+  tab.click("3. Papers")
+  toggle(tab, "Farm map")
+  toggle(tab, "Home kitchen permit")
+  expect tab.is_visible("Received")
+  print(tab, width: each(portrait, landscape))
+  expect ticks(tab) == "2 of 5 received | Farm map | Home kitchen permit"
+
+  // Beside an empty box, the word could be misread.
+  expect not tab.is_visible("Received")
+
+  (boxes, titles) = (tab.bounding_boxes(css(".paper input")), tab.bounding_boxes(css(".paper h3")))
+  expect boxes.size == 5
+  for i, box in boxes {
+    expect box.x + box.width < titles[i].x and titles[i].y < box.y < titles[i].y + titles[i].height
+  }
 }
 
 test "the printout leaves out the controls, and the screen gets them back" {

@@ -70,7 +70,7 @@ class Tab:
                 return reply["result"]
 
     def run(self, script):
-        reply = self.call("Runtime.evaluate", expression=script, returnByValue=True)
+        reply = self.call("Runtime.evaluate", expression=script, returnByValue=True, awaitPromise=True)
         assert "exceptionDetails" not in reply, reply
         return reply["result"].get("value")
 
@@ -88,7 +88,7 @@ class Tab:
         self.wait_for("document.querySelector('.headline')")
 
     def click(self, label):
-        button = f"""[...document.querySelectorAll('button')]
+        button = f"""[...document.querySelectorAll('button, input')]
             .find(it => (it.ariaLabel ?? it.textContent) == {json.dumps(label)})"""
         self.wait_for(button)
         self.run(f"{button}.click()")

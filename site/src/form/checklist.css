@@ -61,9 +61,34 @@ h2 { outline: 0; font: 700 1.8rem / 1.2 var(--serif) }
 dt { font-size: inherit }
 dd { margin: 0; font: 1.05rem / 1.3 var(--serif) }
 
-/* On paper, each number becomes a box to tick. */
+/* On paper, each box takes its number's place. Its tick is drawn with borders, since a printer may
+   leave out backgrounds. */
 @media print {
-  header button, .link, .paper label { display: none }
-  header, h3 { break-after: avoid }
-  .paper::before { content: ""; top: 0.95rem; width: 1rem; height: 1rem; border: 1.5px solid var(--ink) }
+  header button, .link, .paper::before, .paper label span { display: none }
+  header, h3, .tally { break-after: avoid }
+  .paper { display: block }
+  .paper label { position: absolute; top: 0.95rem; left: 0; margin: 0; padding: 0 }
+
+  .paper input {
+    appearance: none;
+    position: relative;
+    width: 1rem;
+    height: 1rem;
+    margin: 0;
+    border: 1.5px solid var(--ink);
+    border-radius: 0;
+    outline: 0;
+    background: none;
+    box-shadow: none;
+    transition: none;
+  }
+
+  .paper input:checked::after {
+    content: "";
+    position: absolute;
+    inset: 5% 30% 22%;
+    border: solid var(--ink);
+    border-width: 0 2px 2px 0;
+    rotate: 45deg;
+  }
 }
