@@ -92,20 +92,25 @@
 .is-barred .sales { text-decoration: line-through }
 
 /* This keeps the label clear of a note's pin. */
-:is(.is-over_limit, .is-barred, .is-waiting) .label { top: 10cqh; max-height: 72cqh }
+:is(.is-over_limit, .is-barred, .is-waiting) .label { --most: 72cqh; top: 10cqh }
 
 .label {
+  --most: 85cqh;
+  --sales-height: 0.85rem;
+
+  /* The height that's left for the name, and the size of type at which two lines fit in it. */
+  --room: calc(var(--most) - 2px - var(--sales-height));
+  --fit: max(0.65rem, var(--room) / 2.75);
   position: relative;
   display: grid;
-  grid-template-rows: minmax(0, 1fr) auto;
   max-width: 90cqw;
-  max-height: 85cqh;
+  max-height: var(--most);
   overflow: hidden;
-  padding: 0.2em 0.45em;
+  padding: 0 0.45em 0.1em;
   border: 1px solid var(--edge);
   background: var(--white);
   color: var(--ink);
-  font: clamp(0.72rem, 11cqw, 1.25rem) / 1.05 var(--serif);
+  font: min(clamp(0.72rem, 11cqw, 1.25rem), var(--fit)) / 1.25 var(--serif);
   text-align: center;
   white-space: normal;
 }
@@ -114,12 +119,28 @@
   .crate:is(:hover, [aria-current="true"]) .label { background: var(--ink); color: var(--white) }
 }
 
-.label b { overflow: hidden; overflow-wrap: normal; text-overflow: ellipsis }
-.sales { font: 0.7rem / 1.3 var(--font-sans) }
+/* A name shows as many whole lines as there's room for. tan(atan2()) divides one length by another. */
+.label b {
+  display: -webkit-box;
+  -webkit-box-orient: vertical;
+  -webkit-line-clamp: max(1, round(down, tan(atan2(var(--room) - 0.2em, 1.25em)), 1));
+  overflow: hidden;
+  padding-top: 0.1em;
+  overflow-wrap: normal;
+  text-overflow: ellipsis;
+}
+
+.sales { font: 0.7rem / var(--sales-height) var(--font-sans) }
 
 /* A crate that's too small for its label still has its tooltip. */
 @container (height < 3.2rem) or (width < 3.2rem) {
+  .label { --sales-height: 0px }
   .sales { font-size: 0 }
+}
+
+/* On a low or a wide crate, only one line has to fit. */
+@container (height < 2.4rem) or (aspect-ratio > 3) {
+  .label { --fit: var(--room) / 1.45 }
 }
 
 @container (height < 2.4rem) {
