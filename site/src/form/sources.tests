@@ -120,3 +120,10 @@ test "random use of a blend doesn't break the page" {
   pick(tab, "Salsa")
   tab.run_random_steps(60)
 }
+
+test "the hint for preserves asks for every farm ingredient" {
+  tab = open_with(apples_and_cider())
+  pick(tab, "Cider")
+  tab.click("Change: What sort of product is it?")
+  expect tab.has_text("Preserves or baking", "Name one crop, then add every other farm ingredient.")
+}

@@ -46,7 +46,7 @@ pub table Choice      | question: Question | label: Str                        |
   from_crop           | :harvest           | "A crop"                          | "Fruit, vegetables, grain or flowers."
   from_animals        | :harvest           | "Animals"                         | "Eggs, honey, meat or wool."
   pressed             | :process           | "Cider or juice"                  | "Anything that comes off a press."
-  cooked              | :process           | "Preserves or baking"             | "We follow its main farm ingredient."
+  cooked              | :process           | "Preserves or baking"             | "Name one crop, then add every other farm ingredient."
   cultured            | :process           | "Cheese or dairy"                 | "Anything made from milk."
   other_goods         | :process           | "Something else"                  | "Syrup, flour, sausage or candles."
   own_press           | :press             | "We did, on our own press"        | "The fruit never left the farm."
