@@ -31,7 +31,11 @@ pub type Application {
 
 pub Application is Json
 
-pub fn Application.new() -> Application { Application {} }
+pub fn Application.new() -> Application {
+  claim result.received.is_empty()
+
+  Application {}
+}
 
 pub fn Application.trail(self, product: Int) -> Trail { trail.follow(@answers, product) }
 

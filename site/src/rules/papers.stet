@@ -1,6 +1,7 @@
 // The papers that an applicant has to bring, and the answers that call for them.
+import ./application { Application }
 import ./findings { claims_land_or_herd }
-import ./review { Item }
+import ./review { Item, review }
 import ./trail { Step }
 
 pub table Paper       | title: Str                    | detail: Str {
@@ -97,4 +98,48 @@ pub proof fn nothing_is_taken_on_trust(items: [Item], item: Item, step: Step) {
   claim any listed in to_bring(items) { listed.reasons.has(step) }
 
   if paper_for(step) is some(paper) { prove reasons_for(paper, items).has(step) }
+}
+
+// Ticking or unticking a paper changes no ruling, share or list of papers.
+pub proof fn a_tick_decides_nothing(start: Application, paper: Paper, is_received: Bool) {
+  spec changed = with_tick(start, paper, is_received)
+
+  // This leaves out only an application that's too large to work out.
+  require review(start) returns _ and review(changed) returns _
+
+  claim review(changed) == review(start)
+  claim to_bring(review(changed).items) == to_bring(review(start).items)
+}
+
+fn with_tick(take application: Application, paper: Paper, is_received: Bool) -> Application {
+  application.set_received(paper, is_received)
+  application
+}
+
+// Each paper that's called for is counted once, and as received just if it's ticked.
+pub proof fn each_paper_counts_once(items: [Item], received: Set<Paper>) {
+  spec needed = to_bring(items)
+  spec all = Paper.all.map(paper => Requirement { paper, reasons: reasons_for(paper, items) })
+
+  claim needed.size == Paper.all.count(paper => not reasons_for(paper, items).is_empty())
+  claim count_received(needed, received)
+    == Paper.all.count(paper => not reasons_for(paper, items).is_empty() and received.has(paper))
+
+  counts_only_listed(all, received)
+  prove identical(needed, all.filter(it => not it.reasons.is_empty()))
+  prove count_received(needed, received)
+    == all.count(it => not it.reasons.is_empty() and received.has(it.paper))
+}
+
+proof fn counts_only_listed(all: [Requirement], received: Set<Paper>) {
+  claim all.filter(it => not it.reasons.is_empty()).count(it => received.has(it.paper))
+    == all.count(it => not it.reasons.is_empty() and received.has(it.paper))
+
+  if all.size > 0 { counts_only_listed(all[..all.size - 1], received) }
+}
+
+// The count never says that all are received while one is still owed.
+pub proof fn nothing_owed_is_hidden(needed: [Requirement], received: Set<Paper>) {
+  claim (count_received(needed, received) == needed.size)
+    == every listed in needed { received.has(listed.paper) }
 }
