@@ -23,3 +23,27 @@ Each of these follows README.md, but could hurt a user. The worst is first.
 - With 17 or more crops on the farm's own land, the first printed sheet (US Letter) has only the masthead.
 - The example's first sheet has the ticks but not the farm's name, which is only on the stall's sign, on the second.
 - In a copy where **Remove** did nothing to an added herd, `stet prove` and `stet test` both passed. The committed page does remove it.
+
+## 2027-01-08, a second review, of ecdb2bd
+
+**No bug found.** This one looked where the first didn't, on the built page, again in Chromium only.
+
+- **Saving:** storage that's full or blocked, which both get a warning. Real saves from two older builds (f7e9459 and ce9eed2), with the browser killed just after the upgrade. Two crashes in a row after starting another farm, on plain HTTP too.
+- **Two tabs:** about 6,000 random clicks and entries, passing between the tabs with questions, dialogs and Undo left open. Nothing panicked, and the two stalls always agreed. Also ticks in both at nearly the same moment, and a half-typed price when the other tab starts another farm.
+- **Input:** held keys, double taps, Japanese input, a pointer resting on a suggestion, distances up to 2^63 and beyond, and plurals. Nine removals at once, all undone.
+- **Cut it to** on 60 random blends with top-ups, compared with trying every amount.
+- **Looks:** the labels of 120 random stalls at six widths, none with a top or bottom cut. Large type, dark mode, forced colors, a 320-pixel screen, and printing from the Trails step or with Undo showing.
+
+### For the owner to decide
+
+The four questions above are still open. These two are new, and neither goes against README.md.
+
+5. **A forgotten "Replace this application?" erases a later farm's.** Press **New application**, and leave the question open. In a second tab, begin Dale Farm, trace its eggs and tick its paper. Back in the first, press **Replace it**: Dale Farm is erased in both. The question names no farm, though Dale's stall shows behind it. Should it be withdrawn when another tab changes the farm, as "Is this the same farm?" is?
+6. **A wholesaler's fruit is approved at 10%.** In the example, buy in 11% of the peaches from a wholesaler: Not allowed. Change that to 10%. They're Approved and "Grown here", with the wholesaler struck out under "Set aside". Nobody is asked where so small a top-up came from. Should they be?
+
+### Smaller things
+
+- A narrow crate can cut off its sales with no ellipsis, so $100,000 reads "$100,00". To see it, list products of $450,000, $100,000, $25,000, $600,000, $100,000 and $600,000, in a window of 1280 by 800. Five-figure amounts only touched the label's edge.
+- On a 320-pixel phone, the Products table shows one letter of each name. At 360, the example has two rows of "Sweet …" and two of "Apple …", each with its own Remove.
+- With forced colors, as in Windows' high contrast, the crates, the bar and its key lose all their shading. The figures and notes remain.
+- "Cosmos" and "cosmoses" are two crops, though the plural is regular. So are "plums" with and without a pasted zero-width space. The questions are just asked again.
