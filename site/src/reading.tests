@@ -42,3 +42,35 @@ pub fn ticks(tab: BrowserTab) -> Text {
   ticked = tab.texts(css(".paper h3")).filter(paper => tab.is_checked("Received: {paper}"))
   (tab.texts(css(".tally")) + ticked).join(" | ")
 }
+
+pub fn tally(tab: BrowserTab) -> Text {
+  tab.click("3. Papers")
+  text_of(tab, ".tally")
+}
+
+// The reasons that are marked as still owed.
+pub fn owed(tab: BrowserTab) -> List<Text> {
+  tab.texts(css(".reason")).filter(reason => reason.contains("Still owed"))
+}
+
+pub fn example_all_ticked() -> BrowserTab {
+  tab = open_tab("/")
+  tab.click("3. Papers")
+  for paper in tab.texts(css(".paper h3")) { toggle(tab, paper) }
+  tab
+}
+
+pub fn list(tab: BrowserTab, product: Str, sales: Str) {
+  tab.type("New product", product)
+  tab.type("Season's sales, $", sales)
+  tab.click("Add")
+}
+
+// Changes the farm that the example's sweet corn comes from. A new one is asked its distance.
+pub fn buy_corn_from(tab: BrowserTab, farm: Str, miles: Str? = none) {
+  tab.click("2. Trails")
+  pick(tab, "Sweet corn")
+  tab.click("Change: Which farm do you buy from?")
+  reply(tab, farm)
+  if miles is some(distance) { reply(tab, distance) }
+}

@@ -1,7 +1,7 @@
 // Ticking off the papers as they come in.
 import json
 import test_tabs { BrowserTab, css, open_blank_tab, open_tab }
-import ../reading { open_with, pick, reply, shares_shown, text_of, ticks, toggle }
+import ../reading { list, open_with, pick, reply, shares_shown, text_of, ticks, toggle }
 import ../rules/application { Application }
 import ../rules/blends { apples_and_cider, eggs_and_salsa }
 import ../rules/sample { enter, orchard }
@@ -96,12 +96,6 @@ test "the count agrees with the boxes when a tick can't be saved" {
   tab.set_storage_full(true)
   toggle(tab, "Signed lease")
   expect ticks(tab) == "3 of 5 received | Farm map | Signed lease | Home kitchen permit"
-}
-
-fn list(tab: BrowserTab, product: Str, sales: Str) {
-  tab.type("New product", product)
-  tab.type("Season's sales, $", sales)
-  tab.click("Add")
 }
 
 fn trace_eggs(tab: BrowserTab) {
