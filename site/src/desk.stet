@@ -5,7 +5,7 @@ import ./older_save
 import ./place
 import ./rules/application { Application, Sales }
 import ./rules/blend { Source }
-import ./rules/papers { Paper }
+import ./rules/papers { Requirement }
 import ./rules/questions { Answer, Blank, Subject }
 import ./rules/review
 import ./rules/sample
@@ -13,8 +13,13 @@ import ./rules/sample
 const save_key = "application"
 
 // In any other area, a browser that crashes loses the last minute's answers.
-live saved =
-  storage.slot(save_key, sample.orchard(), area: :unsent, on.outside_change: hear_other_tab())
+live saved = storage.slot(
+  save_key,
+  sample.orchard(),
+  from_text: older_save.read_any,
+  area: :unsent,
+  on.outside_change: hear_other_tab(),
+)
 
 task open_older_save { older_save.bring_forward(save_key) }
 
@@ -39,9 +44,9 @@ pub fn begin(next: Application) {
 pub fn answer(blank: Blank, given: Answer) { @saved.change(it => it.answer(blank, given)) }
 
 // Another tab may have begun another farm's application, which this one has yet to hear of.
-pub fn set_received(paper: Paper, is_received: Bool) {
+pub fn set_received(listed: Requirement, is_received: Bool) {
   shown = copy @form
-  @saved.change(it => if it.is_same_farm_as(shown) { it.set_received(paper, is_received) })
+  @saved.change(it => if it.is_same_farm_as(shown) { it.set_received(listed, is_received) })
 }
 
 pub fn set_farm(name: Str) { @saved.change(it => it.farm = name) }

@@ -1,11 +1,32 @@
-// Earlier releases saved the application in the :local area, and matched names differently.
-import json
+// Opens what earlier releases saved.
+import json { Json }
 import unicode
 import ./rules/application { Application }
 import ./rules/names
+import ./rules/papers { Paper, to_bring }
 import ./rules/questions { Blank, Question, Subject }
+import ./rules/review { review }
 
-// Moves it to where it's kept now, unless there's one there already.
+// Earlier releases ticked a paper, whichever answers were listed under it.
+data OlderTicks { received: Set<Paper> = Set() }
+OlderTicks is Json
+
+// Reads a save from any release. Every change starts from what this returns and is saved in today's
+// form, so an older tick only covers what's listed before the first change.
+pub fn read_any(text: Str) -> Application? {
+  var form = try json.try_decode<Application>(text)
+  older = try json.try_decode<OlderTicks>(text)
+  if older.received.is_empty() { return form }
+
+  for listed in to_bring(review(form).items) {
+    if older.received.has(listed.paper) { form.set_received(listed, true) }
+  }
+
+  form
+}
+
+// The earliest releases saved in the :local area, and matched names differently. This moves that
+// application to where it's kept now, unless there's one there already.
 pub fn bring_forward(key: Str) {
   var text = Storage.get(:local, key) else return
 

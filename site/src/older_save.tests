@@ -1,5 +1,5 @@
-import test_tabs { open_tab }
-import ./reading { pick, shares_shown, text_of, ticks }
+import test_tabs { BrowserTab, open_tab }
+import ./reading { buy_corn_from, owed, pick, shares_shown, tally, text_of, ticks }
 import ./rules/sample { enter }
 
 with test_tabs
@@ -117,4 +117,32 @@ test "an application that was saved before there were ticks has none, and is ask
   tab.click("3. Papers")
   expect text_of(tab, ".standings > *") == "Approved | Eggs, Jam"
   expect ticks(tab) == "0 of 3 received"
+}
+
+// The example as an earlier release saved it, with 30% pears in the apple butter and all five
+// papers ticked.
+const pears_and_ticks: Str = embed "older_saves/pears_and_ticks.json"
+
+fn open_saved(text: Str) -> BrowserTab {
+  tab = open_tab("/")
+  tab.store(:unsent, "application", text)
+  tab.reload()
+  tab
+}
+
+test "an earlier save's ticks cover what's listed when it's opened, and no later answer" {
+  tab = open_saved(pears_and_ticks)
+  expect tally(tab) == "5 of 5 received"
+  buy_corn_from(tab, "Hollis Farm", miles: "20")
+  expect tally(tab) == "4 of 5 received"
+  tab.reload()
+  expect tally(tab) == "4 of 5 received"
+  expect owed(tab) == ["Which farm do you buy from? “Hollis Farm” For the sweet corn. Still owed"]
+}
+
+test "an earlier save's tick is dropped if its paper isn't listed" {
+  tab = open_saved(pears_and_ticks.replace(`"farm_map"`, `"juice_license"`))
+  tab.click("We did, on our own press")
+  expect tally(tab) == "4 of 6 received"
+  expect not tab.is_checked("Received: Juice processor's license")
 }

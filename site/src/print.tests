@@ -2,7 +2,9 @@
 import json
 import test_tabs { BrowserTab, css, open_tab }
 import ./printer { Printer }
-import ./reading { open_with, shares_shown, text_of, ticks, toggle }
+import ./reading {
+  buy_corn_from, example_all_ticked, open_with, owed, shares_shown, text_of, ticks, toggle,
+}
 import ./rules/application { Application }
 import ./rules/blends { apples_and_cider, blend_in, from_voss }
 import ./rules/sample { enter }
@@ -89,6 +91,15 @@ test "the printout has the count, and one box beside each paper" {
   for i, box in boxes {
     expect box.x + box.width < titles[i].x and titles[i].y < box.y < titles[i].y + titles[i].height
   }
+}
+
+test "the printout marks what's still owed" {
+  tab = example_all_ticked()
+  buy_corn_from(tab, "Hollis Farm", miles: "20")
+  print(tab)
+  expect text_of(tab, ".tally") == "4 of 5 received"
+  expect not tab.is_checked("Received: Letter from the other farm")
+  expect owed(tab) == ["Which farm do you buy from? “Hollis Farm” For the sweet corn. Still owed"]
 }
 
 test "the printout leaves out the controls, and the screen gets them back" {

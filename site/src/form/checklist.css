@@ -48,6 +48,8 @@ h2 { outline: 0; font: 700 1.8rem / 1.2 var(--serif) }
 .reason:hover { border-color: var(--green) }
 .reason b { color: var(--green); text-decoration: underline 1px; text-underline-offset: 2px }
 .reason i { display: block }
+.reason:has(.owed) { border-color: var(--red) }
+.owed { color: var(--red) }
 
 .standings {
   display: grid;

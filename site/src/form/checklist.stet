@@ -13,7 +13,7 @@ import ./stamp { Stamp }
 
 pub view Checklist() {
   live needed = papers.to_bring(desk.items)
-  live received = papers.count_received(@needed, desk.form.received)
+  live received = desk.form.ticks.count_received(@needed)
   live unfinished = desk.items.filter(item => item.standing == :unfinished)
 
   if desk.items.is_empty() {
@@ -49,17 +49,19 @@ view PaperEntry(requirement: Requirement) {
       <input
         type="checkbox"
         aria-label="Received: {requirement.paper.title}"
-        checked={desk.form.received.has(requirement.paper)}
-        on.change={desk.set_received(requirement.paper, checked)}
+        checked={desk.form.ticks.is_received(requirement)}
+        on.change={desk.set_received(requirement, checked)}
       />
       <span>"Received"</span>
     </label>
     <p class="detail">{requirement.paper.detail}</p>
-    for step in requirement.reasons { <Reason step={step}/> }
+    for step in requirement.reasons {
+      <Reason step={step} is_owed={desk.form.ticks.is_still_owed(requirement, step)}/>
+    }
   </li>
 }
 
-view Reason(step: Step) {
+view Reason(step: Step, is_owed: Bool) {
   live products = desk.items.filter(item => papers.relies_on(item, step))
 
   first = @products.first() else return
@@ -68,6 +70,7 @@ view Reason(step: Step) {
     "{prompt_alone(first, step.blank)} "
     <b>"“{answer_text(step)}”"</b>" "
     <i>"For the {names_of(@products)}."</i>
+    if is_owed { " "<strong class="owed">"Still owed"</strong> }
   </button>
 }
 

@@ -1,9 +1,11 @@
 // Ticking off the papers as they come in.
 import json
 import test_tabs { BrowserTab, css, open_blank_tab, open_tab }
-import ../reading { list, open_with, pick, reply, shares_shown, text_of, ticks, toggle }
+import ../reading { list, open_with, owed, pick, reply, shares_shown, text_of, ticks, toggle }
 import ../rules/application { Application }
 import ../rules/blends { apples_and_cider, eggs_and_salsa }
+import ../rules/papers { Paper, to_bring }
+import ../rules/review { review }
 import ../rules/sample { enter, orchard }
 
 with test_tabs
@@ -68,12 +70,13 @@ test "a ticked paper's reason leads to its answer, and its tick only counts whil
   expect ticks(tab) == "1 of 5 received | Dairy plant license"
 }
 
-test "a tick stays when another answer comes to call for its paper" {
+test "a box is unticked when another answer comes to call for its paper" {
   tab = example_with_two_ticked()
   tab.click(css(".paper:nth-child(2) .reason", showing: "peaches"))
   tab.click("Land that we own")
   tab.click("3. Papers")
-  expect tab.count(css(".paper:first-child .reason")) == 2 and ticks(tab) == two_of_five
+  expect tab.count(css(".paper:first-child .reason")) == 2
+  expect ticks(tab) == "1 of 5 received | Home kitchen permit"
 }
 
 test "a finger ticks a paper by its box or its word, and a quick second press unticks it" {
@@ -183,6 +186,11 @@ test "the boxes are cleared when another tab begins an application with the same
   expect ticks(first) == "0 of 5 received"
 }
 
+fn set_received(edit form: Application, paper: Paper, is_received: Bool) {
+  listed = to_bring(review(form).items).first_where(it => it.paper == paper)
+  form.set_received(listed else panic("the paper isn't listed"), is_received)
+}
+
 fn save_unheard(tab: BrowserTab, form: Application) {
   tab.store(:unsent, "application", json.encode(form), is_heard: false)
 }
@@ -191,8 +199,8 @@ test "a tab that hasn't heard of another farm's application can't tick or untick
   var shown = apples_and_cider(), next = eggs_and_salsa()
   (shown.farm, next.farm) = each(("Hill Farm", "Dale Farm"), ("Hill Farm", ""), ("", ""))
   was_ticked = each(false, true)
-  shown.set_received(:farm_map, was_ticked)
-  next.set_received(:farm_map, was_ticked)
+  set_received(edit shown, :farm_map, was_ticked)
+  set_received(edit next, :farm_map, was_ticked)
 
   tab = open_with(shown)
   tab.click("3. Papers")
@@ -214,8 +222,8 @@ test "nor can it tick a blank application, which any farm may take over without 
 
 test "a tick keeps what another tab has just ticked and answered for the same farm" {
   var newer = orchard()
-  newer.set_received(:home_kitchen_permit, true)
-  newer.set_received(:farm_map, each(false, true))
+  set_received(edit newer, :home_kitchen_permit, true)
+  set_received(edit newer, :farm_map, each(false, true))
   enter(edit newer, "Perry", 500, [:choice(:made), :choice(:pressed), :choice(:own_press)])
 
   tab = open_tab("/")
@@ -223,6 +231,18 @@ test "a tick keeps what another tab has just ticked and answered for the same fa
   save_unheard(tab, newer)
   toggle(tab, "Farm map")
   expect ticks(tab) == "2 of 6 received | Farm map | Home kitchen permit"
+}
+
+test "a tick doesn't cover an answer that its tab hasn't shown" {
+  var newer = orchard()
+  enter(edit newer, "Melons", 500, [:choice(:bought), :choice(:farm), :name("Voss Farm")])
+
+  tab = open_tab("/")
+  tab.click("3. Papers")
+  save_unheard(tab, newer)
+  toggle(tab, "Letter from the other farm")
+  expect ticks(tab) == "0 of 5 received"
+  expect owed(tab) == ["Which farm do you buy from? “Voss Farm” For the melons. Still owed"]
 }
 
 test "a farm that has no name can have its papers ticked" {

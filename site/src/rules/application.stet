@@ -2,8 +2,9 @@
 import json { Json }
 import ./blend { Blend, Source }
 import ./names
-import ./papers { Paper }
+import ./papers { Requirement }
 import ./questions { Answer, Blank, Subject }
+import ./ticks { Ticks }
 import ./trail { Answers, Trail, follow_from }
 
 pub const max_sales = 1_000_000
@@ -18,8 +19,7 @@ pub type Application {
   pub farm: Text = "",
   pub readonly products: List<Product> = [],
   pub readonly answers: Answers = Map(),
-  // A paper that leaves the list keeps its tick, in case it comes back.
-  pub readonly received: Set<Paper> = Set(),
+  pub readonly ticks: Ticks = Ticks(),
   next_id: Int = 1,
 }
   // No product is listed twice, and they stay in the order that they were added.
@@ -29,10 +29,11 @@ pub type Application {
   }
   claim every product in @products { product.id < @next_id }
 
-pub Application is Json
+// older_save.stet reads the ticks that earlier releases saved.
+pub Application is Json { removed = ["received"] }
 
 pub fn Application.new() -> Application {
-  claim result.received.is_empty()
+  claim result.ticks == Ticks()
 
   Application {}
 }
@@ -51,16 +52,10 @@ pub fn Application.answer(edit self, blank: Blank, answer: Answer) {
   @answers[blank] = answer
 }
 
-pub fn Application.set_received(edit self, paper: Paper, is_received: Bool) {
-  claim @received.has(paper) == is_received
-  claim identical(self, Application { ..old self, received: @received })
+pub fn Application.set_received(edit self, shown: Requirement, is_received: Bool) {
+  claim identical(self, Application { ..old self, ticks: @ticks })
 
-  // No other tick changes.
-  claim every other: Paper {
-    other == paper or @received.has(other) == (old @received).has(other)
-  }
-
-  if is_received { @received.add(paper) } else { @received.swap_remove(paper) }
+  @ticks.set_received(shown, is_received)
 }
 
 // A farm that has no name is known only by its answers. An application with no answers is nobody's

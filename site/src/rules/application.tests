@@ -1,3 +1,4 @@
+import ./papers { Paper }
 import ./sample { orchard }
 
 fn listed(application: Application) -> List<Text> {
@@ -102,13 +103,16 @@ test "each paper's tick is as it was last left, and is saved with the applicatio
   changes: List<(Paper, Bool)>,
 ) {
   var application = orchard()
-  for (paper, is_received) in changes { application.set_received(paper, is_received) }
+  step = application.trail(1).steps[0]
+  for (paper, is_received) in changes {
+    application.set_received(Requirement { paper, reasons: [step] }, is_received)
+  }
 
   saved = json.decode<Application>(json.encode(application))
   for paper in Paper.all {
-    expect saved.received.has(paper)
+    expect saved.ticks.covers(paper, step)
       == (changes.last_where(change => change.0 == paper) == (paper, true))
   }
 
-  expect Application { ..saved, received: Set() } == orchard()
+  expect Application { ..saved, ticks: Ticks() } == orchard()
 }

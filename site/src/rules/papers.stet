@@ -2,6 +2,7 @@
 import ./application { Application }
 import ./findings { claims_land_or_herd }
 import ./review { Item, review }
+import ./ticks { Ticks }
 import ./trail { Step }
 
 pub table Paper       | title: Str                    | detail: Str {
@@ -34,11 +35,6 @@ pub fn to_bring(items: [Item]) -> List<Requirement> {
   Paper.all
     .map(paper => Requirement { paper, reasons: reasons_for(paper, items) })
     .filter(listed => not listed.reasons.is_empty())
-}
-
-// A tick only counts while its paper is listed.
-pub fn count_received(needed: [Requirement], received: Set<Paper>) -> Int {
-  needed.count(listed => received.has(listed.paper))
 }
 
 // No paper would help a product that the market doesn't allow, so none is asked for.
@@ -101,8 +97,8 @@ pub proof fn nothing_is_taken_on_trust(items: [Item], item: Item, step: Step) {
 }
 
 // Ticking or unticking a paper changes no ruling, share or list of papers.
-pub proof fn a_tick_decides_nothing(start: Application, paper: Paper, is_received: Bool) {
-  spec changed = with_tick(start, paper, is_received)
+pub proof fn a_tick_decides_nothing(start: Application, shown: Requirement, is_received: Bool) {
+  spec changed = with_tick(start, shown, is_received)
 
   // This leaves out only an application that's too large to work out.
   require review(start) returns _ and review(changed) returns _
@@ -111,35 +107,34 @@ pub proof fn a_tick_decides_nothing(start: Application, paper: Paper, is_receive
   claim to_bring(review(changed).items) == to_bring(review(start).items)
 }
 
-fn with_tick(take application: Application, paper: Paper, is_received: Bool) -> Application {
-  application.set_received(paper, is_received)
+fn with_tick(take application: Application, shown: Requirement, is_received: Bool) -> Application {
+  application.set_received(shown, is_received)
   application
 }
 
-// Each paper that's called for is counted once, and as received just if it's ticked.
-pub proof fn each_paper_counts_once(items: [Item], received: Set<Paper>) {
+// Each paper that's called for is counted once, and as received just if its box is ticked.
+pub proof fn each_paper_counts_once(items: [Item], ticks: Ticks) {
   spec needed = to_bring(items)
   spec all = Paper.all.map(paper => Requirement { paper, reasons: reasons_for(paper, items) })
 
   claim needed.size == Paper.all.count(paper => not reasons_for(paper, items).is_empty())
-  claim count_received(needed, received)
-    == Paper.all.count(paper => not reasons_for(paper, items).is_empty() and received.has(paper))
+  claim ticks.count_received(needed)
+    == all.count(it => not it.reasons.is_empty() and ticks.is_received(it))
 
-  counts_only_listed(all, received)
+  counts_only_listed(all, ticks)
   prove identical(needed, all.filter(it => not it.reasons.is_empty()))
-  prove count_received(needed, received)
-    == all.count(it => not it.reasons.is_empty() and received.has(it.paper))
 }
 
-proof fn counts_only_listed(all: [Requirement], received: Set<Paper>) {
-  claim all.filter(it => not it.reasons.is_empty()).count(it => received.has(it.paper))
-    == all.count(it => not it.reasons.is_empty() and received.has(it.paper))
+proof fn counts_only_listed(all: [Requirement], ticks: Ticks) {
+  claim all.filter(it => not it.reasons.is_empty()).count(it => ticks.is_received(it))
+    == all.count(it => not it.reasons.is_empty() and ticks.is_received(it))
 
-  if all.size > 0 { counts_only_listed(all[..all.size - 1], received) }
+  if all.size > 0 { counts_only_listed(all[..all.size - 1], ticks) }
 }
 
-// The count never says that all are received while one is still owed.
-pub proof fn nothing_owed_is_hidden(needed: [Requirement], received: Set<Paper>) {
-  claim (count_received(needed, received) == needed.size)
-    == every listed in needed { received.has(listed.paper) }
+// The count never says that all are received while a listed answer isn't covered.
+pub proof fn nothing_owed_is_hidden(needed: [Requirement], ticks: Ticks) {
+  claim (ticks.count_received(needed) == needed.size) == every listed in needed {
+    every step in listed.reasons { ticks.covers(listed.paper, step) }
+  }
 }

@@ -2,7 +2,7 @@
 import json
 import ./application { Application }
 import ./leads { Lead, lead }
-import ./papers { Paper, count_received, to_bring }
+import ./papers { to_bring }
 import ./questions { Answer, Choice, Question }
 import ./review { review }
 import ./trail { first_blank }
@@ -153,11 +153,11 @@ test "a box is ticked just when every sheet that's needed of it is in hand" (mov
       :press_box(position) => if not shown.is_empty() {
         listed = shown[Int(position) % shown.size]
         is_received = not model.has_all(listed.paper)
-        form.set_received(listed.paper, is_received)
+        form.set_received(listed, is_received)
         model.set_received(listed.paper, is_received)
       }
       :tick_all => for listed in shown {
-        form.set_received(listed.paper, true)
+        form.set_received(listed, true)
         model.set_received(listed.paper, true)
       }
     }
@@ -165,9 +165,13 @@ test "a box is ticked just when every sheet that's needed of it is in hand" (mov
     needed = to_bring(review(form).items)
     papers = Paper.all.filter(paper => not model.needed(paper).is_empty())
     expect needed.map(listed => listed.paper) == papers
-    expect count_received(needed, form.received) == papers.count(paper => model.has_all(paper))
+    expect form.ticks.count_received(needed) == papers.count(paper => model.has_all(paper))
     for listed in needed {
-      expect form.received.has(listed.paper) == model.has_all(listed.paper)
+      expect form.ticks.is_received(listed) == model.has_all(listed.paper)
+      sheets = model.needed(listed.paper)
+      missing = sheets.count(sheet => not model.in_hand.has(sheet))
+      expect listed.reasons.count(step => form.ticks.is_still_owed(listed, step))
+        == if missing == sheets.size { 0 } else { missing }
     }
   }
 

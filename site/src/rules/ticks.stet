@@ -1,0 +1,51 @@
+// Which of the listed answers the manager has been handed a paper for.
+import json { Json }
+import ./names
+import ./papers { Paper, Requirement }
+import ./trail { Step }
+
+// What one copy of a paper speaks for. Names are kept by their keys, so spelling doesn't matter.
+type Scope = any_product | business(Text) | answer(Step)
+data Cover { paper: Paper, scope: Scope }
+
+fn cover_for(paper: Paper, step: Step) -> Cover {
+  scope: Scope = match (paper, step.answer) {
+    (:home_kitchen_permit | :juice_license | :dairy_license, _) => :any_product
+    (:processors_license, :name(name)) => :business(names.key(name))
+    (_, :name(name)) => :answer(Step { ..step, answer: :name(names.key(name)) })
+    else => :answer(step)
+  }
+
+  Cover { paper, scope }
+}
+
+// An answer that leaves the list stays covered, in case it comes back.
+pub type Ticks { covered: Set<Cover> = Set() }
+
+pub Ticks is Json
+
+pub fn Ticks.new() -> Ticks { Ticks {} }
+
+pub fn Ticks.covers(self, paper: Paper, step: Step) -> Bool { @covered.has(cover_for(paper, step)) }
+
+// `shown` is the paper as the manager saw it, when she ticked or unticked its box.
+pub fn Ticks.set_received(edit self, shown: Requirement, is_received: Bool) {
+  if is_received {
+    for step in shown.reasons { @covered.add(cover_for(shown.paper, step)) }
+  } else {
+    @covered.retain(cover => cover.paper != shown.paper)
+  }
+}
+
+pub fn Ticks.is_received(self, listed: Requirement) -> Bool {
+  listed.reasons.all(step => @covers(listed.paper, step))
+}
+
+// Nothing is marked under a paper that has none of its answers covered, since its box says as much.
+pub fn Ticks.is_still_owed(self, listed: Requirement, step: Step) -> Bool {
+  not @covers(listed.paper, step) and listed.reasons.any(other => @covers(listed.paper, other))
+}
+
+pub fn Ticks.count_received(self, needed: [Requirement]) -> Int {
+  needed.count(listed => @is_received(listed))
+}
