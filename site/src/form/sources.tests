@@ -1,7 +1,11 @@
-import test_tabs { css, role }
+import test_tabs { BrowserTab, css, role }
 import ../reading { open_with, papers, pick, reply, shares_shown, standings, text_of }
-import ../rules/blends { apples_and_cider, blend_in, cider_with_pears, eggs_and_salsa }
-import ../rules/questions { Blank }
+import ../rules/application { Application }
+import ../rules/blends {
+  all_ours, apples_and_cider, blend_in, cider_with_pears, eggs_and_salsa, from_voss,
+}
+import ../rules/questions { Answer, Blank }
+import ../rules/sample { enter }
 
 with test_tabs
 
@@ -112,6 +116,62 @@ test "an added source is set aside while the trail comes back to it as the first
   tab.click("Add another source")
   tab.click("Continue")
   expect text_of(tab, ".source h3") == "Apples, 30% | Pears, 70%"
+}
+
+fn add_source(tab: BrowserTab, kind: Str, name: Str, percent: Str) {
+  tab.click("Add another source")
+  tab.click(kind)
+  tab.type(css("#current"), name)
+  tab.type("Percentage", percent)
+  tab.press("enter")
+}
+
+fn make_it(tab: BrowserTab, sort: Str) {
+  tab.click("Change: What sort of product is it?")
+  tab.click(sort)
+}
+
+fn sources_set_aside(tab: BrowserTab) -> List<Text> { tab.texts(css(".set-aside p:has(button) s")) }
+
+// A cider of $1,000 that's 30% bought pears, and nothing else.
+fn lone_cider() -> Application {
+  var form = Application()
+  pressed: List<Answer> = [:choice(:made), :choice(:pressed), :choice(:own_press), :name("apples")]
+  enter(edit form, "Cider", 1_000, pressed + all_ours)
+  blend_in(edit form, 1, "pears", 30, from_voss)
+  form
+}
+
+test "a cider's pears stay out of the cheese that it becomes, and the cheese's goats out of it" {
+  set_time_limit(120s)
+  tab = open_with(lone_cider())
+  expect text_of(tab, ".stamp") == "Over the limit" and shares_shown(tab)[0] == "30% $300"
+
+  make_it(tab, "Cheese or dairy")
+  tab.click("We did, in our own creamery")
+  reply(tab, "cows")
+  tab.click("Ours, on our farm")
+  expect text_of(tab, ".stamp") == "Approved" and shares_shown(tab)[0] == "0% $0"
+  expect sources_set_aside(tab) == ["pears, 30%"]
+  expect papers(tab) == ["Animal health record", "Dairy plant license"]
+
+  add_source(tab, "Animals", "goats", "80")
+  tab.click("Ours, boarded elsewhere")
+  expect papers(tab) == ["Animal health record", "Boarding agreement", "Dairy plant license"]
+
+  make_it(tab, "Cider or juice")
+  expect text_of(tab, ".stamp, #prompt") == "Over the limit" and shares_shown(tab)[0] == "30% $300"
+  expect sources_set_aside(tab) == ["goats, 80%"]
+
+  make_it(tab, "Preserves or baking")
+  tab.click("Our home kitchen")
+  expect shares_shown(tab)[0] == "30% $300"
+
+  make_it(tab, "Cheese or dairy")
+  expect text_of(tab, ".source h3") == "Cows, 20% | Goats, 80%"
+  tab.click("Remove the source: goats")
+  expect papers(tab) == ["Animal health record", "Dairy plant license"]
+  expect sources_set_aside(tab) == ["pears, 30%"]
 }
 
 test "random use of a blend doesn't break the page" {
