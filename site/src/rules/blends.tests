@@ -1,9 +1,10 @@
 // Helpers for the tests of products that have several sources.
 import ./application { Application }
 import ./blend { Kind, Source }
+import ./leads { Lead, lead }
 import ./questions { Answer }
 import ./sample { enter }
-import ./trail { follow_from }
+import ./trail { first_blank, follow_from }
 
 pub const all_ours: List<Answer> = [:choice(:own_land), :choice(:own_work), :choice(:no_top_up)]
 
@@ -25,6 +26,16 @@ pub fn blend_in(
   for answer in answers {
     blank = follow_from(form.answers, id, source.first_blank()).open_blank() else return
     form.answer(blank, answer)
+  }
+}
+
+// Goes along a product's trail from its first question, giving these answers in place of any others.
+pub fn retell(edit form: Application, id: Int, answers: [Answer]) {
+  var next = Lead.ask(first_blank(id))
+  for answer in answers {
+    :ask(blank) = next else panic("the trail has ended")
+    form.answer(blank, answer)
+    next = lead(id, blank, answer) else panic("the answer doesn't fit")
   }
 }
 

@@ -1,11 +1,10 @@
 // Compares the ticks with a plain model, while the grower keeps changing their story.
 import json
 import ./application { Application }
-import ./leads { Lead, lead }
+import ./blends { retell }
 import ./papers { to_bring }
-import ./questions { Answer, Choice, Question }
+import ./questions { Answer, Choice }
 import ./review { review }
-import ./trail { first_blank }
 
 // There are few of each, so that two stories often name the same one.
 type Id = Int where 1 <= it <= 2
@@ -67,15 +66,6 @@ fn herd_answers(herd: Herd, is_respelled: Bool) -> List<Answer> {
     spelled(herd.name, "s", is_respelled),
     :choice(if herd == :cow { :own_herd } else { :boarded_herd }),
   ]
-}
-
-fn tell(edit form: Application, id: Id, answers: [Answer]) {
-  var next = Lead.ask(first_blank(id))
-  for answer in answers {
-    :ask(blank) = next else panic("the trail has ended")
-    form.answer(blank, answer)
-    next = lead(id, blank, answer) else panic("the answer doesn't fit")
-  }
 }
 
 // A piece of paper that the grower would hand over, with what it says.
@@ -147,7 +137,7 @@ test "a box is ticked just when every sheet that's needed of it is in hand" (mov
     shown = to_bring(review(form).items)
     match move {
       :tell(id, story, is_respelled) => {
-        tell(edit form, id, answers_of(story, is_respelled))
+        retell(edit form, id, answers_of(story, is_respelled))
         model.stories[id - 1] = story
       }
       :press_box(position) => if not shown.is_empty() {

@@ -1,9 +1,12 @@
+import json
 import ./application { Application }
-import ./blends { all_ours, blend_in, eggs_and_salsa, from_voss }
+import ./blends { all_ours, blend_in, eggs_and_salsa, from_voss, retell }
+import ./names
 import ./papers { to_bring }
-import ./questions { Answer }
+import ./questions { Answer, Choice }
 import ./review { Standing, review }
 import ./sample { enter }
+import ./sharing { sources_set_aside }
 import ./trail { first_blank }
 
 test "a blend's bought parts are added up, and then rounded up once" {
@@ -117,4 +120,62 @@ test "sources that are removed or set aside leave nothing behind" (
   (left, expected) = (review(blended), review(plain))
   expect left.shares == expected.shares and left.items[0].strands == expected.items[0].strands
   expect to_bring(left.items) == to_bring(expected.items)
+}
+
+// What a product might be turned into, and which question then names its first source.
+table Making | choices: List<Choice>                             | asks: Str {
+  fruit      | [:grown, :from_crop]                              | "crop"
+  cider      | [:made, :pressed, :own_press]                     | "crop"
+  jam        | [:made, :cooked, :home_kitchen]                   | "crop"
+  cheese     | [:made, :cultured, :own_creamery]                 | "milk"
+  eggs       | [:grown, :from_animals]                           | "animals"
+  sausage    | [:made, :other_goods, :own_making, :from_animals] | "animals"
+  resale     | [:bought]                                         | ""
+}
+
+type Extra = pears | quinces | figs
+type Move = make(Making, is_renamed: Bool) | add(Extra, Share) | remove(Extra)
+data Added { asks: Text, name: Text, percent: Int }
+
+test "a product has just the sources that were added under the question that names its first" (
+  moves: List<Move>,
+) {
+  var form = Application(), model = List<Added>(), asks = ""
+  id = form.add("Anything", 100)
+  for move in moves {
+    match move {
+      :make(making, is_renamed) => {
+        asks = making.asks
+        var answers = making.choices.map(choice => Answer.choice(choice))
+        if asks != "" {
+          answers.push(:name(if is_renamed { "second" } else { "first" }))
+        }
+
+        retell(edit form, id, answers)
+      }
+      :add(extra, percent) => if asks != "" {
+        others = model.filter(it => it.asks == asks)
+        source = Source { kind: :crop, name: extra.name, percent }
+        if others.all(it => it.name != extra.name)
+            and others.sum(it => it.percent) + percent < 100 {
+          expect form.put_source(id, source) succeeds
+          model.push(Added { asks, name: extra.name, percent })
+        } else {
+          expect form.put_source(id, source) fails _
+        }
+      }
+      :remove(extra) => if asks != "" {
+        form.remove_source(id, :crop(names.stem(extra.name)))
+        model.retain(it => (it.asks, it.name) != (asks, extra.name))
+      }
+    }
+
+    item = review(form).items[0]
+    expect item.strands[1..].filter_map(strand => strand.source).map(it => (it.name, it.percent))
+      == model.filter(it => it.asks == asks).map(it => (it.name, it.percent))
+    expect sources_set_aside(item).map(it => (it.name, it.percent)).sorted()
+      == model.filter(it => it.asks != asks).map(it => (it.name, it.percent)).sorted()
+  }
+
+  expect json.decode<Application>(json.encode(form)) == form
 }
