@@ -2,11 +2,11 @@
 import storage
 import widgets/toasts
 import ./older_save
-import ./place
+import ./place { SourceSlot }
 import ./rules/application { Application, Sales }
 import ./rules/blend { Source }
 import ./rules/papers { Requirement }
-import ./rules/questions { Answer, Blank, Subject }
+import ./rules/questions { Answer, Blank, Question, Subject }
 import ./rules/review
 import ./rules/sample
 
@@ -57,12 +57,12 @@ pub fn rename(id: Int, name: Str) { @saved.change(it => it.rename(id, name)) }
 
 pub fn set_sales(id: Int, sales: Sales) { @saved.change(it => it.set_sales(id, sales)) }
 
-pub fn put_source(id: Int, source: Source, replacing: Subject?) {
-  @saved.change(it => it.put_source(id, source, replacing: replacing))
+pub fn put_source(slot: SourceSlot, source: Source) {
+  @saved.change(it => it.put_source(slot.product, slot.naming, source, replacing: slot.subject))
 }
 
-pub fn remove_source(id: Int, subject: Subject) {
-  @saved.change(it => it.remove_source(id, subject))
+pub fn remove_source(id: Int, naming: Question?, subject: Subject) {
+  @saved.change(it => it.remove_source(id, naming, subject))
 }
 
 pub action remove(id: Int) {

@@ -1,5 +1,5 @@
-import test_tabs { BrowserTab, open_tab }
-import ./reading { buy_corn_from, owed, pick, shares_shown, tally, text_of, ticks }
+import test_tabs { BrowserTab, css, open_tab }
+import ./reading { buy_corn_from, owed, pick, reply, shares_shown, tally, text_of, ticks }
 import ./rules/sample { enter }
 
 with test_tabs
@@ -145,4 +145,52 @@ test "an earlier save's tick is dropped if its paper isn't listed" {
   tab.click("We did, on our own press")
   expect tally(tab) == "4 of 6 received"
   expect not tab.is_checked("Received: Juice processor's license")
+}
+
+test "an earlier save's sources belong with the question that names the first" {
+  tab = open_saved(pears_and_ticks)
+  expect tab.is_visible(
+    "Apple butter, $2,500. Made from our own, with $750 bought in. Over the limit."
+  )
+
+  pick(tab, "Apple butter")
+  tab.click("Change: What sort of product is it?")
+  for button in ["Cheese or dairy", "We did, in our own creamery"] { tab.click(button) }
+  reply(tab, "goats")
+  tab.click("Ours, on our farm")
+  tab.reload()
+  expect tab.is_visible("Apple butter, $2,500. Made from our own. Approved.")
+}
+
+// The same save, with the apple butter changed to be bought in.
+fn pears_set_aside() -> Text {
+  route = `{"subject":{"product":3},"question":"route"}`
+  pears_and_ticks.replace(route + `,{"choice":"made"}`, route + `,{"choice":"bought"}`)
+}
+
+test "if none does, they belong with the next that does, and with no later one" {
+  set_time_limit(120s)
+  tab = open_saved(pears_set_aside())
+  pick(tab, "Apple butter")
+  expect tab.texts(css(".set-aside s")).last() == "pears, 30%"
+  tab.click("Change: How do you come by the apple butter?")
+  for button in ["Grown on our land", "Animals"] { tab.click(button) }
+  tab.reload()
+  pick(tab, "Apple butter")
+  reply(tab, "bees")
+  expect text_of(tab, ".source h3") == "Bees, 70% | Pears, 30%"
+
+  tab.click("Change: Is that from a crop, or from animals?")
+  tab.click("A crop")
+  expect text_of(tab, ".stamp, .source h3") == "Approved"
+  expect tab.texts(css(".set-aside s")).last() == "pears, 30%"
+}
+
+test "they can be removed before any question does" {
+  tab = open_saved(pears_set_aside())
+  pick(tab, "Apple butter")
+  tab.click("Remove the source: pears")
+  tab.click("Change: How do you come by the apple butter?")
+  tab.click("Made from what we grow or raise")
+  expect text_of(tab, ".stamp, .source h3, .set-aside s") == "Approved"
 }

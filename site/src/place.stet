@@ -1,7 +1,7 @@
 // Where in the form the manager and the grower are.
 import ./desk
 import ./rules/application { Application }
-import ./rules/questions { Answer, Blank, Subject }
+import ./rules/questions { Answer, Blank, Question, Subject }
 import ./rules/review { Item }
 
 pub table Stage | label: Str {
@@ -20,8 +20,8 @@ var chosen_strand = 0
 // A question on one source's trail. Two sources from one farm both reach the same blank.
 pub data Spot { strand: Int, blank: Blank }
 
-// One of a product's added sources, or with no subject, its next one.
-pub data SourceSlot { product: Int, subject: Subject? }
+// One of the sources that a product has under a question, or with no subject, its next one.
+pub data SourceSlot { product: Int, naming: Question?, subject: Subject? }
 var opened_source: SourceSlot? = none
 
 // What's been typed but not yet entered is kept while the person looks at something else.
@@ -53,7 +53,7 @@ pub live editing = if @opened_source is some(slot) and @item is some(shown) and 
 }
 
 fn shows(shown: Item, slot: SourceSlot) -> Bool {
-  if shown.product.id != slot.product { return false }
+  if shown.product.id != slot.product or shown.naming() != slot.naming { return false }
   if slot.subject is some(subject) { shown.has_added(subject) } else { shown.names_a_source() }
 }
 

@@ -16,10 +16,10 @@ pub view SetAside(item: Item) {
     for step in @steps {
       <p>"{prompt_alone(item, step.blank)} "<s>{answer_text(step)}</s></p>
     }
-    for source in @sources key source.subject() {
+    for (naming, source) in @sources key (naming, source.subject()) {
       <p>
         "{source_prompt(item)} "<s>"{source.name}, {source.percent}%"</s>" "
-        <RemoveSource product={item.product.id} source={source}/>
+        <RemoveSource product={item.product.id} naming={naming} source={source}/>
       </p>
     }
     <small>"These don't count now. They return if the trail goes back their way."</small>

@@ -31,9 +31,7 @@ pub view SourceCard(item: Item, slot: SourceSlot, given: Source?) {
   fn submit() {
     percent = read_percent(@typed_percent) else return refuse("Give a whole percentage.")
     source = Source { kind: @kind, name: names.tidy(@name), percent }
-    desk.put_source(slot.product, source, slot.subject) catch refusal {
-      return refuse(source_advice(item, refusal))
-    }
+    desk.put_source(slot, source) catch refusal { return refuse(source_advice(item, refusal)) }
 
     place.close_source(slot, entered: source.subject())
   }
@@ -101,12 +99,8 @@ pub fn source_advice(item: Item, problem: SourceProblem) -> Text {
         "Give {most}% at most."
       }
 
-      held = if sharing.sources_set_aside(item).is_empty() {
-        ""
-      } else {
-        ", counting what's set aside"
-      }
-
+      is_held = sharing.sources_set_aside(item).any(((naming, _)) => naming == item.naming())
+      held = if is_held { ", counting what's set aside" } else { "" }
       "That would leave the {source_name(item.strands[0])} under 1%{held}. {remedy}"
     }
   }

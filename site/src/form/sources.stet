@@ -3,12 +3,13 @@ import icons { Icon }
 import ../desk
 import ../place { SourceSlot }
 import ../rules/blend { Source }
+import ../rules/questions { Question }
 import ../rules/review { Item }
 import ./source_card { SourceCard }
 
 pub view SourceHeading(item: Item, position: Int) {
   source = item.strands.get(position)?.source else return
-  slot = SourceSlot { product: item.product.id, subject: source.subject() }
+  slot = SourceSlot { product: item.product.id, naming: item.naming(), subject: source.subject() }
 
   if place.editing == slot {
     <div class="editing"><SourceCard key={slot} item={item} slot={slot} given={source}/></div>
@@ -27,15 +28,15 @@ pub view SourceHeading(item: Item, position: Int) {
       >
         "Change"
       </button>
-      <RemoveSource product={item.product.id} source={source}/>
+      <RemoveSource product={item.product.id} naming={slot.naming} source={source}/>
     }
   </div>
 }
 
-pub view RemoveSource(product: Int, source: Source) {
+pub view RemoveSource(product: Int, naming: Question?, source: Source) {
   fn remove() {
-    desk.remove_source(product, source.subject())
-    place.close_source(SourceSlot { product, subject: source.subject() })
+    desk.remove_source(product, naming, source.subject())
+    place.close_source(SourceSlot { product, naming, subject: source.subject() })
   }
 
   <button class="link" aria-label="Remove the source: {source.name}" on.click={remove()}>
@@ -44,7 +45,7 @@ pub view RemoveSource(product: Int, source: Source) {
 }
 
 pub view AddSource(item: Item) {
-  slot = SourceSlot { product: item.product.id, subject: none }
+  slot = SourceSlot { product: item.product.id, naming: item.naming(), subject: none }
 
   if place.editing == slot {
     <SourceCard item={item} slot={slot} given={none}/>

@@ -1,8 +1,9 @@
+import json
 import test_tabs { BrowserTab, css, role }
 import ../reading { open_with, papers, pick, reply, shares_shown, standings, text_of }
 import ../rules/application { Application }
 import ../rules/blends {
-  all_ours, apples_and_cider, blend_in, cider_with_pears, eggs_and_salsa, from_voss,
+  all_ours, apples_and_cider, blend_in, cider_with_pears, eggs_and_salsa, from_voss, retell,
 }
 import ../rules/questions { Answer, Blank }
 import ../rules/sample { enter }
@@ -93,14 +94,13 @@ test "the first source can't be renamed to one that was added" {
   expect text_of(tab, ".source h3") == "Plums, 75% | Pears, 25%"
 }
 
+// The form refuses that name, but a tab that's behind can give it.
 test "an added source is set aside while the trail comes back to it as the first" {
   var form = apples_and_cider()
-  process = Blank { subject: :product(2), question: :process }
-  form.answer(process, :choice(:cultured))
-  form.answer(Blank { ..process, question: :creamery }, :choice(:own_creamery))
-  form.answer(Blank { ..process, question: :milk_name }, :name("cows"))
+  naming = Blank { subject: :product(2), question: :crop_name }
+  form.answer(naming, :name("plums"))
   blend_in(edit form, 2, "Apple", 30, [])
-  form.answer(process, :choice(:pressed))
+  form.answer(naming, :name("apples"))
 
   tab = open_with(form)
   pick(tab, "Cider")
@@ -172,6 +172,57 @@ test "a cider's pears stay out of the cheese that it becomes, and the cheese's g
   tab.click("Remove the source: goats")
   expect papers(tab) == ["Animal health record", "Dairy plant license"]
   expect sources_set_aside(tab) == ["pears, 30%"]
+}
+
+// It was the cider, and it has pears of its own.
+fn cheese_with_pears() -> Application {
+  var form = lone_cider()
+  retell(edit form, 1, cheese)
+  blend_in(edit form, 1, "pears", 5, [])
+  form
+}
+
+const cheese: List<Answer> = [
+  :choice(:made), :choice(:cultured), :choice(:own_creamery), :name("cows"), :choice(:own_herd),
+]
+
+test "a source that's set aside holds no percentage, and is removed apart from its namesake" {
+  tab = open_with(cheese_with_pears())
+  add_source(tab, "Animals", "goats", "95")
+  expect text_of(tab, ".problem") == "That would leave the cows under 1%. Give 94% at most."
+
+  is_aside = each(true, false)
+  tab.click(if is_aside { css(".set-aside button") } else { css(".source button", text: "Remove") })
+  expect (text_of(tab, ".source h3"), sources_set_aside(tab).join(""))
+    == if is_aside { ("Cows, 95% | Pears, 5%", "") } else { ("", "pears, 30%") }
+}
+
+test "a source that's half typed for the cider isn't offered to the cheese" {
+  tab = open_with(cheese_with_pears())
+  make_it(tab, "Cider or juice")
+  tab.click("Add another source")
+  tab.type("Which crop?", "quinces")
+  make_it(tab, "Cheese or dairy")
+  tab.click("Add another source")
+  expect tab.value("Which crop?") == ""
+
+  make_it(tab, "Cider or juice")
+  tab.click("Add another source")
+  expect tab.value("Which crop?") == "quinces"
+}
+
+test "a source that's being added to the cider stays out of the cheese that another tab makes it" {
+  tab = open_with(lone_cider())
+  tab.click("Add another source")
+  tab.type("Percentage", "10")
+  is_heard = each(true, false)
+  tab.store(:unsent, "application", json.encode(cheese_with_pears()), is_heard: is_heard)
+  expect tab.is_visible("Percentage") == not is_heard
+  if is_heard { return }
+
+  reply(tab, "quinces")
+  expect text_of(tab, ".source h3") == "Cows, 95% | Pears, 5%"
+  expect sources_set_aside(tab) == ["pears, 30%", "quinces, 10%"]
 }
 
 test "random use of a blend doesn't break the page" {

@@ -1,18 +1,55 @@
 // One farm's application: what it means to sell, what it has answered and what it has handed in.
+import fields { Fields }
 import json { Json }
 import ./blend { Blend, Source }
 import ./names
 import ./papers { Requirement }
-import ./questions { Answer, Blank, Subject }
+import ./questions { Answer, Blank, Question, Subject }
 import ./ticks { Ticks }
-import ./trail { Answers, Trail, follow_from }
+import ./trail { Answers, Step, Trail, follow_from }
 
 pub const max_sales = 1_000_000
 
 // A product's expected sales for the season, in whole dollars.
 pub type Sales = Int where 1 <= it <= max_sales
 
-pub data Product { key id: Int, name: Text, sales: Sales, blend: Blend = Blend() }
+// Added sources are filed under the question that named the first source. An earlier release's are
+// `unfiled` until some question does.
+pub data Product {
+  key id: Int,
+  name: Text,
+  sales: Sales,
+  blends: Map<Question, Blend> = Map(),
+  unfiled: Blend = Blend(),
+}
+
+pub Product is Json { unfiled as "blend" }
+
+pub Product is Fields {
+  skip blends
+  skip unfiled
+}
+
+// The sources that are filed under a question, or under none.
+pub fn Product.blend(self, naming: Question?) -> Blend {
+  question = naming else return @unfiled
+  @blends.get(question) else Blend()
+}
+
+fn Product.set_blend(edit self, naming: Question?, take blend: Blend) {
+  if naming is some(question) { @blends[question] = blend } else { @unfiled = blend }
+}
+
+fn Product.filed(self, answers: Answers) -> Product {
+  if @unfiled.added.is_empty() { return self }
+  naming = trail.follow(answers, @id).naming() else return self
+  if not @blend(naming).added.is_empty() { return self }
+
+  var product = Product { ..self, unfiled: Blend() }
+  product.set_blend(naming, @unfiled)
+  product
+}
+
 pub type NameProblem = blank | taken
 
 pub type Application {
@@ -42,7 +79,8 @@ pub fn Application.trail(self, product: Int) -> Trail { trail.follow(@answers, p
 
 pub fn Application.answer(edit self, blank: Blank, answer: Answer) {
   claim @answers.get(blank) == answer
-  claim identical(self, Application { ..old self, answers: @answers })
+  claim @products == (old @products).map(product => product.filed(@answers))
+  claim identical(self, Application { ..old self, answers: @answers, products: @products })
 
   // Nothing else that was typed is lost.
   claim every other: Blank {
@@ -50,6 +88,11 @@ pub fn Application.answer(edit self, blank: Blank, answer: Answer) {
   }
 
   @answers[blank] = answer
+  @file_sources()
+}
+
+pub fn Application.file_sources(edit self) {
+  @products = @products.map(product => product.filed(@answers))
 }
 
 pub fn Application.set_received(edit self, shown: Requirement, is_received: Bool) {
@@ -112,23 +155,38 @@ pub fn Application.set_sales(edit self, id: Int, sales: Sales) {
   @products[position].sales = sales
 }
 
-pub fn Application.put_source(edit self, id: Int, source: Source, replacing: Subject? = none) {
-  claim differ_only_in_blend(old @products, @products, id)
+// `naming` is the question that named the first source, on the trail that the manager saw.
+pub fn Application.put_source(
+  edit self,
+  id: Int,
+  naming: Question?,
+  source: Source,
+  replacing: Subject? = none,
+) {
+  claim differ_only_in_blend(old @products, @products, id, naming)
   claim if fails { @products == old @products }
   claim identical(self, Application { ..old self, products: @products })
 
   position = @position_of(id) else return
-  first = @trail(id).first_source()?.subject()
-  @products[position].blend.put(source, replacing, first)
+  var blend = @products[position].blend(naming)
+  blend.put(source, replacing, @source_named(id, naming)?.subject())
+  @products[position].set_blend(naming, blend)
+}
+
+fn Application.source_named(self, id: Int, naming: Question?) -> Source? {
+  blank = Blank { subject: :product(id), question: try naming }
+  Step { blank, answer: try @answers.get(blank) }.source()
 }
 
 // The answers about its crop or herd stay.
-pub fn Application.remove_source(edit self, id: Int, subject: Subject) {
-  claim differ_only_in_blend(old @products, @products, id)
+pub fn Application.remove_source(edit self, id: Int, naming: Question?, subject: Subject) {
+  claim differ_only_in_blend(old @products, @products, id, naming)
   claim identical(self, Application { ..old self, products: @products })
 
   position = @position_of(id) else return
-  @products[position].blend.remove(subject)
+  var blend = @products[position].blend(naming)
+  blend.remove(subject)
+  @products[position].set_blend(naming, blend)
 }
 
 // The product's answers stay, so that `put_back` brings its trail back with it.
@@ -170,11 +228,20 @@ spec fn is_inserted(product: Product, shorter: [Product], longer: [Product]) -> 
   any at in 0..=shorter.size { longer == shorter[..at] + [product] + shorter[at..] }
 }
 
-spec fn differ_only_in_blend(before: [Product], after: [Product], id: Int) -> Bool {
+spec fn differ_only_in_blend(
+  before: [Product],
+  after: [Product],
+  id: Int,
+  naming: Question?,
+) -> Bool {
   after.size == before.size and every i, product in before {
-    after[i]
-      == if product.id == id { Product { ..product, blend: after[i].blend } } else { product }
+    if product.id == id { keeps_all_but(product, after[i], naming) } else { after[i] == product }
   }
+}
+
+spec fn keeps_all_but(before: Product, after: Product, naming: Question?) -> Bool {
+  (after.id, after.name, after.sales) == (before.id, before.name, before.sales)
+    and every other: Question? { other == naming or after.blend(other) == before.blend(other) }
 }
 
 spec fn is_free_name(products: [Product], id: Int, typed: Str) -> Bool {

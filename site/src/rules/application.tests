@@ -83,18 +83,18 @@ test "a product can't be listed again by pasting its name with another kind of s
 test "a product's sources are saved, and come back with it" {
   var application = orchard()
   pears = Source { kind: :crop, name: "pears", percent: 25 }
-  application.put_source(3, pears)
-  expect application.put_source(3, Source { ..pears, name: "Apple" }) fails :repeated
+  application.put_source(3, :crop_name, pears)
+  expect application.put_source(3, :crop_name, Source { ..pears, name: "Apple" }) fails :repeated
 
   application.put_back(application.remove(3) else panic("the orchard sells apple butter"))
   saved = json.encode(application)
-  expect json.decode<Application>(saved).products[2].blend.added == [pears]
+  expect json.decode<Application>(saved).products[2].blend(:crop_name).added == [pears]
 }
 
 test "a saved application isn't read if it leaves a source under 1%" {
   var application = orchard()
-  application.put_source(3, Source { kind: :crop, name: "pears", percent: 25 })
-  application.put_source(3, Source { kind: :crop, name: "quinces", percent: 74 })
+  application.put_source(3, :crop_name, Source { kind: :crop, name: "pears", percent: 25 })
+  application.put_source(3, :crop_name, Source { kind: :crop, name: "quinces", percent: 74 })
   saved = json.encode(application).replace(`"percent":74`, each(`"percent":75`, `"percent":0`))
   expect json.try_decode<Application>(saved) is none
 }

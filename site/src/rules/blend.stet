@@ -1,5 +1,4 @@
 // The sources that have been added to a product, besides the first, which its trail names.
-import fields { Fields }
 import json { Json }
 import ./names
 import ./questions { Blank, Question, Subject }
@@ -31,7 +30,6 @@ pub type Blend { pub readonly added: List<Source> = [] }
   claim @added.sum(source => source.percent) <= 99
 
 pub Blend is Json
-pub Blend is Fields
 
 pub fn Blend.new() -> Blend { Blend {} }
 

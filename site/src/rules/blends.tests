@@ -22,14 +22,15 @@ pub fn blend_in(
   kind: Kind = :crop,
 ) {
   source = Source { kind, name, percent }
-  form.put_source(id, source) catch _ { panic("the source was refused") }
+  form.put_source(id, form.trail(id).naming(), source) catch _ { panic("the source was refused") }
   for answer in answers {
     blank = follow_from(form.answers, id, source.first_blank()).open_blank() else return
     form.answer(blank, answer)
   }
 }
 
-// Goes along a product's trail from its first question, giving these answers in place of any others.
+// Goes along a product's trail from its first question, giving these answers in place of any
+// others.
 pub fn retell(edit form: Application, id: Int, answers: [Answer]) {
   var next = Lead.ask(first_blank(id))
   for answer in answers {

@@ -1,7 +1,7 @@
 // The market's ruling on each product, and on the stall as a whole.
 import ./application { Application, Product }
 import ./findings { may_be_sold }
-import ./questions { Blank, Subject }
+import ./questions { Blank, Question, Subject }
 import ./shares { Origin, Resale, Shares, is_allowed }
 import ./tracing { Strand, agree_along, outcome_of, trace, whole }
 import ./trail { Step, Trail, is_pooled }
@@ -36,6 +36,8 @@ pub fn Item.reaches(self, blank: Blank) -> Bool {
 }
 
 pub fn Item.names_a_source(self) -> Bool { @strands[0].source is not none }
+
+pub fn Item.naming(self) -> Question? { @trail().naming() }
 
 // A source that's set aside doesn't count.
 pub fn Item.has_added(self, subject: Subject) -> Bool {

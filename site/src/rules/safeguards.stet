@@ -13,7 +13,7 @@ part proofs/safeguards
 pub proof fn no_source_gets_by(application: Application, item: Item) {
   require review(application).items.has(item) and item.standing == :approved
   require item.strands.all(has_a_key)
-  require every added in item.product.blend.added { added.subject() returns _ }
+  require every added in item.product.blend(item.naming()).added { added.subject() returns _ }
   claim has_only_allowed_sources(application.answers, item.product, item.strands[0].trail)
 
   each_is_judged(application.answers, item.product, item.strands)
@@ -23,7 +23,9 @@ pub proof fn no_source_gets_by(application: Application, item: Item) {
 spec fn has_only_allowed_sources(answers: Answers, product: Product, trail: Trail) -> Bool {
   if trail.first_source() is some(first) {
     is_allowed_source(answers, first.subject())
-      and every added in product.blend.added { is_allowed_source(answers, added.subject()) }
+      and every added in product.blend(trail.naming()).added {
+        is_allowed_source(answers, added.subject())
+      }
   }
 }
 
@@ -51,9 +53,13 @@ spec fn own_part(answers: Answers, strand: Strand) -> Int {
   source.percent * own_percent(answers, source.subject())
 }
 
-// While a product names no first source, its added sources make no difference to its trails, from
-// which its shares, notes and papers all come.
-pub proof fn set_aside_leaves_nothing(answers: Answers, product: Product, other: Blend) {
-  require follow(answers, product.id).first_source() is none
-  claim trace(answers, Product { ..product, blend: other }) == trace(answers, product)
+// Sources that were added under a question that its trail doesn't reach make no difference to a
+// product's trails, from which its shares, notes and papers all come.
+pub proof fn set_aside_leaves_nothing(answers: Answers, product: Product, other: Product) {
+  require other.id == product.id
+  require every step in follow(answers, product.id).steps {
+    step.source() is none or other.blend(step.blank.question) == product.blend(step.blank.question)
+  }
+
+  claim trace(answers, other) == trace(answers, product)
 }

@@ -45,9 +45,19 @@ pub fn set_aside(answers: Answers, item: Item) -> List<Step> {
   steps.sorted_by(step => Int(step.blank.question))
 }
 
-pub fn sources_set_aside(item: Item) -> List<Source> {
-  counted = item.strands[1..].filter_map(strand => strand.source)
-  item.product.blend.added.filter(source => not counted.has(source))
+// The added sources that don't count now, each with the question that it's filed under.
+pub fn sources_set_aside(item: Item) -> List<(Question?, Source)> {
+  var listed = List<(Question?, Source)>()
+  for source in item.product.unfiled.added { listed.push((none, source)) }
+  for naming, blend in item.product.blends {
+    for source in blend.added {
+      if naming != item.naming() or not item.has_added(source.subject()) {
+        listed.push((naming, source))
+      }
+    }
+  }
+
+  listed
 }
 
 // The names that trails already use for this sort of question, and that contain what's been typed.

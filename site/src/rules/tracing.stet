@@ -23,8 +23,8 @@ pub fn trace(answers: Answers, product: Product) -> List<Strand> {
   trail = follow(answers, product.id)
   first = trail.first_source() else return [Strand { source: none, trail }]
 
-  // A changed answer can bring the trail back to a crop that has since been added.
-  added = product.blend.added.filter(source => source.subject() != first.subject())
+  // An earlier release's save, or another tab, may have made an added source the first.
+  added = product.blend(trail.naming()).added.filter(source => source.subject() != first.subject())
   rest = 100 - added.sum(source => source.percent)
   others = added.map(source => Strand {
     source,
@@ -34,7 +34,8 @@ pub fn trace(answers: Answers, product: Product) -> List<Strand> {
   [Strand { source: Source { ..first, percent: rest }, trail }] + others
 }
 
-// Once a first source is named, every other that was added is traced. Until then, none is.
+// Once a first source is named, every other that was added under its question is traced. Until
+// then, none is.
 pub spec fn are_strands(strands: [Strand], answers: Answers, product: Product) -> Bool {
   head = strands.first() else return false
   if not (follow(answers, product.id) returns _ and head.trail == follow(answers, product.id)) {
@@ -42,7 +43,8 @@ pub spec fn are_strands(strands: [Strand], answers: Answers, product: Product) -
   }
 
   first = head.trail.first_source() else return strands.size == 1 and head.source is none
-  added = product.blend.added.filter(source => source.subject() != first.subject())
+  added =
+    product.blend(head.trail.naming()).added.filter(source => source.subject() != first.subject())
   strands.size == 1 + added.size
     and head.source is some(source)
     and source.kind == first.kind

@@ -109,8 +109,8 @@ test "sources that are removed or set aside leave nothing behind" (
   var blended = juice(1_001, false, first, those_that_fit(offered))
   var plain = juice(1_001, false, first, [])
   if is_removed {
-    for source in copy blended.products[0].blend.added {
-      blended.remove_source(1, source.subject())
+    for source in copy blended.products[0].blend(:crop_name).added {
+      blended.remove_source(1, :crop_name, source.subject())
     }
   } else {
     blended.answer(first_blank(1), :choice(:bought))
@@ -158,14 +158,14 @@ test "a product has just the sources that were added under the question that nam
         source = Source { kind: :crop, name: extra.name, percent }
         if others.all(it => it.name != extra.name)
             and others.sum(it => it.percent) + percent < 100 {
-          expect form.put_source(id, source) succeeds
+          expect form.put_source(id, form.trail(id).naming(), source) succeeds
           model.push(Added { asks, name: extra.name, percent })
         } else {
-          expect form.put_source(id, source) fails _
+          expect form.put_source(id, form.trail(id).naming(), source) fails _
         }
       }
       :remove(extra) => if asks != "" {
-        form.remove_source(id, :crop(names.stem(extra.name)))
+        form.remove_source(id, form.trail(id).naming(), :crop(names.stem(extra.name)))
         model.retain(it => (it.asks, it.name) != (asks, extra.name))
       }
     }
@@ -173,7 +173,7 @@ test "a product has just the sources that were added under the question that nam
     item = review(form).items[0]
     expect item.strands[1..].filter_map(strand => strand.source).map(it => (it.name, it.percent))
       == model.filter(it => it.asks == asks).map(it => (it.name, it.percent))
-    expect sources_set_aside(item).map(it => (it.name, it.percent)).sorted()
+    expect sources_set_aside(item).map(((_, it)) => (it.name, it.percent)).sorted()
       == model.filter(it => it.asks != asks).map(it => (it.name, it.percent)).sorted()
   }
 

@@ -52,6 +52,11 @@ pub fn Trail.first_source(self) -> Source? {
   none
 }
 
+// The question that names the trail's first source.
+pub fn Trail.naming(self) -> Question? {
+  @steps.first_where(step => step.source() is not none)?.blank.question
+}
+
 pub fn Step.source(self) -> Source? {
   :name(name) = @answer else return none
   match @blank.question {
