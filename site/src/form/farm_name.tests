@@ -1,6 +1,6 @@
 import json
 import test_tabs { BrowserTab, css, open_tab }
-import ../reading { open_with, reply, text_of }
+import ../reading { example_all_ticked, open_with, reply, tally, text_of }
 import ../rules/application { Application }
 import ../rules/sample { orchard }
 
@@ -124,6 +124,25 @@ test "a first name is saved letter by letter and asks nothing, but the next one 
   tab.press("s")
   tab.press("enter")
   expect tab.is_visible(question)
+}
+
+test "a farm that's named after its name was cleared doesn't get its ticks unasked" {
+  set_time_limit(120s)
+  tab = example_all_ticked()
+  rename(tab, "")
+  tab.click("Same farm")
+  rename(tab, "Dale Farm")
+  expect tab.is_visible(question)
+  expect text_of(tab, "dialog p")
+    == "This application has answers, but no name. Another farm begins a blank application. That erases its products and answers."
+
+  if each(true, false) {
+    tab.click("Another farm")
+    expect saved(tab) == named(Application(), "Dale Farm")
+  } else {
+    tab.click("Same farm")
+    expect tally(tab) == "5 of 5 received" and text_of(tab, ".sign") == "Dale Farm"
+  }
 }
 
 test "leaving the step finishes the typing, even if the field keeps the focus" {
