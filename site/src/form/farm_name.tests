@@ -2,6 +2,7 @@ import json
 import test_tabs { BrowserTab, css, open_tab }
 import ../reading { example_all_ticked, open_with, reply, tally, text_of }
 import ../rules/application { Application }
+import ../rules/blends { eggs_and_salsa }
 import ../rules/sample { orchard }
 
 with test_tabs
@@ -38,8 +39,9 @@ table Renaming       | before: Str | after: Str         | may_be_another: Bool {
   blanked            | "Oak Farm"  | " "                | true
   recased            | "Oak Farm"  | "OAK FARM"         | false
   respaced           | "Oak Farm"  | " Oak\u{a0} Farm " | false
-  first              | ""          | "Birch Farm"       | false
-  first_after_spaces | " \u{a0}"   | "Birch Farm"       | false
+  first              | ""          | "Birch Farm"       | true
+  first_after_spaces | " \u{a0}"   | "Birch Farm"       | true
+  still_none         | ""          | " "                | false
 }
 
 test "a new name asks just when it could give one farm's answers to another" {
@@ -67,6 +69,17 @@ test "a new name asks just when it could give one farm's answers to another" {
     if not should_ask { form.farm = renaming.after }
     expect tab.stored(:unsent, "application") == json.encode(form)
   }
+}
+
+test "a tab that's behind renames nothing unasked, whatever it takes the application to be" {
+  set_time_limit(120s)
+  shown = each(Application(), named(Application(), "Oak Farm"), named(orchard(), "Oak Farm"))
+  newest = named(eggs_and_salsa(), each("", "Dale Farm"))
+  tab = open_with(shown)
+  tab.click("1. Products")
+  tab.store(:unsent, "application", json.encode(newest), is_heard: false)
+  rename(tab, "OAK FARM")
+  expect saved(tab) == newest
 }
 
 fn rename(tab: BrowserTab, name: Str) {
