@@ -49,7 +49,14 @@ pub fn set_received(listed: Requirement, is_received: Bool) {
   @saved.change(it => if it.is_same_farm_as(shown) { it.set_received(listed, is_received) })
 }
 
-pub fn set_farm(name: Str) { @saved.change(it => it.farm = name) }
+pub fn set_farm(name: Str) { @saved.change(it => it.set_farm(name)) }
+
+// For when the manager has said that it's the same farm.
+pub fn rename_farm(asked_about: Application, name: Str) {
+  var renamed = asked_about
+  renamed.farm = name
+  _ = @saved.change(it => it.replace(asked_about, renamed))
+}
 
 pub fn add(name: Str, sales: Sales) { _ = @saved.change(it => it.add(name, sales)) }
 

@@ -74,3 +74,9 @@ pub fn buy_corn_from(tab: BrowserTab, farm: Str, miles: Str? = none) {
   reply(tab, farm)
   if miles is some(distance) { reply(tab, distance) }
 }
+
+pub fn trace_eggs(tab: BrowserTab) {
+  for button in ["2. Trails", "Grown on our land", "Animals"] { tab.click(button) }
+  reply(tab, "hens")
+  tab.click("Ours, on our farm")
+}

@@ -9,9 +9,6 @@ import ../rules/names
 // A name that isn't saved until we know whose it is.
 var unsaved: Text? = none
 
-// A first name is saved as it's typed. This keeps its next letter from counting as a change.
-var saved_so_far: Text? = none
-
 pub view FarmName() {
   <label>
     "Farm's name"
@@ -27,11 +24,10 @@ pub view FarmName() {
 }
 
 fn hear_typing(name: Str) {
-  had_name = not names.tidy(desk.form.farm).is_empty() and @saved_so_far != desk.form.farm
-  if had_name and desk.form.answers.size > 0 {
+  if desk.form.answers.size > 0 {
     @unsaved = name
   } else {
-    (@unsaved, @saved_so_far) = (none, name)
+    @unsaved = none
     desk.set_farm(name)
   }
 }
@@ -39,20 +35,36 @@ fn hear_typing(name: Str) {
 action finish_typing() {
   skip if running
 
-  @saved_so_far = none
   name = @unsaved else return
-  is_another = names.key(name) != names.key(desk.form.farm)
-    and await dialog.confirm(
-      "Is this the same farm, or another?",
-      detail: "Another farm begins a blank application. That erases the products and answers of {desk.form.farm}.",
-      accept: "Another farm",
-      decline: "Same farm",
-      is_destructive: true,
-    )
+  shown = copy desk.form
+  if not shown.may_be_another_farm(name) {
+    @unsaved = none
+    return desk.set_farm(name)
+  }
+
+  is_another = await dialog.confirm(
+    "Is this the same farm, or another?",
+    detail: what_is_at_stake(shown.farm),
+    accept: "Another farm",
+    decline: "Same farm",
+    is_destructive: true,
+  )
 
   @unsaved = none
-  if is_another { place.begin(Application()) }
-  desk.set_farm(name)
+  if is_another {
+    place.begin(Application())
+    desk.set_farm(name)
+  } else {
+    desk.rename_farm(shown, name)
+  }
+}
+
+fn what_is_at_stake(farm: Str) -> Text {
+  if names.tidy(farm).is_empty() {
+    "This application has answers, but no name. Another farm begins a blank application. That erases its products and answers."
+  } else {
+    "Another farm begins a blank application. That erases the products and answers of {farm}."
+  }
 }
 
 // A field that's removed while it has the focus gets no event.

@@ -1,6 +1,6 @@
 import json
 import test_tabs { BrowserTab, css, open_tab }
-import ../reading { example_all_ticked, open_with, reply, tally, text_of }
+import ../reading { example_all_ticked, list, open_with, reply, tally, text_of, trace_eggs }
 import ../rules/application { Application }
 import ../rules/blends { eggs_and_salsa }
 import ../rules/sample { orchard }
@@ -126,17 +126,28 @@ test "a reload shows the old name until the question is answered" {
   expect tab.value(field) == "Crabtree Hill Orchard"
 }
 
-test "a first name is saved letter by letter and asks nothing, but the next one asks" {
-  tab = open_with(named(orchard(), ""))
+test "a first name is saved letter by letter and asks nothing, until an answer is given" {
+  var form = Application()
+  sample.enter(edit form, "Eggs", 900, [])
+  tab = open_with(form)
   tab.click("1. Products")
   for letter in ["o", "a", "k"] { tab.press_in(field, letter) }
-  expect saved(tab) == named(orchard(), "oak")
+  expect saved(tab) == named(form, "oak")
   tab.press("enter")
   expect not tab.is_visible(question)
 
-  tab.press("s")
-  tab.press("enter")
+  trace_eggs(tab)
+  rename(tab, "oaks")
   expect tab.is_visible(question)
+}
+
+test "a new application asks if it's first named after its eggs are traced" {
+  tab = open_with(Application())
+  tab.click("1. Products")
+  list(tab, "Eggs", "900")
+  trace_eggs(tab)
+  rename(tab, "Dale Farm")
+  expect tab.is_visible(question) and saved(tab)?.farm == ""
 }
 
 test "a farm that's named after its name was cleared doesn't get its ticks unasked" {

@@ -1,7 +1,7 @@
 // Ticking off the papers as they come in.
 import json
 import test_tabs { BrowserTab, css, open_blank_tab, open_tab }
-import ../reading { list, open_with, owed, pick, reply, shares_shown, text_of, ticks, toggle }
+import ../reading { list, open_with, owed, pick, reply, shares_shown, text_of, ticks, toggle, trace_eggs }
 import ../rules/application { Application }
 import ../rules/blends { apples_and_cider, eggs_and_salsa }
 import ../rules/papers { Paper, to_bring }
@@ -99,12 +99,6 @@ test "the count agrees with the boxes when a tick can't be saved" {
   tab.set_storage_full(true)
   toggle(tab, "Signed lease")
   expect ticks(tab) == "3 of 5 received | Farm map | Signed lease | Home kitchen permit"
-}
-
-fn trace_eggs(tab: BrowserTab) {
-  for button in ["2. Trails", "Grown on our land", "Animals"] { tab.click(button) }
-  reply(tab, "hens")
-  tab.click("Ours, on our farm")
 }
 
 fn enter_on_first_step(tab: BrowserTab, field: Str, text: Str) {
