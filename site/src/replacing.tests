@@ -1,6 +1,12 @@
 // The questions that could erase an application, while another tab changes it.
-import test_tabs { BrowserTab, open_tab }
-import ./reading { list, tally, text_of, toggle, trace_eggs }
+import json
+import test_tabs { BrowserTab, css, open_tab }
+import ./reading { list, open_with, tally, text_of, toggle, trace_eggs }
+import ./rules/application { Application }
+import ./rules/blends { apples_and_cider, cider_with_pears, eggs_and_salsa }
+import ./rules/papers { to_bring }
+import ./rules/review { review }
+import ./rules/trail { first_blank }
 
 with test_tabs
 
@@ -36,5 +42,72 @@ test "a forgotten question doesn't erase the farm that another tab begins" {
   expect not first.is_visible(same_farm) and first.value("Farm's name") == "Dale Farm"
   for tab in [first, second] {
     expect text_of(tab, ".sign") == "Dale Farm" and tally(tab) == "0 of 1 received"
+  }
+}
+
+// Each way to be asked, with a reply that changes the application.
+table Asking      | reply: Str {
+  new_application | "Replace it"
+  example         | "Replace it"
+  another_farm    | "Another farm"
+  same_farm       | "Same farm"
+}
+
+fn ask(tab: BrowserTab, asking: Asking) {
+  match asking {
+    :new_application => tab.click("New application")
+    :example => tab.click("Load the example")
+    :another_farm | :same_farm => rename(tab, "Birch Farm")
+  }
+}
+
+// There's one for each part of an application.
+type Change = name | sales | source | answer | tick | everything
+
+fn changed(change: Change) -> Application {
+  var form = apples_and_cider()
+  match change {
+    :name => form.farm = "Dale Farm"
+    :sales => form.set_sales(1, 5)
+    :source => form = cider_with_pears()
+    :answer => form.answer(first_blank(1), :choice(:bought))
+    :tick => form.set_received(to_bring(review(form).items)[0], true)
+    :everything => form = eggs_and_salsa()
+  }
+
+  form
+}
+
+test "no reply touches an application that has changed since its question was asked" {
+  set_time_limit(120s)
+  (asking, is_heard) = (each(Asking.all), each(true, false))
+  tab = open_tab("/")
+  for change in Change.all {
+    tab.store(:unsent, "application", json.encode(apples_and_cider()))
+    ask(tab, asking)
+    newer = changed(change)
+    tab.store(:unsent, "application", json.encode(newer), is_heard: is_heard)
+    expect tab.is_visible(asking.reply) == not is_heard
+
+    if not is_heard { tab.click(asking.reply) }
+    expect tab.count(css("dialog")) == 0
+    expect tab.stored(:unsent, "application") == json.encode(newer)
+    if asking.reply != "Replace it" { expect tab.value("Farm's name") == newer.farm }
+  }
+}
+
+test "a reply is acted on even if the last change couldn't be saved" {
+  asking = each(Asking.all)
+  tab = open_with(apples_and_cider())
+  tab.set_storage_full(true)
+  tab.click("3. Papers")
+  toggle(tab, "Farm map")
+  ask(tab, asking)
+  tab.click(asking.reply)
+  expect (text_of(tab, ".sign"), tab.count(css(".crate"))) == match asking {
+    :new_application => ("Your farm", 0)
+    :example => ("Crabtree Hill Orchard", 9)
+    :another_farm => ("Birch Farm", 0)
+    :same_farm => ("Birch Farm", 2)
   }
 }
