@@ -14,7 +14,10 @@ import ./stall/figure { StallFigure }
 with Printer = BrowserPrinter {}
 
 // An application is never replaced unless the person has agreed to that.
-claim before desk.begin(_) { dialog.confirm returned true }
+claim before desk.begin(_, _) { dialog.confirm returned true }
+
+// Nor is it put under another farm's name until they've been asked.
+claim before desk.rename_farm(_, _) { dialog.confirm returned false }
 
 view Page() {
   <div class="page light">
@@ -51,11 +54,18 @@ view Page() {
 action start_over(next: Application) {
   skip if running
 
+  shown = copy desk.form
   is_sure = await dialog.confirm(
     "Replace this application?",
     detail: "Its products and answers will be erased. To keep a record, print it from the last step first.",
     accept: "Replace it",
     is_destructive: true,
   )
-  if is_sure { place.begin(next) }
+  if is_sure { place.begin(shown, next) }
+}
+
+task withdraw_question {
+  restart on desk.outside_changes
+
+  start_over.stop()
 }

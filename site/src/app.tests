@@ -93,6 +93,10 @@ test "a damaged save isn't passed off as the grower's" {
   tab.store(each(:unsent, :local), "application", "damaged")
   tab.reload()
   expect tab.is_visible("The saved application couldn't be read, so this is the example.")
+
+  tab.click("New application")
+  tab.click("Replace it")
+  expect text_of(tab, ".alert, .headline") == "An empty stall, so far"
 }
 
 test "every step fits a phone" {

@@ -29,16 +29,21 @@ live ruling = review.review(@form)
 pub live items = @ruling.items
 pub live shares = @ruling.shares
 
-// Another tab may have begun another farm's application, where an Undo or a draft from this one
-// doesn't belong.
+// A question that could erase the application is withdrawn whenever this goes up.
+pub var outside_changes = 0
+
+// Another tab may have begun another farm's application, where an Undo, a draft or a question from
+// this one doesn't belong.
 fn hear_other_tab() {
   remove.stop()
   place.forget_drafts()
+  @outside_changes += 1
 }
 
-pub fn begin(next: Application) {
+// Returns false if another tab has changed the application, and this one had yet to hear of it.
+pub fn begin(asked_about: Application, next: Application) -> Bool {
   remove.stop()
-  @saved.set(next)
+  @saved.change(it => it.replace(asked_about, next))
 }
 
 pub fn answer(blank: Blank, given: Answer) { @saved.change(it => it.answer(blank, given)) }

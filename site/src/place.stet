@@ -77,8 +77,9 @@ fn question_to_put(shown: Item, first_strand: Int, wanted: Blank?) -> Spot? {
   spots.min_by(spot => (spot.blank != wanted, spot.strand != first_strand, spot.strand))
 }
 
-pub fn begin(next: Application) {
-  desk.begin(next)
+pub fn begin(asked_about: Application, next: Application) {
+  if not desk.begin(asked_about, next) { return }
+
   (@chosen_id, @chosen_strand, @reopened, @opened_source) = (none, 0, none, none)
   forget_drafts()
   @sitting += 1

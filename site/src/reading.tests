@@ -80,3 +80,9 @@ pub fn trace_eggs(tab: BrowserTab) {
   reply(tab, "hens")
   tab.click("Ours, on our farm")
 }
+
+pub fn rename(tab: BrowserTab, farm: Str) {
+  tab.click("1. Products")
+  tab.type("Farm's name", farm)
+  tab.press("enter")
+}

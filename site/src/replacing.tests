@@ -1,7 +1,7 @@
 // The questions that could erase an application, while another tab changes it.
 import json
 import test_tabs { BrowserTab, css, open_tab }
-import ./reading { list, open_with, tally, text_of, toggle, trace_eggs }
+import ./reading { list, open_with, rename, tally, text_of, toggle, trace_eggs }
 import ./rules/application { Application }
 import ./rules/blends { apples_and_cider, cider_with_pears, eggs_and_salsa }
 import ./rules/papers { to_bring }
@@ -12,12 +12,6 @@ with test_tabs
 
 const replace_it = "Replace this application?"
 const same_farm = "Is this the same farm, or another?"
-
-fn rename(tab: BrowserTab, name: Str) {
-  tab.click("1. Products")
-  tab.type("Farm's name", name)
-  tab.press("enter")
-}
 
 test "a forgotten question doesn't erase the farm that another tab begins" {
   set_time_limit(120s)

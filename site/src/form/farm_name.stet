@@ -51,12 +51,11 @@ action finish_typing() {
   )
 
   @unsaved = none
-  if is_another {
-    place.begin(Application())
-    desk.set_farm(name)
-  } else {
-    desk.rename_farm(shown, name)
-  }
+  if not is_another { return desk.rename_farm(shown, name) }
+
+  var blank = Application()
+  blank.farm = name
+  place.begin(shown, blank)
 }
 
 fn what_is_at_stake(farm: Str) -> Text {
@@ -74,10 +73,18 @@ task finish_on_leaving {
   finish_typing()
 }
 
-// Once another tab has changed the farm, the question is about one that's no longer here.
 task withdraw_question {
+  restart on desk.outside_changes
+
+  if finish_typing.running {
+    finish_typing.stop()
+    @unsaved = none
+  }
+}
+
+// Once another tab has changed the farm's name, what's half typed is for one that's no longer here.
+task drop_typing {
   restart on desk.form.farm
 
-  finish_typing.stop()
   @unsaved = none
 }

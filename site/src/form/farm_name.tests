@@ -1,6 +1,6 @@
 import json
 import test_tabs { BrowserTab, css, open_tab }
-import ../reading { example_all_ticked, list, open_with, reply, tally, text_of, trace_eggs }
+import ../reading { example_all_ticked, list, open_with, rename, reply, tally, text_of, trace_eggs }
 import ../rules/application { Application }
 import ../rules/blends { eggs_and_salsa }
 import ../rules/sample { orchard }
@@ -80,12 +80,6 @@ test "a tab that's behind renames nothing unasked, whatever it takes the applica
   tab.store(:unsent, "application", json.encode(newest), is_heard: false)
   rename(tab, "OAK FARM")
   expect saved(tab) == newest
-}
-
-fn rename(tab: BrowserTab, name: Str) {
-  tab.click("1. Products")
-  tab.type(field, name)
-  tab.press("enter")
 }
 
 fn saved(tab: BrowserTab) -> Application? {
