@@ -7,7 +7,7 @@ import ./reading {
 }
 import ./rules/application { Application }
 import ./rules/blends { apples_and_cider, blend_in, from_voss }
-import ./rules/sample { enter }
+import ./rules/sample { enter, orchard }
 
 with test_tabs
 
@@ -91,6 +91,26 @@ test "the printout has the count, and one box beside each paper" {
   for i, box in boxes {
     expect box.x + box.width < titles[i].x and titles[i].y < box.y < titles[i].y + titles[i].height
   }
+}
+
+test "the printed list has the name that's on the sign, above it" {
+  form = each(orchard(), apples_and_cider(), only_resale_from_a_wholesaler())
+  tab = open_with(form)
+  expect not tab.is_visible(css("section .farm-name"))
+  print(tab)
+  expect text_of(tab, "section .farm-name") == text_of(tab, ".sign")
+  expect text_of(tab, ".sign") == if form.farm == "" { "Your farm" } else { form.farm }
+
+  name = tab.bounding_box(css(".farm-name"))
+  expect name.y + name.height <= tab.bounding_box(css(".papers:has(li), section > .lede")).y
+}
+
+// It needs no papers, so there's no count.
+fn only_resale_from_a_wholesaler() -> Application {
+  var form = Application()
+  form.farm = "Hill Farm"
+  enter(edit form, "Limes", 500, [:choice(:bought), :choice(:wholesaler)])
+  form
 }
 
 test "the printout marks what's still owed" {
