@@ -1,12 +1,10 @@
 #!/usr/bin/env -S python3 -B
 """Prints the last step to a PDF, since a page test never splits it into sheets."""
-import base64
 import json
-import re
 import sys
-import zlib
 
 from helpers.chromium import new_profile, open_tab, serve_site
+from helpers.pdf import print_sheets, sheet_with
 
 
 def bought_in(product):
@@ -53,15 +51,6 @@ def stall_with_notes(count, trail):
     return json.dumps({"products": products, "answers": answers, "next_id": count + 1})
 
 
-def sheets_of(pdf):
-    """The drawing commands of each sheet."""
-    sheets = []
-    for number in re.findall(rb"/Contents (\d+) 0 R", pdf):
-        head, body = re.search(rb"\n%s 0 obj(.*?)stream\n(.*?)\nendstream" % number, pdf, re.S).groups()
-        sheets.append(zlib.decompress(body) if b"/FlateDecode" in head else body)
-    return sheets
-
-
 # A PDF's text is hard to read back, so this gives each piece a color of its own to be found by.
 # It returns each heading, with its color and that of the text after it.
 COLOR_THE_TEXT = """
@@ -71,14 +60,6 @@ COLOR_THE_TEXT = """
       return piece.matches("h2, h3") ? [[piece.textContent, i, i + 1]] : []
     })
 """
-
-
-def sheet_with(color, sheets):
-    # Text at the top of a sheet may also be drawn just off the end of the one before.
-    for number, sheet in reversed(list(enumerate(sheets))):
-        if color in [round(float(blue) * 255) for blue in re.findall(rb" 1 1 (\S+) rg", sheet)]:
-            return number
-
 
 address = serve_site()
 problems = []
@@ -97,8 +78,7 @@ with new_profile() as profile, open_tab(address, profile) as tab:
         tab.expect_text(f"For the squash {notes}." if trail is bought_in else f"Squash {notes}Not allowed.")
         headings = tab.run(COLOR_THE_TEXT)
         for way_up in ["portrait", "landscape"]:
-            pdf = tab.call("Page.printToPDF", landscape=way_up == "landscape")["data"]
-            sheets = sheets_of(base64.b64decode(pdf))
+            sheets = print_sheets(tab, landscape=way_up == "landscape")
             blank = sum(b" Tj" not in sheet for sheet in sheets)  # Tj draws text.
             if blank or not sheets:
                 problems.append(f"{notes} notes, {way_up}: {blank} of {len(sheets)} sheets are blank")
