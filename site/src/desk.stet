@@ -25,6 +25,7 @@ task open_older_save { older_save.bring_forward(save_key) }
 
 pub live form = @saved.value
 pub live is_unreadable = @saved.is_unreadable
+pub live sign: Text = if @form.farm.is_blank() { "Your farm" } else { @form.farm }
 live ruling = review.review(@form)
 pub live items = @ruling.items
 pub live shares = @ruling.shares

@@ -102,7 +102,7 @@ test "the printed list has the name that's on the sign, above it" {
   expect text_of(tab, ".sign") == if form.farm == "" { "Your farm" } else { form.farm }
 
   name = tab.bounding_box(css(".farm-name"))
-  expect name.y + name.height <= tab.bounding_box(css(".papers:has(li), section > .lede")).y
+  expect name.y + name.height <= tab.bounding_box(css(".papers:has(li), section .lede")).y
 }
 
 // It needs no papers, so there's no count.

@@ -1,6 +1,7 @@
 header { display: flex; align-items: center; justify-content: space-between; margin-bottom: 0.7rem }
 h2 { outline: 0; font: 700 1.8rem / 1.2 var(--serif) }
 .caution { margin-bottom: 0.7rem; padding: 0.6rem 0.8rem; background: #f5e4bb; font-size: 0.88rem }
+.farm-name { display: none; font: 700 1.4rem / 1.3 var(--serif) }
 .tally { font: 700 1.05rem / 1.3 var(--serif) }
 .papers { margin: 0 0 1.2rem; padding: 0; list-style: none }
 
@@ -67,7 +68,9 @@ dd { margin: 0; font: 1.05rem / 1.3 var(--serif) }
    leave out backgrounds. */
 @media print {
   header button, .link, .paper::before, .paper label span { display: none }
-  header, h3, .tally { break-after: avoid }
+  header, h3, .list-head { break-after: avoid }
+  .list-head { break-inside: avoid }
+  .farm-name { display: block }
   .paper { display: block }
   .paper label { position: absolute; top: 0.95rem; left: 0; margin: 0; padding: 0 }
 

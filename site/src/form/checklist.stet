@@ -31,11 +31,14 @@ pub view Checklist() {
       <button class="link" on.click={place.go_on()}>"Go on tracing"</button>
     </p>
   }
-  if @needed.is_empty() {
-    <p class="lede">"No answer so far calls for a paper."</p>
-  } else {
-    <p class="tally" role="status">"{@received} of {@needed.size} received"</p>
-  }
+  <div class="list-head">
+    <p class="farm-name">{desk.sign}</p>
+    if @needed.is_empty() {
+      <p class="lede">"No answer so far calls for a paper."</p>
+    } else {
+      <p class="tally" role="status">"{@received} of {@needed.size} received"</p>
+    }
+  </div>
   <ul class="papers">
     for requirement in @needed { <PaperEntry requirement={requirement}/> }
   </ul>

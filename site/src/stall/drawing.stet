@@ -24,9 +24,7 @@ pub view Drawing() {
       </div>
     </div>
     <div class="counter">
-      <p class="sign">
-        if desk.form.farm.is_blank() { "Your farm" } else { {desk.form.farm} }
-      </p>
+      <p class="sign">{desk.sign}</p>
     </div>
     <Margin notes={@remarks}/>
   </div>
