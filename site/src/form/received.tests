@@ -1,7 +1,9 @@
 // Ticking off the papers as they come in.
 import json
 import test_tabs { BrowserTab, css, open_blank_tab, open_tab }
-import ../reading { list, open_with, owed, pick, reply, shares_shown, text_of, ticks, toggle, trace_eggs }
+import ../reading {
+  list, open_with, owed, pick, reply, shares_shown, text_of, ticks, toggle, trace_eggs,
+}
 import ../rules/application { Application }
 import ../rules/blends { apples_and_cider, eggs_and_salsa }
 import ../rules/papers { Paper, to_bring }

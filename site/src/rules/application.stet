@@ -41,6 +41,14 @@ fn Product.set_blend(edit self, naming: Question?, take blend: Blend) {
 }
 
 fn Product.filed(self, answers: Answers) -> Product {
+  claim (result.id, result.name, result.sales) == (@id, @name, @sales)
+  claim if @unfiled.added.is_empty() { identical(result, self) }
+
+  // Sources that have been filed never move to another question.
+  claim every naming: Question {
+    @blend(naming).added.is_empty() or result.blend(naming) == @blend(naming)
+  }
+
   if @unfiled.added.is_empty() { return self }
   naming = trail.follow(answers, @id).naming() else return self
   if not @blend(naming).added.is_empty() { return self }
@@ -96,6 +104,7 @@ pub fn Application.file_sources(edit self) {
 }
 
 pub fn Application.set_received(edit self, shown: Requirement, is_received: Bool) {
+  claim if is_received { @ticks.is_received(shown) }
   claim identical(self, Application { ..old self, ticks: @ticks })
 
   @ticks.set_received(shown, is_received)
@@ -207,6 +216,12 @@ fn Application.source_named(self, id: Int, naming: Question?) -> Source? {
 // The answers about its crop or herd stay.
 pub fn Application.remove_source(edit self, id: Int, naming: Question?, subject: Subject) {
   claim differ_only_in_blend(old @products, @products, id, naming)
+  claim every i, product in old @products {
+    product.id != id
+      or @products[i].blend(naming).added
+        == product.blend(naming).added.filter(source => source.subject() != subject)
+  }
+
   claim identical(self, Application { ..old self, products: @products })
 
   position = @position_of(id) else return
@@ -307,6 +322,21 @@ pub proof fn going_back_restores(
     == follow_from(start.answers, product, beginning)
 
   trail.only_its_own_answers_count(start.answers, restored.answers, product, beginning)
+}
+
+// It leaves the ticks and the added sources as they were too, once an earlier save's are filed.
+pub proof fn going_back_restores_the_rest(
+  start: Application,
+  blank: Blank,
+  first: Answer,
+  second: Answer,
+) {
+  spec restored = answered(answered(start, blank, second), blank, first)
+
+  require start.answers.get(blank) == first
+  require every product in start.products { product.unfiled.added.is_empty() }
+
+  claim restored == start
 }
 
 // An answer about one product's batch never changes another product's trail.

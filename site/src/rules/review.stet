@@ -164,7 +164,7 @@ fn add_up(items: [Item]) -> Shares {
 
 // An answer that no listed product's trails reach makes no difference to any ruling or share.
 pub proof fn only_current_answers_count(one: Application, other: Application) {
-  require one.products == other.products
+  require identical(one.products, other.products)
 
   // These leave out only an application that's too large to work out.
   require review(one) returns _ and review(other) returns _

@@ -24,12 +24,33 @@ pub type Ticks { covered: Set<Cover> = Set() }
 
 pub Ticks is Json
 
-pub fn Ticks.new() -> Ticks { Ticks {} }
+pub fn Ticks.new() -> Ticks {
+  claim every paper: Paper {
+    every step: Step { not result.covers(paper, step) }
+  }
+
+  Ticks {}
+}
 
 pub fn Ticks.covers(self, paper: Paper, step: Step) -> Bool { @covered.has(cover_for(paper, step)) }
 
 // `shown` is the paper as the manager saw it, when she ticked or unticked its box.
 pub fn Ticks.set_received(edit self, shown: Requirement, is_received: Bool) {
+  // No other paper's ticks change.
+  claim every paper: Paper {
+    every step: Step {
+      paper == shown.paper or @covers(paper, step) == (old self).covers(paper, step)
+    }
+  }
+
+  // A tick covers what's shown and what was covered before, and unticking leaves nothing.
+  claim every step: Step {
+    @covers(shown.paper, step)
+      == (is_received
+        and ((old self).covers(shown.paper, step)
+          or any seen in shown.reasons { speaks_for(shown.paper, seen, step) }))
+  }
+
   if is_received {
     for step in shown.reasons { @covered.add(cover_for(shown.paper, step)) }
   } else {
@@ -37,7 +58,20 @@ pub fn Ticks.set_received(edit self, shown: Requirement, is_received: Bool) {
   }
 }
 
+// Whether the paper that was handed in for one answer will do for another.
+spec fn speaks_for(paper: Paper, seen: Step, other: Step) -> Bool {
+  if paper is :home_kitchen_permit | :juice_license | :dairy_license { return true }
+  if (seen.answer, other.answer) is (:name(one), :name(another)) {
+    names.key(one) == names.key(another)
+      and (paper == :processors_license or seen.blank == other.blank)
+  } else {
+    seen == other
+  }
+}
+
 pub fn Ticks.is_received(self, listed: Requirement) -> Bool {
+  claim result == every step in listed.reasons { @covers(listed.paper, step) }
+
   listed.reasons.all(step => @covers(listed.paper, step))
 }
 

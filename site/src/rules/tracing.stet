@@ -26,6 +26,7 @@ pub fn trace(answers: Answers, product: Product) -> List<Strand> {
   // An earlier release's save, or another tab, may have made an added source the first.
   added = product.blend(trail.naming()).added.filter(source => source.subject() != first.subject())
   rest = 100 - added.sum(source => source.percent)
+  prove rest >= 1 and every source in added { source.percent >= 1 }
   others = added.map(source => Strand {
     source,
     trail: follow_from(answers, product.id, source.first_blank()),
