@@ -54,6 +54,13 @@ pub fn Trail.first_source(self) -> Source? {
 
 // The question that names the trail's first source.
 pub fn Trail.naming(self) -> Question? {
+  claim (result is none) == (@first_source() is none)
+  claim if result is some(question) {
+    any step in @steps {
+      step.blank.question == question and step.source() is not none
+    }
+  }
+
   @steps.first_where(step => step.source() is not none)?.blank.question
 }
 
