@@ -60,7 +60,7 @@ action finish_typing() {
 
 fn what_is_at_stake(farm: Str) -> Text {
   if names.tidy(farm).is_empty() {
-    "This application has answers, but no name. Another farm begins a blank application. That erases its products and answers."
+    "This application has answers, but no name. Another farm begins a blank application. That erases the products and answers that are here now."
   } else {
     "Another farm begins a blank application. That erases the products and answers of {farm}."
   }

@@ -152,7 +152,7 @@ test "a farm that's named after its name was cleared doesn't get its ticks unask
   rename(tab, "Dale Farm")
   expect tab.is_visible(question)
   expect text_of(tab, "dialog p")
-    == "This application has answers, but no name. Another farm begins a blank application. That erases its products and answers."
+    == "This application has answers, but no name. Another farm begins a blank application. That erases the products and answers that are here now."
 
   if each(true, false) {
     tab.click("Another farm")
