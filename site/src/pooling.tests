@@ -2,20 +2,13 @@
 import test_tabs
 import ./reading { open_with, papers, pick, reply, shares_shown, standings, text_of }
 import ./rules/application { Application }
+import ./rules/fixtures { egg_farm }
 import ./rules/sample { enter }
 
 with test_tabs
 
 const pool_question =
   "Can Kessler's Mill name every farm in the pool, all within 50 miles of the market?"
-
-fn egg_farm() -> Application {
-  var form = Application()
-  enter(edit form, "Eggs", 9_000, [
-    :choice(:grown), :choice(:from_animals), :name("hens"), :choice(:own_herd),
-  ])
-  form
-}
 
 test "pooled perry is only allowed if its pears are, and the mill can name the pool's farms" {
   var form = egg_farm()

@@ -6,7 +6,7 @@ import ./reading {
   buy_corn_from, example_all_ticked, open_with, owed, shares_shown, text_of, ticks, toggle,
 }
 import ./rules/application { Application }
-import ./rules/blends { apples_and_cider, blend_in, from_voss }
+import ./rules/fixtures { apples_and_cider, blend_in, from_voss }
 import ./rules/sample { enter, orchard }
 
 with test_tabs

@@ -3,7 +3,7 @@ import json
 import test_tabs { BrowserTab, css, open_tab }
 import ./reading { list, open_with, rename, tally, text_of, toggle, trace_eggs }
 import ./rules/application { Application }
-import ./rules/blends { apples_and_cider, cider_with_pears, eggs_and_salsa }
+import ./rules/fixtures { apples_and_cider, cider_with_pears, eggs_and_salsa }
 import ./rules/papers { to_bring }
 import ./rules/review { review }
 import ./rules/trail { first_blank }

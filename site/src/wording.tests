@@ -1,5 +1,5 @@
 import ./rules/application { Application }
-import ./rules/blends { all_ours, apples_and_cider, blend_in, eggs_and_salsa }
+import ./rules/fixtures { all_ours, apples_and_cider, blend_in, eggs_and_salsa }
 import ./rules/questions { Answer }
 import ./rules/review { review }
 import ./rules/routes { every_route }

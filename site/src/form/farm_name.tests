@@ -2,7 +2,7 @@ import json
 import test_tabs { BrowserTab, css, open_tab }
 import ../reading { example_all_ticked, list, open_with, rename, reply, tally, text_of, trace_eggs }
 import ../rules/application { Application }
-import ../rules/blends { eggs_and_salsa }
+import ../rules/fixtures { eggs_and_salsa }
 import ../rules/sample { orchard }
 
 with test_tabs

@@ -5,7 +5,7 @@ import ../reading {
   list, open_with, owed, pick, reply, shares_shown, text_of, ticks, toggle, trace_eggs,
 }
 import ../rules/application { Application }
-import ../rules/blends { apples_and_cider, eggs_and_salsa }
+import ../rules/fixtures { apples_and_cider, eggs_and_salsa }
 import ../rules/papers { Paper, to_bring }
 import ../rules/review { review }
 import ../rules/sample { enter, orchard }

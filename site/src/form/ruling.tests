@@ -1,6 +1,7 @@
 import test_tabs
 import ../reading { open_with, shares_shown, text_of }
 import ../rules/application { Application }
+import ../rules/fixtures { our_hens }
 import ../rules/sample { enter }
 
 with test_tabs
@@ -16,9 +17,7 @@ fn topped_up_peaches(sales: Sales, percent: Int) -> Application {
 
 test "cutting a product that's partly bought meets the limit" {
   var form = topped_up_peaches(each(8_000, 1_000_000), 26)
-  enter(edit form, "Eggs", 2_000, [
-    :choice(:grown), :choice(:from_animals), :name("hens"), :choice(:own_herd),
-  ])
+  enter(edit form, "Eggs", 2_000, our_hens)
   tab = open_with(form)
   tab.click("Cut it to $6,665")
   expect text_of(tab, ".stamp") == "Approved" and shares_shown(tab)[0] == "20% $1,733"

@@ -1,7 +1,7 @@
 import test_tabs { BrowserTab, css, open_tab, role }
 import ../reading { open_with, papers, pick, reply, shares_shown, standings, text_of }
 import ../rules/application { Application }
-import ../rules/blends { apples_and_cider, cider_with_pears }
+import ../rules/fixtures { apples_and_cider, cider_with_pears }
 import ../rules/sample { enter }
 
 with test_tabs

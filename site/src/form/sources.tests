@@ -2,7 +2,7 @@ import json
 import test_tabs { BrowserTab, css, role }
 import ../reading { open_with, papers, pick, reply, shares_shown, standings, text_of }
 import ../rules/application { Application }
-import ../rules/blends {
+import ../rules/fixtures {
   all_ours, apples_and_cider, blend_in, cider_with_pears, eggs_and_salsa, from_voss, retell,
 }
 import ../rules/questions { Answer, Blank }

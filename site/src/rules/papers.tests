@@ -1,4 +1,5 @@
 import ./application { Application }
+import ./fixtures { our_hens }
 import ./questions { Answer }
 import ./review { review }
 import ./routes { every_route }
@@ -46,9 +47,7 @@ test "a mill, a rented kitchen, an extra crop and a herd each call for their own
   expect listed(form) == [(:farm_map, 1), (:kitchen_agreement, 1), (:top_up_receipts, 1)]
 
   form = Application()
-  enter(edit form, "Eggs", 100, [
-    :choice(:grown), :choice(:from_animals), :name("hens"), :choice(:own_herd),
-  ])
+  enter(edit form, "Eggs", 100, our_hens)
   expect listed(form) == [(:herd_record, 1)]
   form.answer(form.trail(1).steps[3].blank, :choice(:boarded_herd))
   expect listed(form) == [(:boarding_agreement, 1)]

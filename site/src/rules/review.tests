@@ -1,3 +1,4 @@
+import ./fixtures { egg_farm, our_hens }
 import ./questions { Answer, Question }
 import ./routes { every_route }
 import ./sample { enter, orchard }
@@ -25,7 +26,7 @@ test "one answer about the apples moves every product that's made from them" {
 test "resale is on hold until the open trails can't take it over the limit" {
   var form = Application()
   enter(edit form, "Corn", 200, [:choice(:bought), :choice(:farm), :name("Dunmore"), :number(5)])
-  enter(edit form, "Eggs", 800, [:choice(:grown), :choice(:from_animals), :name("hens")])
+  enter(edit form, "Eggs", 800, our_hens[..3])
   expect standings(form) == [:waiting, :unfinished]
   form.answer(Blank { subject: :herd("hen"), question: :herd }, :choice(:own_herd))
   expect standings(form) == [:approved, :approved]
@@ -78,10 +79,7 @@ test "on every route, what counts as the grower's own was asked about its land o
 }
 
 test "perry from a wholesaler's pears isn't allowed, whether the mill pools it or not" {
-  var form = Application()
-  enter(edit form, "Eggs", 9_000, [
-    :choice(:grown), :choice(:from_animals), :name("hens"), :choice(:own_herd),
-  ])
+  var form = egg_farm()
   enter(edit form, "Pears", 500, [
     :choice(:grown), :choice(:from_crop), :name("pears"), :choice(:other_land),
     :choice(:wholesaler),

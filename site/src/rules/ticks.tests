@@ -1,7 +1,7 @@
 // Compares the ticks with a plain model, while the grower keeps changing their story.
 import json
 import ./application { Application }
-import ./blends { retell }
+import ./fixtures { retell }
 import ./papers { to_bring }
 import ./questions { Answer, Choice }
 import ./review { review }

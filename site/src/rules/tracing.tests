@@ -1,6 +1,6 @@
 import json
 import ./application { Application }
-import ./blends { all_ours, blend_in, eggs_and_salsa, from_voss, retell }
+import ./fixtures { all_ours, blend_in, eggs_and_salsa, from_voss, retell }
 import ./names
 import ./papers { to_bring }
 import ./questions { Answer, Choice }

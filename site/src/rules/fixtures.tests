@@ -1,4 +1,4 @@
-// Helpers for the tests of products that have several sources.
+// Answers and applications that many tests start from. There are no tests here.
 import ./application { Application }
 import ./blend { Kind, Source }
 import ./leads { Lead, lead }
@@ -7,6 +7,10 @@ import ./sample { enter }
 import ./trail { first_blank, follow_from }
 
 pub const all_ours: List<Answer> = [:choice(:own_land), :choice(:own_work), :choice(:no_top_up)]
+
+pub const our_hens: List<Answer> = [
+  :choice(:grown), :choice(:from_animals), :name("hens"), :choice(:own_herd),
+]
 
 pub const from_voss: List<Answer> = [
   :choice(:other_land), :choice(:farm), :name("Voss Farm"), :number(9),
@@ -57,12 +61,15 @@ pub fn cider_with_pears(percent: Int = 25) -> Application {
   form
 }
 
+pub fn egg_farm() -> Application {
+  var form = Application()
+  enter(edit form, "Eggs", 9_000, our_hens)
+  form
+}
+
 // The salsa is product 2.
 pub fn eggs_and_salsa() -> Application {
-  var form = Application()
-  enter(edit form, "Eggs", 9_000, [
-    :choice(:grown), :choice(:from_animals), :name("hens"), :choice(:own_herd),
-  ])
+  var form = egg_farm()
   enter(edit form, "Salsa", 1_001, [
     :choice(:made), :choice(:cooked), :choice(:home_kitchen), :name("tomatoes"), :choice(:own_land),
     :choice(:own_work), :choice(:some_top_up), :number(15), :choice(:top_up_farm),
