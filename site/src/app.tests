@@ -1,4 +1,5 @@
 import test_tabs { css, open_tab }
+import ./driving { list }
 import ./reading { shares_shown, text_of }
 
 with test_tabs
@@ -79,9 +80,7 @@ test "a new application asks first, and keeps nothing of the last" {
   }
 
   tab.type("Farm's name", "Two Goats")
-  tab.type("New product", "Apples")
-  tab.type("Season's sales, $", "900")
-  tab.click("Add")
+  list(tab, "Apples", "900")
   tab.click("Trace them")
   expect text_of(tab, ".sign") == "Two Goats"
   expect text_of(tab, ".headline") == "1 trail is still to be followed"
@@ -123,9 +122,7 @@ test "a new application asks first, even if the last product has just been remov
   tab.click("New application")
   tab.click("Replace it")
   tab.type("Farm's name", "Two Goats")
-  tab.type("New product", "Chevre")
-  tab.type("Season's sales, $", "900")
-  tab.click("Add")
+  list(tab, "Chevre", "900")
   tab.click("Remove Chevre")
   tab.click("Load the example")
   expect tab.is_visible("Replace it")

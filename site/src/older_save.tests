@@ -1,5 +1,6 @@
 import test_tabs { BrowserTab, css, open_tab }
-import ./reading { buy_corn_from, owed, pick, reply, shares_shown, tally, text_of, ticks }
+import ./driving { buy_corn_from, pick, reply }
+import ./reading { owed, shares_shown, tally, text_of, ticks }
 import ./rules/sample { enter }
 
 with test_tabs
@@ -132,10 +133,12 @@ fn open_saved(text: Str) -> BrowserTab {
 
 test "an earlier save's ticks cover what's listed when it's opened, and no later answer" {
   tab = open_saved(pears_and_ticks)
+  tab.click("3. Papers")
   expect tally(tab) == "5 of 5 received"
   buy_corn_from(tab, "Hollis Farm", miles: "20")
   expect tally(tab) == "4 of 5 received"
   tab.reload()
+  tab.click("3. Papers")
   expect tally(tab) == "4 of 5 received"
   expect owed(tab) == ["Which farm do you buy from? “Hollis Farm” For the sweet corn. Still owed"]
 }
@@ -143,6 +146,7 @@ test "an earlier save's ticks cover what's listed when it's opened, and no later
 test "an earlier save's tick is dropped if its paper isn't listed" {
   tab = open_saved(pears_and_ticks.replace(`"farm_map"`, `"juice_license"`))
   tab.click("We did, on our own press")
+  tab.click("3. Papers")
   expect tally(tab) == "4 of 6 received"
   expect not tab.is_checked("Received: Juice processor's license")
 }

@@ -1,5 +1,5 @@
 import test_tabs { BrowserTab, css, open_tab, role }
-import ./reading { pick }
+import ./driving { pick }
 
 with test_tabs
 

@@ -1,6 +1,7 @@
 // Made goods that another business processes, from the questions through to the papers.
 import test_tabs
-import ./reading { open_with, papers, pick, reply, shares_shown, standings, text_of }
+import ./driving { on_last_step, open_with, pick, reply }
+import ./reading { papers, shares_shown, standings, text_of }
 import ./rules/application { Application }
 import ./rules/fixtures { egg_farm }
 import ./rules/sample { enter }
@@ -25,29 +26,29 @@ test "pooled perry is only allowed if its pears are, and the mill can name the p
   tab.click("Yes, it can name them")
   reply(tab, "pears")
   expect text_of(tab, ".shared") == "Shared with the pears"
-  expect standings(tab) == ["Approved", "Eggs", "Not allowed", "Pears, Perry"]
+  expect on_last_step(tab, standings) == ["Approved", "Eggs", "Not allowed", "Pears, Perry"]
   expect shares_shown(tab)[0] == "14% $1,500"
-  expect papers(tab) == ["Animal health record"]
+  expect on_last_step(tab, papers) == ["Animal health record"]
 
   tab.click("Change: Whose land grew the pears?")
   for choice in ["Land that we own", "We do", "No, it's all ours"] { tab.click(choice) }
-  expect standings(tab) == ["Approved", "Eggs, Pears, Perry"]
+  expect on_last_step(tab, standings) == ["Approved", "Eggs, Pears, Perry"]
   expect shares_shown(tab)[0] == "10% $1,000"
-  needed = papers(tab)
+  needed = on_last_step(tab, papers)
   expect needed
     == ["Farm map", "Animal health record", "Your processor's license", "List of farms in the pool"]
   approved = tab.screen()
 
   tab.click("Change: {pool_question}")
   tab.click("No, it can't")
-  expect standings(tab) == ["Approved", "Eggs, Pears", "Not allowed", "Perry"]
+  expect on_last_step(tab, standings) == ["Approved", "Eggs, Pears", "Not allowed", "Perry"]
   expect text_of(tab, ".notes p")
     == "Not allowed. Pooled with other growers' crops. Kessler's Mill can't name every farm in the pool, all within 50 miles."
-  expect papers(tab) == ["Farm map", "Animal health record"]
+  expect on_last_step(tab, papers) == ["Farm map", "Animal health record"]
 
   tab.click("Change: {pool_question}")
   tab.click("Yes, it can name them")
-  expect papers(tab) == needed
+  expect on_last_step(tab, papers) == needed
   expect tab.screen() == approved
 }
 
@@ -91,7 +92,7 @@ test "a mill is asked about each product's batch, and each answer stays with its
   tab.click("No, it's pooled")
   tab.click("Yes, it can name them")
   reply(tab, "apples")
-  expect standings(tab) == ["Approved", "Cider, Sauce"]
+  expect on_last_step(tab, standings) == ["Approved", "Cider, Sauce"]
   expect shares_shown(tab) == ["17% $1,000", "0% $0", "83% $5,000", "0% $0"]
 
   pick(tab, "Cider")
@@ -99,11 +100,11 @@ test "a mill is asked about each product's batch, and each answer stays with its
   expect text_of(tab, ".known") == "Already on this form: Kessler's Mill."
   reply(tab, "Dunmore Press")
   expect text_of(tab, "#prompt") == "Does Dunmore Press keep your crop apart?"
-  expect standings(tab) == ["Unfinished", "Cider", "On hold", "Sauce"]
+  expect on_last_step(tab, standings) == ["Unfinished", "Cider", "On hold", "Sauce"]
 
   tab.click("Change: Which mill pressed it?")
   reply(tab, "Kessler's Mill")
-  expect standings(tab) == ["Approved", "Cider, Sauce"]
+  expect on_last_step(tab, standings) == ["Approved", "Cider, Sauce"]
 }
 
 test "sausage is something else, which a butcher or the farm makes from the farm's pigs" {
@@ -117,17 +118,18 @@ test "sausage is something else, which a butcher or the farm makes from the farm
   tab.click("Animals")
   reply(tab, "pigs")
   tab.click("Ours, on our farm")
-  expect standings(tab) == ["Approved", "Sausage"]
+  expect on_last_step(tab, standings) == ["Approved", "Sausage"]
   expect shares_shown(tab) == ["0% $0", "0% $0", "100% $3,000", "0% $0"]
-  expect papers(tab) == ["Animal health record", "Your processor's license", "Batch records"]
+  expect on_last_step(tab, papers)
+    == ["Animal health record", "Your processor's license", "Batch records"]
 
   tab.click("Change: Does Hale's Butchery keep your batch apart?")
   tab.click("No, it's pooled")
   tab.click("No, it can't")
-  expect standings(tab) == ["Not allowed", "Sausage"]
+  expect on_last_step(tab, standings) == ["Not allowed", "Sausage"]
 
   tab.click("Change: Who makes the sausage?")
   tab.click("We do")
-  expect standings(tab) == ["Approved", "Sausage"]
-  expect papers(tab) == ["Animal health record", "Account of how it's made"]
+  expect on_last_step(tab, standings) == ["Approved", "Sausage"]
+  expect on_last_step(tab, papers) == ["Animal health record", "Account of how it's made"]
 }

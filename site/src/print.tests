@@ -1,10 +1,9 @@
 // The last step on paper, which is what the grower takes home.
 import json
 import test_tabs { BrowserTab, css, open_tab }
+import ./driving { buy_corn_from, example_all_ticked, open_with, toggle }
 import ./printer { Printer }
-import ./reading {
-  buy_corn_from, example_all_ticked, open_with, owed, shares_shown, text_of, ticks, toggle,
-}
+import ./reading { owed, shares_shown, text_of, ticks }
 import ./rules/application { Application }
 import ./rules/fixtures { apples_and_cider, blend_in, from_voss }
 import ./rules/sample { enter, orchard }

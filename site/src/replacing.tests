@@ -1,7 +1,8 @@
 // The questions that could erase an application, while another tab changes it.
 import json
 import test_tabs { BrowserTab, css, open_tab }
-import ./reading { list, open_with, rename, tally, text_of, toggle, trace_eggs }
+import ./driving { list, open_with, rename, toggle, trace_eggs }
+import ./reading { tally, text_of }
 import ./rules/application { Application }
 import ./rules/fixtures { apples_and_cider, cider_with_pears, eggs_and_salsa }
 import ./rules/papers { to_bring }
@@ -27,6 +28,7 @@ test "a forgotten question doesn't erase the farm that another tab begins" {
   toggle(second, "Animal health record")
   expect not first.is_visible(replace_it)
   for tab in [first, second] {
+    tab.click("3. Papers")
     expect text_of(tab, ".sign") == "Dale Farm" and tally(tab) == "1 of 1 received"
   }
 
@@ -35,6 +37,7 @@ test "a forgotten question doesn't erase the farm that another tab begins" {
   toggle(second, "Animal health record")
   expect not first.is_visible(same_farm) and first.value("Farm's name") == "Dale Farm"
   for tab in [first, second] {
+    tab.click("3. Papers")
     expect text_of(tab, ".sign") == "Dale Farm" and tally(tab) == "0 of 1 received"
   }
 }

@@ -1,5 +1,6 @@
 import test_tabs { css, open_tab }
-import ../reading { pick, reply, text_of }
+import ../driving { pick, reply }
+import ../reading { text_of }
 
 with test_tabs
 

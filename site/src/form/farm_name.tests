@@ -1,6 +1,7 @@
 import json
 import test_tabs { BrowserTab, css, open_tab }
-import ../reading { example_all_ticked, list, open_with, rename, reply, tally, text_of, trace_eggs }
+import ../driving { example_all_ticked, list, open_with, rename, reply, trace_eggs }
+import ../reading { tally, text_of }
 import ../rules/application { Application }
 import ../rules/fixtures { eggs_and_salsa }
 import ../rules/sample { orchard }
@@ -17,14 +18,11 @@ fn orchard_without_products() -> Application {
 
 test "another farm's apples aren't approved on the last farm's answers" {
   tab = open_with(orchard_without_products())
-  tab.click("1. Products")
-  tab.type(field, "Birch Farm")
-  tab.press("enter")
-  if tab.is_visible("Another farm") { tab.click("Another farm") }
+  rename(tab, "Birch Farm")
+  tab.click("Another farm")
 
-  tab.type("New product", "Apples")
-  tab.type("Season's sales, $", "900")
-  for button in ["Add", "Trace them", "Grown on our land", "A crop"] { tab.click(button) }
+  list(tab, "Apples", "900")
+  for button in ["Trace them", "Grown on our land", "A crop"] { tab.click(button) }
   reply(tab, "apples")
   expect text_of(tab, ".stamp, #prompt, .sign")
     == "Unfinished | Whose land grew the apples? | Birch Farm"
@@ -159,6 +157,7 @@ test "a farm that's named after its name was cleared doesn't get its ticks unask
     expect saved(tab) == named(Application(), "Dale Farm")
   } else {
     tab.click("Same farm")
+    tab.click("3. Papers")
     expect tally(tab) == "5 of 5 received" and text_of(tab, ".sign") == "Dale Farm"
   }
 }

@@ -1,4 +1,5 @@
 import test_tabs { css, open_tab }
+import ../driving { list }
 import ../reading { answers_shown, shares_shown, text_of }
 
 with test_tabs
@@ -6,9 +7,7 @@ with test_tabs
 test "a new product gets a crate, and isn't approved before it's traced" {
   tab = open_tab("/")
   tab.click("1. Products")
-  tab.type("New product", "Pears")
-  tab.type("Season's sales, $", "$2,000")
-  tab.click("Add")
+  list(tab, "Pears", "$2,000")
   expect text_of(tab, ".total") == "10 products, $50,000 in all"
   expect shares_shown(tab) == ["24% $12,000", "35% $17,500", "13% $6,500", "28% $14,000"]
 

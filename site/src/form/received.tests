@@ -1,9 +1,8 @@
 // Ticking off the papers as they come in.
 import json
 import test_tabs { BrowserTab, css, open_blank_tab, open_tab }
-import ../reading {
-  list, open_with, owed, pick, reply, shares_shown, text_of, ticks, toggle, trace_eggs,
-}
+import ../driving { list, open_with, pick, reply, toggle, trace_eggs }
+import ../reading { owed, shares_shown, text_of, ticks }
 import ../rules/application { Application }
 import ../rules/fixtures { apples_and_cider, eggs_and_salsa }
 import ../rules/papers { Paper, to_bring }

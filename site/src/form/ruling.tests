@@ -1,5 +1,6 @@
 import test_tabs
-import ../reading { open_with, shares_shown, text_of }
+import ../driving { open_with }
+import ../reading { shares_shown, text_of }
 import ../rules/application { Application }
 import ../rules/fixtures { our_hens }
 import ../rules/sample { enter }

@@ -1,5 +1,6 @@
 import test_tabs { BrowserTab, css, open_tab, role }
-import ../reading { open_with, papers, pick, reply, shares_shown, standings, text_of }
+import ../driving { add_source, buy_from_voss, fill_in_source, list, on_last_step, open_with, pick }
+import ../reading { papers, shares_shown, standings, text_of }
 import ../rules/application { Application }
 import ../rules/fixtures { apples_and_cider, cider_with_pears }
 import ../rules/sample { enter }
@@ -10,24 +11,6 @@ fn open_cider(form: Application) -> BrowserTab {
   tab = open_with(form)
   pick(tab, "Cider")
   tab
-}
-
-fn fill_in(tab: BrowserTab, name: Str, percent: Str) {
-  tab.type(css("#current"), name)
-  tab.type("Percentage", percent)
-  tab.press("enter")
-}
-
-fn add_source(tab: BrowserTab, name: Str, percent: Str) {
-  tab.click("Add another source")
-  fill_in(tab, name, percent)
-}
-
-fn buy_from_voss(tab: BrowserTab) {
-  tab.click("Someone else's")
-  tab.click("The farm that produced it")
-  reply(tab, "Voss Farm")
-  reply(tab, "9")
 }
 
 test "another source is offered just once a product has named its first" {
@@ -44,9 +27,10 @@ test "a neighbor's pears make their part of the cider resale" {
   tab = open_cider(apples_and_cider())
   add_source(tab, "pears", "25")
   buy_from_voss(tab)
-  expect standings(tab) == ["Approved", "Apples, Cider"]
+  expect on_last_step(tab, standings) == ["Approved", "Apples, Cider"]
   expect shares_shown(tab) == ["20% $2,000", "0% $0", "60% $6,000", "20% $2,000"]
-  expect papers(tab) == ["Farm map", "Juice processor's license", "Letter from the other farm"]
+  expect on_last_step(tab, papers)
+    == ["Farm map", "Juice processor's license", "Letter from the other farm"]
   expect tab.count(css(".crate")) == 2
   (crate, bought) =
     (tab.bounding_box(css(".crate.shade-made")), tab.bounding_box(css(".crate .shade-bought")))
@@ -54,8 +38,8 @@ test "a neighbor's pears make their part of the cider resale" {
 
   tab.click("Change the source: pears")
   expect tab.value("Which crop?") == "pears" and tab.value("Percentage") == "25"
-  fill_in(tab, "pears", "26")
-  expect standings(tab) == ["Approved", "Apples", "Over the limit", "Cider"]
+  fill_in_source(tab, "pears", "26")
+  expect on_last_step(tab, standings) == ["Approved", "Apples", "Over the limit", "Cider"]
   expect text_of(tab, ".notes p")
     == "Over the limit. Someone else grew the pears. From Voss Farm, 9 miles away. $2,080 of its $8,000 is bought in."
   expect tab.has_text(css(".summary"), "Dropping $100 of it")
@@ -72,7 +56,7 @@ test "an untold source leaves the cider unfinished, and a wholesaler's rules it 
   tab.click("A wholesaler or an auction")
   expect text_of(tab, ".stamp") == "Not allowed"
   expect shares_shown(tab)[..2] == ["80% $8,000", "0% $0"]
-  expect papers(tab) == ["Farm map"]
+  expect on_last_step(tab, papers) == ["Farm map"]
 
   tab.click("Change: Who do you buy from? (pears)")
   tab.click("The farm that produced it")
@@ -91,11 +75,11 @@ test "a source is refused with the reason" {
     ("quinces", "2.5", "Give a whole percentage."),
     ("quinces", "75", "That would leave the apples under 1%. Give 74% at most."),
   ] {
-    fill_in(tab, name, percent)
+    fill_in_source(tab, name, percent)
     expect text_of(tab, ".source h3, .problem") == "Apples, 75% | Pears, 25% | {reason}"
   }
 
-  fill_in(tab, "quinces", "74%")
+  fill_in_source(tab, "quinces", "74%")
   expect text_of(tab, ".source h3") == "Apples, 1% | Pears, 25% | Quinces, 74%"
   add_source(tab, "plums", "1")
   expect text_of(tab, ".problem")
@@ -105,13 +89,13 @@ test "a source is refused with the reason" {
 test "a source that's renamed or removed leaves its answers with its crop" {
   tab = open_cider(cider_with_pears())
   tab.click("Change the source: pears")
-  fill_in(tab, "plums", "25")
+  fill_in_source(tab, "plums", "25")
   expect text_of(tab, ".source h3, #prompt")
     == "Apples, 75% | Plums, 25% | Whose land grew the plums?"
 
   tab.click("Remove the source: plums")
   expect shares_shown(tab) == ["0% $0", "0% $0", "80% $8,000", "20% $2,000"]
-  expect papers(tab) == ["Farm map", "Juice processor's license"]
+  expect on_last_step(tab, papers) == ["Farm map", "Juice processor's license"]
   add_source(tab, "Pear", "10")
   expect text_of(tab, ".stamp, #prompt") == "Approved" and shares_shown(tab)[0] == "8% $800"
 }
@@ -124,13 +108,11 @@ test "yogurt blends crops and herds, and honey shares its bees" {
   tab = open_with(form)
   add_source(tab, "strawberries", "10")
   buy_from_voss(tab)
-  tab.click("Add another source")
-  tab.click("Animals")
-  fill_in(tab, "bees", "5")
+  add_source(tab, "bees", "5", is_herd: true)
   tab.click("Ours, boarded elsewhere")
-  expect standings(tab) == ["Approved", "Yogurt"]
+  expect on_last_step(tab, standings) == ["Approved", "Yogurt"]
   expect shares_shown(tab) == ["10% $200", "0% $0", "90% $1,800", "0% $0"]
-  expect papers(tab) == [
+  expect on_last_step(tab, papers) == [
     "Animal health record",
     "Boarding agreement",
     "Dairy plant license",
@@ -138,13 +120,12 @@ test "yogurt blends crops and herds, and honey shares its bees" {
   ]
 
   tab.click("1. Products")
-  tab.type("New product", "Honey")
-  tab.type("Season's sales, $", "500")
-  for button in ["Add", "Trace them", "Grown on our land", "Animals"] { tab.click(button) }
+  list(tab, "Honey", "500")
+  for button in ["Trace them", "Grown on our land", "Animals"] { tab.click(button) }
   tab.type(css("#current"), "be")
   tab.click(role(:option, "bees"))
   expect text_of(tab, ".shared") == "Shared with the yogurt"
-  expect standings(tab) == ["Approved", "Yogurt, Honey"]
+  expect on_last_step(tab, standings) == ["Approved", "Yogurt, Honey"]
   expect shares_shown(tab) == ["8% $200", "0% $0", "72% $1,800", "20% $500"]
 }
 
@@ -173,7 +154,7 @@ test "two tabs can't overfill a product between them, or bring back a removed so
   pick(second, "Cider")
   first.click("Add another source")
   add_source(second, "pears", "60")
-  fill_in(first, "quinces", "40")
+  fill_in_source(first, "quinces", "40")
   expect text_of(first, ".problem") == "That would leave the apples under 1%. Give 39% at most."
 
   first.click("Change the source: pears")

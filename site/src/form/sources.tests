@@ -1,6 +1,7 @@
 import json
 import test_tabs { BrowserTab, css, role }
-import ../reading { open_with, papers, pick, reply, shares_shown, standings, text_of }
+import ../driving { add_source, on_last_step, open_with, pick, reply }
+import ../reading { papers, shares_shown, standings, text_of }
 import ../rules/application { Application }
 import ../rules/fixtures {
   all_ours, apples_and_cider, blend_in, cider_with_pears, eggs_and_salsa, from_voss, retell,
@@ -51,7 +52,7 @@ test "pooled salsa keeps its three sources, and is wholly resale" {
   tab.click("No, it's pooled")
   tab.click("Yes, it can name them")
   expect text_of(tab, ".source h3") == "Tomatoes, 60% | Peppers, 30% | Onions, 10%"
-  expect standings(tab) == ["Approved", "Eggs, Salsa"]
+  expect on_last_step(tab, standings) == ["Approved", "Eggs, Salsa"]
   expect shares_shown(tab) == ["10% $1,001", "0% $0", "0% $0", "90% $9,000"]
 }
 
@@ -118,14 +119,6 @@ test "an added source is set aside while the trail comes back to it as the first
   expect text_of(tab, ".source h3") == "Apples, 30% | Pears, 70%"
 }
 
-fn add_source(tab: BrowserTab, kind: Str, name: Str, percent: Str) {
-  tab.click("Add another source")
-  tab.click(kind)
-  tab.type(css("#current"), name)
-  tab.type("Percentage", percent)
-  tab.press("enter")
-}
-
 fn make_it(tab: BrowserTab, sort: Str) {
   tab.click("Change: What sort of product is it?")
   tab.click(sort)
@@ -153,11 +146,12 @@ test "a cider's pears stay out of the cheese that it becomes, and the cheese's g
   tab.click("Ours, on our farm")
   expect text_of(tab, ".stamp") == "Approved" and shares_shown(tab)[0] == "0% $0"
   expect sources_set_aside(tab) == ["pears, 30%"]
-  expect papers(tab) == ["Animal health record", "Dairy plant license"]
+  expect on_last_step(tab, papers) == ["Animal health record", "Dairy plant license"]
 
-  add_source(tab, "Animals", "goats", "80")
+  add_source(tab, "goats", "80", is_herd: true)
   tab.click("Ours, boarded elsewhere")
-  expect papers(tab) == ["Animal health record", "Boarding agreement", "Dairy plant license"]
+  expect on_last_step(tab, papers)
+    == ["Animal health record", "Boarding agreement", "Dairy plant license"]
 
   make_it(tab, "Cider or juice")
   expect text_of(tab, ".stamp, #prompt") == "Over the limit" and shares_shown(tab)[0] == "30% $300"
@@ -170,7 +164,7 @@ test "a cider's pears stay out of the cheese that it becomes, and the cheese's g
   make_it(tab, "Cheese or dairy")
   expect text_of(tab, ".source h3") == "Cows, 20% | Goats, 80%"
   tab.click("Remove the source: goats")
-  expect papers(tab) == ["Animal health record", "Dairy plant license"]
+  expect on_last_step(tab, papers) == ["Animal health record", "Dairy plant license"]
   expect sources_set_aside(tab) == ["pears, 30%"]
 }
 
@@ -188,7 +182,7 @@ const cheese: List<Answer> = [
 
 test "a source that's set aside holds no percentage, and is removed apart from its namesake" {
   tab = open_with(cheese_with_pears())
-  add_source(tab, "Animals", "goats", "95")
+  add_source(tab, "goats", "95", is_herd: true)
   expect text_of(tab, ".problem") == "That would leave the cows under 1%. Give 94% at most."
 
   is_aside = each(true, false)

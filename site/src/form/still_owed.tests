@@ -1,8 +1,7 @@
 // Which answers a tick covers, and what's still owed once they change.
 import test_tabs { BrowserTab, css, open_tab }
-import ../reading {
-  buy_corn_from, example_all_ticked, list, owed, pick, reply, tally, ticks, toggle,
-}
+import ../driving { buy_corn_from, example_all_ticked, list, pick, reply, toggle }
+import ../reading { owed, tally, ticks }
 
 with test_tabs
 
@@ -15,6 +14,7 @@ test "another farm's letter is still owed, until it's ticked or the answer is ch
   expect tally(tab) == "4 of 5 received"
 
   tab.reload()
+  tab.click("3. Papers")
   expect tally(tab) == "4 of 5 received" and not tab.is_checked("Received: {letter}")
   expect owed(tab) == ["Which farm do you buy from? “Hollis Farm” For the sweet corn. Still owed"]
 
@@ -22,7 +22,6 @@ test "another farm's letter is still owed, until it's ticked or the answer is ch
   expect tally(tab) == "5 of 5 received" and owed(tab) == []
 
   buy_corn_from(tab, "Hollis Farm")
-  tab.click("3. Papers")
   toggle(tab, letter)
   expect tally(tab) == "5 of 5 received"
   buy_corn_from(tab, "Dunmore Farm")
@@ -47,14 +46,17 @@ test "a later product owes its own letter or map, but not another kitchen permit
   add_product(tab, "Melons", ["Bought in", "The farm that produced it"])
   reply(tab, "Hollis Farm")
   reply(tab, "20")
+  tab.click("3. Papers")
   expect tally(tab) == "4 of 5 received"
   tab.click("1. Products")
   tab.click("Remove Melons")
+  tab.click("3. Papers")
   expect tally(tab) == "5 of 5 received"
 
   at_home = ["Made from what we grow or raise", "Preserves or baking", "Our home kitchen"]
   add_product(tab, "Apple jelly", at_home)
   reply(tab, "apples")
+  tab.click("3. Papers")
   expect tally(tab) == "5 of 5 received"
 
   add_product(tab, "Plum jam", at_home)
@@ -90,8 +92,10 @@ test "a mill's license covers all that it makes, but its records cover one batch
 
   change_mill(tab, "Ridge Mill")
   tab.click(apart)
+  tab.click("3. Papers")
   expect tally(tab) == "0 of 7 received" and owed(tab) == []
   change_mill(tab, "Kessler's Mill")
+  tab.click("3. Papers")
   expect tally(tab) == "2 of 7 received"
 
   add_product(tab, "Dry cider", [

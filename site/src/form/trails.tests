@@ -1,5 +1,6 @@
 import test_tabs { css, open_tab, role }
-import ../reading { answers_shown, pick, reply, shares_shown, text_of }
+import ../driving { pick, reply }
+import ../reading { answers_shown, shares_shown, text_of }
 
 with test_tabs
 

@@ -1,5 +1,5 @@
 import test_tabs { css, open_tab }
-import ../reading { open_with }
+import ../driving { open_with }
 import ../rules/application { Application, Sales }
 import ../rules/sample { enter }
 
