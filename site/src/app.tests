@@ -1,6 +1,7 @@
 import test_tabs { css, open_tab }
 import ./driving { list }
 import ./reading { shares_shown, text_of }
+import ./saves { open_saved }
 
 with test_tabs
 
@@ -88,9 +89,7 @@ test "a new application asks first, and keeps nothing of the last" {
 }
 
 test "a damaged save isn't passed off as the grower's" {
-  tab = open_tab("/")
-  tab.store(each(:unsent, :local), "application", "damaged")
-  tab.reload()
+  tab = open_saved("damaged", area: each(:unsent, :local))
   expect tab.is_visible("The saved application couldn't be read, so this is the example.")
 
   tab.click("New application")

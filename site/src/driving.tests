@@ -1,14 +1,6 @@
 // Helpers that work the page's controls, as the manager would.
-import json
 import test_tabs { BrowserTab, css, open_tab }
 import ./reading { papers }
-import ./rules/application { Application }
-
-pub fn open_with(form: Application) -> BrowserTab {
-  tab = open_tab("/")
-  tab.store(:unsent, "application", json.encode(form))
-  tab
-}
 
 // Turns to the first step, and stays there.
 pub fn rename(tab: BrowserTab, farm: Str) {

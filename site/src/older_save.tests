@@ -2,15 +2,14 @@ import test_tabs { BrowserTab, css, open_tab }
 import ./driving { buy_corn_from, pick, reply }
 import ./reading { owed, shares_shown, tally, text_of, ticks }
 import ./rules/sample { enter }
+import ./saves { open_saved, save_text, saved_text }
 
 with test_tabs
 
 test "an application that an earlier release saved is opened, and leaves no copy behind" {
-  tab = open_tab("/")
-  tab.store(:local, "application", `{"farm":"Two Goats"}`)
-  tab.reload()
+  tab = open_saved(`{"farm":"Two Goats"}`, area: :local)
   expect text_of(tab, ".sign") == "Two Goats"
-  expect tab.stored(:local, "application") is none
+  expect saved_text(tab, area: :local) is none
   tab.reload()
   expect text_of(tab, ".sign") == "Two Goats"
 }
@@ -18,7 +17,7 @@ test "an application that an earlier release saved is opened, and leaves no copy
 test "it doesn't replace an application that this release has saved" {
   tab = open_tab("/")
   tab.click("A cider mill")
-  tab.store(:local, "application", `{"farm":"Two Goats"}`)
+  save_text(tab, `{"farm":"Two Goats"}`, area: :local)
   tab.reload()
   expect text_of(tab, "#prompt") == "Which mill pressed it?"
 }
@@ -33,9 +32,7 @@ test "its answers are found, though their crop, herd and farm have other keys no
   older.answer(Blank { subject: :herd("be"), question: :herd }, :choice(:own_herd))
   older.answer(Blank { subject: :business("voss\u{a0}farm"), question: :distance }, :number(9))
 
-  tab = open_tab("/")
-  tab.store(:local, "application", json.encode(older))
-  tab.reload()
+  tab = open_saved(json.encode(older), area: :local)
 
   // Those releases didn't ask this about the grower's own land.
   expect text_of(tab, "#prompt") == "Who tends and picks the apples?"
@@ -44,7 +41,7 @@ test "its answers are found, though their crop, herd and farm have other keys no
 }
 
 test "cider that was saved as kept apart by its mill is asked that again, and nothing else" {
-  saved = [
+  text = [
     `{"farm":"","products":[{"id":1,"name":"Cider","sales":5000}],"answers":[`,
     `[{"subject":{"product":1},"question":"route"},{"choice":"made"}],`,
     `[{"subject":{"product":1},"question":"process"},{"choice":"pressed"}],`,
@@ -56,16 +53,14 @@ test "cider that was saved as kept apart by its mill is asked that again, and no
     `[{"subject":{"crop":"apple"},"question":"tending"},{"choice":"own_work"}],`,
     `[{"subject":{"crop":"apple"},"question":"top_up"},{"choice":"no_top_up"}]],"next_id":2}`,
   ]
-  tab = open_tab("/")
-  tab.store(:unsent, "application", saved.join(""))
-  tab.reload()
+  tab = open_saved(text.join(""))
   expect text_of(tab, ".stamp, #prompt") == "Unfinished | Does Kessler's Mill keep your crop apart?"
   tab.click("Yes, ours is its own batch")
   expect text_of(tab, ".stamp, #prompt") == "Approved"
 }
 
 test "peaches that were saved as topped up are asked nothing again, and count in proportion" {
-  saved = [
+  text = [
     `{"farm":"","products":[{"id":1,"name":"Apples","sales":14000},`,
     `{"id":2,"name":"Peaches","sales":4500}],"answers":[`,
     `[{"subject":{"product":1},"question":"route"},{"choice":"grown"}],`,
@@ -85,9 +80,7 @@ test "peaches that were saved as topped up are asked nothing again, and count in
     `[{"subject":{"crop":"peach"},"question":"top_up_farm_name"},{"name":"Voss Farm"}],`,
     `[{"subject":{"business":"voss farm"},"question":"distance"},{"number":9}]],"next_id":3}`,
   ]
-  tab = open_tab("/")
-  tab.store(:unsent, "application", saved.join(""))
-  tab.reload()
+  tab = open_saved(text.join(""))
   expect text_of(tab, ".headline") == "Every crate is traced and approved"
   expect shares_shown(tab) == ["4% $675", "0% $0", "0% $0", "96% $17,825"]
   pick(tab, "Peaches")
@@ -96,7 +89,7 @@ test "peaches that were saved as topped up are asked nothing again, and count in
 }
 
 test "an application that was saved before there were ticks has none, and is asked nothing again" {
-  saved = [
+  text = [
     `{"farm":"Hill Farm","products":[{"id":1,"name":"Eggs","sales":9000,"blend":{"added":[]}},`,
     `{"id":2,"name":"Jam","sales":1000,"blend":{"added":[]}}],"answers":[`,
     `[{"subject":{"product":1},"question":"route"},{"choice":"grown"}],`,
@@ -111,9 +104,7 @@ test "an application that was saved before there were ticks has none, and is ask
     `[{"subject":{"crop":"plum"},"question":"tending"},{"choice":"own_work"}],`,
     `[{"subject":{"crop":"plum"},"question":"top_up"},{"choice":"no_top_up"}]],"next_id":3}`,
   ]
-  tab = open_tab("/")
-  tab.store(:unsent, "application", saved.join(""))
-  tab.reload()
+  tab = open_saved(text.join(""))
   expect text_of(tab, ".stamp, #prompt") == "Approved"
   tab.click("3. Papers")
   expect text_of(tab, ".standings > *") == "Approved | Eggs, Jam"
@@ -123,13 +114,6 @@ test "an application that was saved before there were ticks has none, and is ask
 // The example as an earlier release saved it, with 30% pears in the apple butter and all five
 // papers ticked.
 const pears_and_ticks: Str = embed "older_saves/pears_and_ticks.json"
-
-fn open_saved(text: Str) -> BrowserTab {
-  tab = open_tab("/")
-  tab.store(:unsent, "application", text)
-  tab.reload()
-  tab
-}
 
 test "an earlier save's ticks cover what's listed when it's opened, and no later answer" {
   tab = open_saved(pears_and_ticks)

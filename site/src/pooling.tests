@@ -1,10 +1,11 @@
 // Made goods that another business processes, from the questions through to the papers.
 import test_tabs
-import ./driving { on_last_step, open_with, pick, reply }
+import ./driving { on_last_step, pick, reply }
 import ./reading { papers, shares_shown, standings, text_of }
 import ./rules/application { Application }
 import ./rules/fixtures { egg_farm }
 import ./rules/sample { enter }
+import ./saves { open_with }
 
 with test_tabs
 

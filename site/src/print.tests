@@ -1,12 +1,12 @@
 // The last step on paper, which is what the grower takes home.
-import json
 import test_tabs { BrowserTab, css, open_tab }
-import ./driving { buy_corn_from, example_all_ticked, open_with, toggle }
+import ./driving { buy_corn_from, example_all_ticked, toggle }
 import ./printer { Printer }
 import ./reading { owed, shares_shown, text_of, ticks }
 import ./rules/application { Application }
 import ./rules/fixtures { apples_and_cider, blend_in, from_voss }
 import ./rules/sample { enter, orchard }
+import ./saves { open_with }
 
 with test_tabs
 
@@ -146,8 +146,7 @@ test "a long list with long names fits the sheet, above the stall" {
     ])
   }
 
-  tab = open_tab("/")
-  tab.store(:unsent, "application", json.encode(form))
+  tab = open_with(form)
   print(tab, width: each(portrait, landscape))
   expect not tab.overflows_horizontally(css("html"))
 

@@ -1,13 +1,14 @@
 // The questions that could erase an application, while another tab changes it.
 import json
 import test_tabs { BrowserTab, css, open_tab }
-import ./driving { list, open_with, rename, toggle, trace_eggs }
+import ./driving { list, rename, toggle, trace_eggs }
 import ./reading { tally, text_of }
 import ./rules/application { Application }
 import ./rules/fixtures { apples_and_cider, cider_with_pears, eggs_and_salsa }
 import ./rules/papers { to_bring }
 import ./rules/review { review }
 import ./rules/trail { first_blank }
+import ./saves { open_with, save_elsewhere, saved_text }
 
 with test_tabs
 
@@ -80,15 +81,15 @@ test "no reply touches an application that has changed since its question was as
   (asking, is_heard) = (each(Asking.all), each(true, false))
   tab = open_tab("/")
   for change in Change.all {
-    tab.store(:unsent, "application", json.encode(apples_and_cider()))
+    save_elsewhere(tab, apples_and_cider())
     ask(tab, asking)
     newer = changed(change)
-    tab.store(:unsent, "application", json.encode(newer), is_heard: is_heard)
+    save_elsewhere(tab, newer, is_heard: is_heard)
     expect tab.is_visible(asking.reply) == not is_heard
 
     if not is_heard { tab.click(asking.reply) }
     expect tab.count(css("dialog")) == 0
-    expect tab.stored(:unsent, "application") == json.encode(newer)
+    expect saved_text(tab) == json.encode(newer)
     if asking.reply != "Replace it" { expect tab.value("Farm's name") == newer.farm }
   }
 }

@@ -1,10 +1,11 @@
 import json
 import test_tabs { BrowserTab, css, open_tab }
-import ../driving { example_all_ticked, list, open_with, rename, reply, trace_eggs }
+import ../driving { example_all_ticked, list, rename, reply, trace_eggs }
 import ../reading { tally, text_of }
 import ../rules/application { Application }
 import ../rules/fixtures { eggs_and_salsa }
 import ../rules/sample { orchard }
+import ../saves { open_with, save_elsewhere, saved, saved_text }
 
 with test_tabs
 
@@ -52,7 +53,7 @@ test "a new name asks just when it could give one farm's answers to another" {
   tab = open_tab("/")
   for renaming in Renaming.all {
     form.farm = renaming.before
-    tab.store(:unsent, "application", json.encode(form))
+    save_elsewhere(tab, form)
     tab.click("1. Products")
     tab.type(field, "Half typed")
     tab.type(field, renaming.after)
@@ -65,7 +66,7 @@ test "a new name asks just when it could give one farm's answers to another" {
     // Nothing is saved while the question is open, and otherwise only the name is.
     tab.reload()
     if not should_ask { form.farm = renaming.after }
-    expect tab.stored(:unsent, "application") == json.encode(form)
+    expect saved_text(tab) == json.encode(form)
   }
 }
 
@@ -75,13 +76,9 @@ test "a tab that's behind renames nothing unasked, whatever it takes the applica
   newest = named(eggs_and_salsa(), each("", "Dale Farm"))
   tab = open_with(shown)
   tab.click("1. Products")
-  tab.store(:unsent, "application", json.encode(newest), is_heard: false)
+  save_elsewhere(tab, newest, is_heard: false)
   rename(tab, "OAK FARM")
   expect saved(tab) == newest
-}
-
-fn saved(tab: BrowserTab) -> Application? {
-  json.try_decode<Application>(try tab.stored(:unsent, "application"))
 }
 
 fn named(take form: Application, name: Str) -> Application {

@@ -1,13 +1,14 @@
 // Ticking off the papers as they come in.
 import json
 import test_tabs { BrowserTab, css, open_blank_tab, open_tab }
-import ../driving { list, open_with, pick, reply, toggle, trace_eggs }
+import ../driving { list, pick, reply, toggle, trace_eggs }
 import ../reading { owed, shares_shown, text_of, ticks }
 import ../rules/application { Application }
 import ../rules/fixtures { apples_and_cider, eggs_and_salsa }
 import ../rules/papers { Paper, to_bring }
 import ../rules/review { review }
 import ../rules/sample { enter, orchard }
+import ../saves { open_with, save_elsewhere, saved_text }
 
 with test_tabs
 
@@ -186,10 +187,6 @@ fn set_received(edit form: Application, paper: Paper, is_received: Bool) {
   form.set_received(listed else panic("the paper isn't listed"), is_received)
 }
 
-fn save_unheard(tab: BrowserTab, form: Application) {
-  tab.store(:unsent, "application", json.encode(form), is_heard: false)
-}
-
 test "a tab that hasn't heard of another farm's application can't tick or untick its papers" {
   var shown = apples_and_cider(), next = eggs_and_salsa()
   (shown.farm, next.farm) = each(("Hill Farm", "Dale Farm"), ("Hill Farm", ""), ("", ""))
@@ -199,9 +196,9 @@ test "a tab that hasn't heard of another farm's application can't tick or untick
 
   tab = open_with(shown)
   tab.click("3. Papers")
-  save_unheard(tab, next)
+  save_elsewhere(tab, next, is_heard: false)
   toggle(tab, "Farm map")
-  expect tab.stored(:unsent, "application") == json.encode(next)
+  expect saved_text(tab) == json.encode(next)
   expect ticks(tab) == if was_ticked { "1 of 5 received | Farm map" } else { "0 of 5 received" }
 }
 
@@ -210,9 +207,9 @@ test "nor can it tick a blank application, which any farm may take over without 
   blank.farm = orchard().farm
   tab = open_tab("/")
   tab.click("3. Papers")
-  save_unheard(tab, blank)
+  save_elsewhere(tab, blank, is_heard: false)
   toggle(tab, "Farm map")
-  expect tab.stored(:unsent, "application") == json.encode(blank)
+  expect saved_text(tab) == json.encode(blank)
 }
 
 test "a tick keeps what another tab has just ticked and answered for the same farm" {
@@ -223,7 +220,7 @@ test "a tick keeps what another tab has just ticked and answered for the same fa
 
   tab = open_tab("/")
   tab.click("3. Papers")
-  save_unheard(tab, newer)
+  save_elsewhere(tab, newer, is_heard: false)
   toggle(tab, "Farm map")
   expect ticks(tab) == "2 of 6 received | Farm map | Home kitchen permit"
 }
@@ -234,7 +231,7 @@ test "a tick doesn't cover an answer that its tab hasn't shown" {
 
   tab = open_tab("/")
   tab.click("3. Papers")
-  save_unheard(tab, newer)
+  save_elsewhere(tab, newer, is_heard: false)
   toggle(tab, "Letter from the other farm")
   expect ticks(tab) == "0 of 5 received"
   expect owed(tab) == ["Which farm do you buy from? “Voss Farm” For the melons. Still owed"]

@@ -1,9 +1,9 @@
 import test_tabs
-import ../driving { open_with }
 import ../reading { shares_shown, text_of }
 import ../rules/application { Application }
 import ../rules/fixtures { our_hens }
 import ../rules/sample { enter }
+import ../saves { open_with }
 
 with test_tabs
 

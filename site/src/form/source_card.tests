@@ -1,9 +1,10 @@
 import test_tabs { BrowserTab, css, open_tab, role }
-import ../driving { add_source, buy_from_voss, fill_in_source, list, on_last_step, open_with, pick }
+import ../driving { add_source, buy_from_voss, fill_in_source, list, on_last_step, pick }
 import ../reading { papers, shares_shown, standings, text_of }
 import ../rules/application { Application }
 import ../rules/fixtures { apples_and_cider, cider_with_pears }
 import ../rules/sample { enter }
+import ../saves { open_with }
 
 with test_tabs
 

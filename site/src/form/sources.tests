@@ -1,6 +1,5 @@
-import json
 import test_tabs { BrowserTab, css, role }
-import ../driving { add_source, on_last_step, open_with, pick, reply }
+import ../driving { add_source, on_last_step, pick, reply }
 import ../reading { papers, shares_shown, standings, text_of }
 import ../rules/application { Application }
 import ../rules/fixtures {
@@ -8,6 +7,7 @@ import ../rules/fixtures {
 }
 import ../rules/questions { Answer, Blank }
 import ../rules/sample { enter }
+import ../saves { open_with, save_elsewhere }
 
 with test_tabs
 
@@ -210,7 +210,7 @@ test "a source that's being added to the cider stays out of the cheese that anot
   tab.click("Add another source")
   tab.type("Percentage", "10")
   is_heard = each(true, false)
-  tab.store(:unsent, "application", json.encode(cheese_with_pears()), is_heard: is_heard)
+  save_elsewhere(tab, cheese_with_pears(), is_heard: is_heard)
   expect tab.is_visible("Percentage") == not is_heard
   if is_heard { return }
 

@@ -1,7 +1,7 @@
 import test_tabs { css, open_tab }
-import ../driving { open_with }
 import ../rules/application { Application, Sales }
 import ../rules/sample { enter }
+import ../saves { open_with }
 
 with test_tabs
 
