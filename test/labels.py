@@ -1,9 +1,9 @@
 #!/usr/bin/env -S python3 -B
 """Measures the letters on the crates' labels, and checks that none loses its top or its bottom."""
-import json
 import sys
 
 from helpers.chromium import new_profile, open_tab, serve_site
+from helpers.saves import application, chosen, load
 
 # A line that there's no room for may be left out, but no line may be shown in part.
 CUT_LETTERS = """
@@ -36,11 +36,9 @@ SHOWN = """
 
 def stall(products, is_resale=False):
     """Resale gets a pin, which leaves its label less room."""
-    answers = [[{"subject": {"product": n}, "question": question}, {"choice": choice}]
-               for n in range(len(products) if is_resale else 0)
-               for question, choice in [("route", "bought"), ("seller", "wholesaler")]]
     listed = [{"id": n, "name": name, "sales": sales} for n, (name, sales) in enumerate(products)]
-    return json.dumps({"products": listed, "answers": answers, "next_id": len(listed)})
+    answers = [({"product": n}, chosen(route="bought", seller="wholesaler")) for n in range(len(listed))]
+    return application(listed, answers if is_resale else [])
 
 
 def problems_at_each_width(tab, all_names=None):
@@ -52,20 +50,11 @@ def problems_at_each_width(tab, all_names=None):
             yield f"at {width} pixels, only {tab.run(SHOWN)} show all their lines"
 
 
-def load(tab, saved):
-    key = "Object.keys(localStorage).find(key => key.endsWith('application'))"
-    tab.wait_for(key)
-    tab.run(f"localStorage[{key}] = {json.dumps(saved)}")
-    tab.load()
-
-
 with new_profile() as profile, open_tab(serve_site(), profile) as tab:
     problems = list(problems_at_each_width(tab, all_names=[
         "Apples", "Sweet cider", "Apple butter", "Peaches", "Sour cherries", "Sweet corn", "Cheddar",
         "Maple syrup", "Apple pies"]))
 
-    # Stet chooses the key that the application is saved under, so have the page save one.
-    tab.click("A cider mill")
     for is_resale in [False, True]:
         load(tab, stall([("Eggs", 9000), ("Jam", 1000)], is_resale))
         problems += problems_at_each_width(tab, all_names=["Eggs", "Jam"])

@@ -5,6 +5,7 @@ import sys
 
 from helpers.chromium import new_profile, open_tab, serve_site
 from helpers.pdf import print_sheets, sheet_with
+from helpers.saves import application, chosen, load, named
 
 INCHES = {"US Letter": (8.5, 11), "A4": (8.27, 11.69), "US Letter on its side": (11, 8.5)}
 
@@ -14,16 +15,11 @@ def hill_farm(crops, unfinished=0):
     products = [{"id": n, "name": f"Squash {n}", "sales": 100} for n in range(crops + unfinished)]
     answers = []
     for n in range(crops):
-        for subject, question, answer in [
-            ({"product": n}, "route", {"choice": "grown"}),
-            ({"product": n}, "harvest", {"choice": "from_crop"}),
-            ({"product": n}, "crop_name", {"name": f"squash {n}"}),
-            ({"crop": f"squash {n}"}, "land", {"choice": "own_land"}),
-            ({"crop": f"squash {n}"}, "tending", {"choice": "own_work"}),
-            ({"crop": f"squash {n}"}, "top_up", {"choice": "no_top_up"}),
-        ]:
-            answers.append([{"subject": subject, "question": question}, answer])
-    return json.dumps({"farm": "Hill Farm", "products": products, "answers": answers, "next_id": len(products)})
+        answers += [
+            ({"product": n}, chosen(route="grown", harvest="from_crop") | named(crop_name=f"squash {n}")),
+            ({"crop": f"squash {n}"}, chosen(land="own_land", tending="own_work", top_up="no_top_up")),
+        ]
+    return application(products, answers, farm="Hill Farm")
 
 
 def problems_with(tab, title, farm, count):
@@ -45,14 +41,8 @@ def problems_with(tab, title, farm, count):
 with new_profile() as profile, open_tab(serve_site(), profile) as tab:
     problems = list(problems_with(tab, "the example", "Crabtree Hill Orchard", "0 of 5 received"))
 
-    # Stet chooses the key that the application is saved under, so have the page save one.
-    tab.click("Received: Farm map")
-    key = "Object.keys(localStorage).find(key => key.endsWith('application'))"
-    tab.wait_for(key)
-
     for crops, unfinished in [(1, 0), (17, 0), (30, 0), (12, 8)]:
-        tab.run(f"localStorage[{key}] = {json.dumps(hill_farm(crops, unfinished))}")
-        tab.load()
+        load(tab, hill_farm(crops, unfinished))
         problems += problems_with(tab, f"{crops} crops and {unfinished} unfinished", "Hill Farm", "0 of 1 received")
 
 sys.exit("\n".join(problems) or None)
