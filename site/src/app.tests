@@ -1,5 +1,5 @@
 import test_tabs { css, open_tab }
-import ./driving { list }
+import ./driving { list, new_application }
 import ./reading { shares_shown, text_of }
 import ./saves { open_saved }
 
@@ -117,9 +117,7 @@ test "random use doesn't break the page" {
 }
 
 test "a new application asks first, even if the last product has just been removed" {
-  tab = open_tab("/")
-  tab.click("New application")
-  tab.click("Replace it")
+  tab = new_application()
   tab.type("Farm's name", "Two Goats")
   list(tab, "Chevre", "900")
   tab.click("Remove Chevre")

@@ -2,6 +2,13 @@
 import test_tabs { BrowserTab, css, open_tab }
 import ./reading { papers }
 
+// The tab is left on the first step.
+pub fn new_application() -> BrowserTab {
+  tab = open_tab("/")
+  for button in ["New application", "Replace it"] { tab.click(button) }
+  tab
+}
+
 // Turns to the first step, and stays there.
 pub fn rename(tab: BrowserTab, farm: Str) {
   tab.click("1. Products")

@@ -1,4 +1,4 @@
-import test_tabs { css, open_tab }
+import test_tabs { css, open_tab, wait }
 import ../driving { list }
 import ../reading { answers_shown, shares_shown, text_of }
 
@@ -96,4 +96,28 @@ test "a product that's typed but not yet added outlasts a look at the trails" {
   tab.click("1. Products")
   tab.click("Add")
   expect text_of(tab, ".total") == "10 products, $50,000 in all"
+}
+
+test "Undo is there after 8 seconds, and gone after 11" {
+  tab = open_tab("/")
+  tab.click("1. Products")
+  tab.click("Remove Peaches")
+  wait(8s)
+  expect tab.is_visible("Undo")
+  wait(3s)
+  expect not tab.is_visible("Undo") and text_of(tab, ".total") == "8 products, $43,500 in all"
+}
+
+test "a sorted table removes the right product, and leaves the trails in their order" {
+  tab = open_tab("/")
+  tab.click("1. Products")
+  tab.click("Sales, $")
+  expect tab.bounding_box("Remove Cheddar").y < tab.bounding_box("Remove Apples").y
+  tab.click("Remove Cheddar")
+  expect shares_shown(tab)[0] == "27% $12,000"
+  tab.click("2. Trails")
+  expect tab.texts(css(".picker [role=tab]")) == [
+    "Apples", "Sweet cider", "Apple butter", "Peaches", "Sour cherries", "Sweet corn",
+    "Maple syrup", "Apple pies",
+  ]
 }

@@ -1,5 +1,7 @@
 import test_tabs { BrowserTab, css, open_tab, role }
-import ../driving { add_source, buy_from_voss, fill_in_source, list, on_last_step, pick }
+import ../driving {
+  add_source, buy_from_voss, fill_in_source, list, new_application, on_last_step, pick, reply,
+}
 import ../reading { papers, shares_shown, standings, text_of }
 import ../rules/application { Application }
 import ../rules/fixtures { apples_and_cider, cider_with_pears }
@@ -161,4 +163,34 @@ test "two tabs can't overfill a product between them, or bring back a removed so
   first.click("Change the source: pears")
   second.click("Remove the source: pears")
   expect text_of(first, ".stamp, #prompt") == "Approved"
+}
+
+test "a crop that's changed to a herd is asked about afresh, and leaves no paper behind" {
+  set_time_limit(120s)
+  tab = new_application()
+  list(tab, "Candles", "1000")
+  for button in [
+    "Trace them",
+    "Made from what we grow or raise",
+    "Something else",
+    "We do",
+    "Animals",
+  ] {
+    tab.click(button)
+  }
+
+  reply(tab, "bees")
+  tab.click("Ours, on our farm")
+  add_source(tab, "lavender", "20")
+  buy_from_voss(tab)
+  expect text_of(tab, ".stamp") == "Approved" and shares_shown(tab)[0] == "20% $200"
+
+  tab.click("Change the source: lavender")
+  tab.click("Animals")
+  fill_in_source(tab, "goats", "20")
+  expect text_of(tab, ".stamp, #prompt") == "Unfinished | Whose goats are they?"
+  tab.click("Ours, boarded elsewhere")
+  expect text_of(tab, ".stamp") == "Approved" and shares_shown(tab)[0] == "0% $0"
+  expect on_last_step(tab, papers)
+    == ["Animal health record", "Boarding agreement", "Account of how it's made"]
 }

@@ -1,5 +1,5 @@
 import test_tabs { BrowserTab, css, role }
-import ../driving { add_source, on_last_step, pick, reply }
+import ../driving { add_source, buy_from_voss, list, new_application, on_last_step, pick, reply }
 import ../reading { papers, shares_shown, standings, text_of }
 import ../rules/application { Application }
 import ../rules/fixtures {
@@ -166,6 +166,33 @@ test "a cider's pears stay out of the cheese that it becomes, and the cheese's g
   tab.click("Remove the source: goats")
   expect on_last_step(tab, papers) == ["Animal health record", "Dairy plant license"]
   expect sources_set_aside(tab) == ["pears, 30%"]
+}
+
+test "a yogurt's strawberries are set aside when another question names the same goats" {
+  set_time_limit(120s)
+  tab = new_application()
+  list(tab, "Yogurt", "1000")
+  for button in [
+    "Trace them",
+    "Made from what we grow or raise",
+    "Cheese or dairy",
+    "We did, in our own creamery",
+  ] {
+    tab.click(button)
+  }
+
+  reply(tab, "goats")
+  tab.click("Ours, on our farm")
+  add_source(tab, "strawberries", "25")
+  buy_from_voss(tab)
+  expect text_of(tab, ".stamp") == "Over the limit" and shares_shown(tab)[0] == "25% $250"
+
+  make_it(tab, "Something else")
+  for button in ["We do", "Animals"] { tab.click(button) }
+  expect text_of(tab, "#prompt") == "Which animals gave the yogurt?"
+  reply(tab, "goats")
+  expect text_of(tab, ".stamp") == "Approved" and shares_shown(tab)[0] == "0% $0"
+  expect sources_set_aside(tab) == ["strawberries, 25%"]
 }
 
 // It was the cider, and it has pears of its own.

@@ -1,7 +1,7 @@
 // Which answers a tick covers, and what's still owed once they change.
 import test_tabs { BrowserTab, css, open_tab }
-import ../driving { buy_corn_from, example_all_ticked, list, pick, reply, toggle }
-import ../reading { owed, tally, ticks }
+import ../driving { buy_corn_from, example_all_ticked, list, new_application, pick, reply, toggle }
+import ../reading { owed, papers, tally, text_of, ticks }
 
 with test_tabs
 
@@ -108,4 +108,50 @@ test "a mill's license covers all that it makes, but its records cover one batch
   reply(tab, "apples")
   tab.click("3. Papers")
   expect ticks(tab) == "1 of 7 received | Your processor's license"
+}
+
+test "a product that's put back keeps its tick, but a new one of its name owes its own letter" {
+  set_time_limit(120s)
+  tab = example_all_ticked()
+  for button in ["1. Products", "Remove Sweet corn", "Undo", "3. Papers"] { tab.click(button) }
+  expect tally(tab) == "5 of 5 received"
+
+  for button in ["1. Products", "Remove Sweet corn"] { tab.click(button) }
+  list(tab, "Sweet corn", "6000")
+  tab.click("Undo")
+  expect tab.is_visible("Another product is now called Sweet corn.")
+
+  for button in ["Unfinished: trace Sweet corn", "Bought in", "The farm that produced it"] {
+    tab.click(button)
+  }
+
+  reply(tab, "Dunmore Farm")
+  expect text_of(tab, ".stamp, #prompt") == "Over the limit"
+  tab.click("3. Papers")
+  expect tally(tab) == "4 of 5 received"
+  expect owed(tab) == ["Which farm do you buy from? “Dunmore Farm” For the sweet corn. Still owed"]
+}
+
+test "a second product from the same plums shares their map, but owes its own kitchen agreement" {
+  set_time_limit(120s)
+  rented = ["Made from what we grow or raise", "Preserves or baking", "A commercial kitchen"]
+  tab = new_application()
+  for product in ["Jam", "Salsa"] { list(tab, product, "500") }
+  tab.click("Trace them")
+  for button in rented { tab.click(button) }
+  reply(tab, "plums")
+  for button in ["Land that we own", "We do", "No, it's all ours", "3. Papers"] {
+    tab.click(button)
+  }
+
+  for paper in papers(tab) { toggle(tab, paper) }
+  expect tally(tab) == "2 of 2 received"
+
+  tab.click("Go on tracing")
+  for button in rented { tab.click(button) }
+  reply(tab, "Plum")
+  tab.click("3. Papers")
+  expect ticks(tab) == "1 of 2 received | Farm map"
+  expect owed(tab)
+    == ["Whose kitchen cooked the salsa? “A commercial kitchen” For the salsa. Still owed"]
 }

@@ -1,6 +1,6 @@
 import test_tabs { css, open_tab, role }
-import ../driving { pick, reply }
-import ../reading { answers_shown, shares_shown, text_of }
+import ../driving { on_last_step, pick, reply }
+import ../reading { answers_shown, papers, shares_shown, text_of }
 
 with test_tabs
 
@@ -183,4 +183,21 @@ test "a product and its crop can each have an answer to one question set aside" 
   tab.click("Someone else's")
   expect answers_shown(tab)[4..] == ["The farm that produced it", "Voss Farm", "9 miles"]
   expect text_of(tab, ".set-aside s") == "The farm that produced it | Dunmore Farm"
+}
+
+test "a wholesaler's peaches aren't allowed at 11%, and are set aside at 10%" {
+  tab = open_tab("/")
+  pick(tab, "Peaches")
+  tab.click("Yes, some")
+  reply(tab, "11")
+  tab.click("A wholesaler or an auction")
+  expect text_of(tab, ".stamp") == "Not allowed" and shares_shown(tab)[0] == "34% $16,500"
+
+  tab.click(
+    "Change: What percentage of the peaches do you buy in, apart from any listed separately?"
+  )
+  reply(tab, "10")
+  expect text_of(tab, ".stamp") == "Approved" and shares_shown(tab)[0] == "25% $12,000"
+  expect text_of(tab, ".set-aside s") == "A wholesaler or an auction"
+  expect on_last_step(tab, papers).has("Receipts for the extra crop")
 }
