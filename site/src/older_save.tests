@@ -1,6 +1,7 @@
 import test_tabs { BrowserTab, css, open_tab }
 import ./driving { buy_corn_from, pick, reply }
 import ./reading { owed, shares_shown, tally, text_of, ticks }
+import ./rules/fixtures { cider_with_pears }
 import ./rules/sample { enter }
 import ./saves { open_saved, save_text, saved_text }
 
@@ -180,5 +181,16 @@ test "they can be removed before any question does" {
   tab.click("Remove the source: pears")
   tab.click("Change: How do you come by the apple butter?")
   tab.click("Made from what we grow or raise")
+  expect text_of(tab, ".stamp, .source h3, .set-aside s") == "Approved"
+}
+
+// No release writes this, but a save may have been edited by hand.
+test "sources that are saved under a question that names none are set aside, and can be removed" {
+  tab = open_saved(
+    json.encode(cider_with_pears()).replace(`["crop_name",{"added"`, `["land",{"added"`)
+  )
+  pick(tab, "Cider")
+  expect text_of(tab, ".stamp, .source h3, .set-aside s") == "Approved | pears, 25%"
+  tab.click("Remove the source: pears")
   expect text_of(tab, ".stamp, .source h3, .set-aside s") == "Approved"
 }

@@ -1,5 +1,7 @@
 import test_tabs { BrowserTab, css, open_tab, role }
 import ./driving { pick }
+import ./rules/sample { orchard }
+import ./saves { save_elsewhere }
 
 with test_tabs
 
@@ -64,4 +66,20 @@ test "half-typed text doesn't come back once it's been entered or given up" {
   tab.type(open(tab, :reopened_number), "77")
   tab.click("Leave it as it was")
   expect texts_of_fields(tab) == ["", "", "", "", "Voss Farm", "9"]
+}
+
+test "another tab's change leaves half-typed text only while it stays on the screen" {
+  set_time_limit(120s)
+  (field, step, untyped) =
+    each((Field.product_name, "1. Products", ""), (Field.reopened_number, "2. Trails", "9"))
+  tab = open_tab("/")
+  target = open(tab, field)
+  tab.type(target, "77")
+  var repriced = orchard()
+  repriced.set_sales(1, 5)
+  save_elsewhere(tab, repriced)
+  expect tab.value(target) == "77"
+
+  for button in ["3. Papers", step] { tab.click(button) }
+  expect tab.value(target) == untyped
 }

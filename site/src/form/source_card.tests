@@ -6,7 +6,7 @@ import ../reading { papers, shares_shown, standings, text_of }
 import ../rules/application { Application }
 import ../rules/fixtures { apples_and_cider, cider_with_pears }
 import ../rules/sample { enter }
-import ../saves { open_with }
+import ../saves { open_with, save_elsewhere }
 
 with test_tabs
 
@@ -149,6 +149,25 @@ test "a half-typed source outlasts a look at another product, until it's given u
   tab.click("Leave it as it was")
   tab.click("Add another source")
   expect tab.value("Which crop?") == "" and tab.value("Percentage") == ""
+}
+
+test "another tab's change drops a half-typed source that's left, unless it's typed in again" {
+  set_time_limit(120s)
+  is_typed_again = each(true, false)
+  tab = open_cider(apples_and_cider())
+  for button in ["Add another source", "Animals"] { tab.click(button) }
+  tab.type("Which animals?", "bee")
+  save_elsewhere(tab, cider_with_pears())
+  expect tab.value("Which animals?") == "bee"
+  if is_typed_again { tab.type("Percentage", "3") }
+
+  for product in ["Apples", "Cider"] { pick(tab, product) }
+  tab.click("Add another source")
+  if is_typed_again {
+    expect tab.value("Which animals?") == "bee" and tab.value("Percentage") == "3"
+  } else {
+    expect tab.value("Which crop?") == ""
+  }
 }
 
 test "two tabs can't overfill a product between them, or bring back a removed source" {
