@@ -3,9 +3,10 @@ import storage
 import widgets/toasts
 import ./older_save
 import ./place { SourceSlot }
-import ./rules/application { Application, Sales }
+import ./rules/application { Application }
 import ./rules/blend { Source }
 import ./rules/papers { Requirement }
+import ./rules/product { Sales }
 import ./rules/questions { Answer, Blank, Question, Subject }
 import ./rules/review
 import ./rules/sample

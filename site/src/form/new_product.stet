@@ -1,6 +1,7 @@
 import ../desk
 import ../place
-import ../rules/application { NameProblem, Sales, max_sales }
+import ../rules/application { NameProblem }
+import ../rules/product { Sales, max_sales }
 import ../words { dollars, read_number }
 
 pub const sales_advice = "Give the sales in whole dollars, from $1 to {dollars(max_sales)}."

@@ -5,7 +5,7 @@ import extra/data_table
 import widgets/toasts
 import ../desk
 import ../place
-import ../rules/application { Product }
+import ../rules/product { Product }
 import ../rules/review { Standing }
 import ../words { dollars }
 import ./farm_name { FarmName }

@@ -1,8 +1,8 @@
 // The end of a trail: what it found, what the market makes of that, and what to do next.
 import ../desk
 import ../place
-import ../rules/application { Sales }
 import ../rules/market
+import ../rules/product { Sales }
 import ../rules/review { Item }
 import ../rules/shares { Shares }
 import ../rules/tracing

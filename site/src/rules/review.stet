@@ -1,6 +1,7 @@
 // The market's ruling on each product, and on the stall as a whole.
-import ./application { Application, Product }
+import ./application { Application }
 import ./findings { may_be_sold }
+import ./product { Product }
 import ./questions { Blank, Question, Subject }
 import ./shares { Origin, Resale, Shares, is_allowed }
 import ./tracing { Strand, agree_along, outcome_of, trace, whole }

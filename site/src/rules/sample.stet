@@ -1,5 +1,6 @@
 // The half-finished application that a first visit opens on.
-import ./application { Application, Sales }
+import ./application { Application }
+import ./product { Sales }
 import ./questions { Answer }
 
 pub fn orchard() -> Application {

@@ -1,6 +1,6 @@
 // Traces every source of a product, and works out how many of its dollars are resale.
-import ./application { Product, Sales }
 import ./blend { Source }
+import ./product { Product, Sales }
 import ./questions { Blank }
 import ./shares { Shares, is_allowed }
 import ./trail {

@@ -1,5 +1,6 @@
 import test_tabs { css, open_tab }
-import ../rules/application { Application, Sales }
+import ../rules/application { Application }
+import ../rules/product { Sales }
 import ../rules/sample { enter }
 import ../saves { open_with }
 

@@ -1,4 +1,5 @@
-import ../rules/application { Application, Sales }
+import ../rules/application { Application }
+import ../rules/product { Sales }
 import ../rules/review { review }
 import ../rules/sample { enter }
 import ./crates { stack }
