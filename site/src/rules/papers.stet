@@ -1,8 +1,6 @@
 // The papers that an applicant has to bring, and the answers that call for them.
-import ./application { Application }
 import ./findings { claims_land_or_herd }
-import ./review { Item, review }
-import ./ticks { Ticks }
+import ./review { Item }
 import ./trail { Step }
 
 pub table Paper       | title: Str                    | detail: Str {
@@ -42,7 +40,7 @@ pub fn relies_on(item: Item, step: Step) -> Bool {
   item.standing != :barred and item.steps().has(step)
 }
 
-fn reasons_for(paper: Paper, items: [Item]) -> List<Step> {
+internal fn reasons_for(paper: Paper, items: [Item]) -> List<Step> {
   claim every step: Step {
     result.has(step) == (paper_for(step) == paper and items.any(item => relies_on(item, step)))
   }
@@ -94,47 +92,4 @@ pub proof fn nothing_is_taken_on_trust(items: [Item], item: Item, step: Step) {
   claim any listed in to_bring(items) { listed.reasons.has(step) }
 
   if paper_for(step) is some(paper) { prove reasons_for(paper, items).has(step) }
-}
-
-// Ticking or unticking a paper changes no ruling, share or list of papers.
-pub proof fn a_tick_decides_nothing(start: Application, shown: Requirement, is_received: Bool) {
-  spec changed = with_tick(start, shown, is_received)
-
-  // This leaves out only an application that's too large to work out.
-  require review(start) returns _ and review(changed) returns _
-
-  claim review(changed) == review(start)
-  claim to_bring(review(changed).items) == to_bring(review(start).items)
-}
-
-fn with_tick(take application: Application, shown: Requirement, is_received: Bool) -> Application {
-  application.set_received(shown, is_received)
-  application
-}
-
-// Each paper that's called for is counted once, and as received just if its box is ticked.
-pub proof fn each_paper_counts_once(items: [Item], ticks: Ticks) {
-  spec needed = to_bring(items)
-  spec all = Paper.all.map(paper => Requirement { paper, reasons: reasons_for(paper, items) })
-
-  claim needed.size == Paper.all.count(paper => not reasons_for(paper, items).is_empty())
-  claim ticks.count_received(needed)
-    == all.count(it => not it.reasons.is_empty() and ticks.is_received(it))
-
-  counts_only_listed(all, ticks)
-  prove identical(needed, all.filter(it => not it.reasons.is_empty()))
-}
-
-proof fn counts_only_listed(all: [Requirement], ticks: Ticks) {
-  claim all.filter(it => not it.reasons.is_empty()).count(it => ticks.is_received(it))
-    == all.count(it => not it.reasons.is_empty() and ticks.is_received(it))
-
-  if all.size > 0 { counts_only_listed(all[..all.size - 1], ticks) }
-}
-
-// The count never says that all are received while a listed answer isn't covered.
-pub proof fn nothing_owed_is_hidden(needed: [Requirement], ticks: Ticks) {
-  claim (ticks.count_received(needed) == needed.size) == every listed in needed {
-    every step in listed.reasons { ticks.covers(listed.paper, step) }
-  }
 }

@@ -108,6 +108,11 @@ pub fn Question.choices(self) -> List<Choice> {
   Choice.all.filter(choice => choice.question == self)
 }
 
+// Whether a processor keeps one product apart, and whether it can name a pool's farms.
+pub spec fn Question.is_about_a_batch(self) -> Bool {
+  self is :crop_batch | :milk_batch | :goods_batch | :crop_pool | :milk_pool | :goods_pool
+}
+
 pub fn Question.accepts(self, answer: Answer) -> Bool {
   match answer {
     :choice(choice) => choice.question == self

@@ -1,7 +1,9 @@
 // Which of the listed answers the manager has been handed a paper for.
 import json { Json }
+import ./application { Application }
 import ./names
-import ./papers { Paper, Requirement }
+import ./papers { Paper, Requirement, reasons_for, to_bring }
+import ./review { Item, review }
 import ./trail { Step }
 
 // What one copy of a paper speaks for. Names are kept by their keys, so spelling doesn't matter.
@@ -82,4 +84,47 @@ pub fn Ticks.is_still_owed(self, listed: Requirement, step: Step) -> Bool {
 
 pub fn Ticks.count_received(self, needed: [Requirement]) -> Int {
   needed.count(listed => @is_received(listed))
+}
+
+// Ticking or unticking a paper changes no ruling, share or list of papers.
+pub proof fn a_tick_decides_nothing(start: Application, shown: Requirement, is_received: Bool) {
+  spec changed = with_tick(start, shown, is_received)
+
+  // This leaves out only an application that's too large to work out.
+  require review(start) returns _ and review(changed) returns _
+
+  claim review(changed) == review(start)
+  claim to_bring(review(changed).items) == to_bring(review(start).items)
+}
+
+fn with_tick(take application: Application, shown: Requirement, is_received: Bool) -> Application {
+  application.set_received(shown, is_received)
+  application
+}
+
+// Each paper that's called for is counted once, and as received just if its box is ticked.
+pub proof fn each_paper_counts_once(items: [Item], ticks: Ticks) {
+  spec needed = to_bring(items)
+  spec all = Paper.all.map(paper => Requirement { paper, reasons: reasons_for(paper, items) })
+
+  claim needed.size == Paper.all.count(paper => not reasons_for(paper, items).is_empty())
+  claim ticks.count_received(needed)
+    == all.count(it => not it.reasons.is_empty() and ticks.is_received(it))
+
+  counts_only_listed(all, ticks)
+  prove identical(needed, all.filter(it => not it.reasons.is_empty()))
+}
+
+proof fn counts_only_listed(all: [Requirement], ticks: Ticks) {
+  claim all.filter(it => not it.reasons.is_empty()).count(it => ticks.is_received(it))
+    == all.count(it => not it.reasons.is_empty() and ticks.is_received(it))
+
+  if all.size > 0 { counts_only_listed(all[..all.size - 1], ticks) }
+}
+
+// The count never says that all are received while a listed answer isn't covered.
+pub proof fn nothing_owed_is_hidden(needed: [Requirement], ticks: Ticks) {
+  claim (ticks.count_received(needed) == needed.size) == every listed in needed {
+    every step in listed.reasons { ticks.covers(listed.paper, step) }
+  }
 }

@@ -1,10 +1,7 @@
 // Compares the ticks with a plain model, while the grower keeps changing their story.
 import json
-import ./application { Application }
 import ./fixtures { retell }
-import ./papers { to_bring }
 import ./questions { Answer, Choice }
-import ./review { review }
 
 // There are few of each, so that two stories often name the same one.
 type Id = Int where 1 <= it <= 2

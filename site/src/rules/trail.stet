@@ -168,8 +168,7 @@ pub proof fn goes_on_from(
 }
 
 pub proof fn reaches_only_its_own_batch(answers: Answers, product: Int, blank: Blank) {
-  require blank.question is :crop_batch | :milk_batch | :goods_batch | :crop_pool | :milk_pool
-    | :goods_pool
+  require blank.question.is_about_a_batch()
   claim if follow(answers, product).reaches(blank) {
     blank.subject is :batch(id, _) and id == product
   }

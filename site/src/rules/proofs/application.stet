@@ -44,8 +44,7 @@ pub proof fn a_batch_speaks_for_one_product(
   answer: Answer,
 ) {
   require product != other and start.trail(product).reaches(blank)
-  require blank.question is :crop_batch | :milk_batch | :goods_batch | :crop_pool | :milk_pool
-    | :goods_pool
+  require blank.question.is_about_a_batch()
   claim answered(start, blank, answer).trail(other) == start.trail(other)
 
   trail.reaches_only_its_own_batch(start.answers, product, blank)
@@ -71,8 +70,7 @@ pub proof fn a_batch_speaks_for_no_source(
   spec changed = answered(start, blank, answer)
 
   require beginning.question is :land | :herd
-  require blank.question is :crop_batch | :milk_batch | :goods_batch | :crop_pool | :milk_pool
-    | :goods_pool
+  require blank.question.is_about_a_batch()
 
   claim follow_from(changed.answers, product, beginning)
     == follow_from(start.answers, product, beginning)
