@@ -2,12 +2,12 @@
 import storage
 import widgets/toasts
 import ./older_save
-import ./place { SourceSlot }
+import ./place
 import ./rules/application { Application }
 import ./rules/blend { Source }
 import ./rules/papers { Requirement }
-import ./rules/product { Sales }
-import ./rules/questions { Answer, Blank, Question, Subject }
+import ./rules/product { Filing, Sales }
+import ./rules/questions { Answer, Blank, Subject }
 import ./rules/review
 import ./rules/sample
 
@@ -71,12 +71,16 @@ pub fn rename(id: Int, name: Str) { @saved.change(it => it.rename(id, name)) }
 
 pub fn set_sales(id: Int, sales: Sales) { @saved.change(it => it.set_sales(id, sales)) }
 
-pub fn put_source(slot: SourceSlot, source: Source) {
-  @saved.change(it => it.put_source(slot.product, slot.naming, source, replacing: slot.subject))
+pub fn put_source(filing: Filing, source: Source, replacing: Subject?) {
+  @saved.change(it => it.put_source(filing, source, replacing: replacing))
 }
 
-pub fn remove_source(id: Int, naming: Question?, subject: Subject) {
-  @saved.change(it => it.remove_source(id, naming, subject))
+pub fn remove_source(filing: Filing, subject: Subject) {
+  @saved.change(it => it.remove_source(filing, subject))
+}
+
+pub fn remove_unfiled(id: Int, subject: Subject) {
+  @saved.change(it => it.remove_unfiled(id, subject))
 }
 
 pub action remove(id: Int) {

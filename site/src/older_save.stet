@@ -15,7 +15,7 @@ OlderTicks is Json
 // form, so an older tick only covers what's listed before the first change.
 pub fn read_any(text: Str) -> Application? {
   var form = try json.try_decode<Application>(text)
-  form.file_sources()
+  form.file_older_sources()
 
   older = try json.try_decode<OlderTicks>(text)
   if older.received.is_empty() { return form }

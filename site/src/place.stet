@@ -1,7 +1,8 @@
 // Where in the form the manager and the grower are.
 import ./desk
 import ./rules/application { Application }
-import ./rules/questions { Answer, Blank, Question, Subject }
+import ./rules/product { Filing }
+import ./rules/questions { Answer, Blank, Subject }
 import ./rules/review { Item }
 
 pub table Stage | label: Str {
@@ -20,8 +21,8 @@ var chosen_strand = 0
 // A question on one source's trail. Two sources from one farm both reach the same blank.
 pub data Spot { strand: Int, blank: Blank }
 
-// One of the sources that a product has under a question, or with no subject, its next one.
-pub data SourceSlot { product: Int, naming: Question?, subject: Subject? }
+// One of the sources that are filed in one place, or with no subject, the next to be added there.
+pub data SourceSlot { filing: Filing, subject: Subject? }
 var opened_source: SourceSlot? = none
 
 // What's been typed but not yet entered is kept while the person looks at something else.
@@ -53,8 +54,8 @@ pub live editing = if @opened_source is some(slot) and @item is some(shown) and 
 }
 
 fn shows(shown: Item, slot: SourceSlot) -> Bool {
-  if shown.product.id != slot.product or shown.naming() != slot.naming { return false }
-  if slot.subject is some(subject) { shown.has_added(subject) } else { shown.names_a_source() }
+  if shown.filing() != slot.filing { return false }
+  if slot.subject is some(subject) { shown.has_added(subject) } else { true }
 }
 
 pub live asking = if @item is some(shown) and @editing is none {
@@ -121,7 +122,7 @@ pub fn close_question(product: Int, spot: Spot) {
 }
 
 pub fn open_source(slot: SourceSlot) {
-  go_to(slot.product)
+  go_to(slot.filing.product)
   @opened_source = slot
 }
 
@@ -130,7 +131,17 @@ pub fn close_source(slot: SourceSlot, entered: Subject? = none) {
   fields: List<DraftOf> = [:source_kind(slot), :source_name(slot), :source_percent(slot)]
   for field in fields { _ = @drafts.swap_remove(field) }
   position = @item?.strands.find_where(strand => strand.source?.subject() == entered)
-  go_to(slot.product, strand: position else 0)
+  go_to(slot.filing.product, strand: position else 0)
+}
+
+pub fn remove_source(filing: Filing, subject: Subject) {
+  desk.remove_source(filing, subject)
+  close_source(SourceSlot { filing, subject })
+}
+
+pub fn remove_unfiled(product: Int, subject: Subject) {
+  desk.remove_unfiled(product, subject)
+  go_to(product)
 }
 
 pub fn keep_draft(field: DraftOf, text: Str) { @drafts[field] = text }

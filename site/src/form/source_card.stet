@@ -31,7 +31,9 @@ pub view SourceCard(item: Item, slot: SourceSlot, given: Source?) {
   fn submit() {
     percent = read_percent(@typed_percent) else return refuse("Give a whole percentage.")
     source = Source { kind: @kind, name: names.tidy(@name), percent }
-    desk.put_source(slot, source) catch refusal { return refuse(source_advice(item, refusal)) }
+    desk.put_source(slot.filing, source, slot.subject) catch refusal {
+      return refuse(source_advice(item, refusal))
+    }
 
     place.close_source(slot, entered: source.subject())
   }
@@ -55,7 +57,7 @@ pub view SourceCard(item: Item, slot: SourceSlot, given: Source?) {
         <combobox.Combobox
           id="current"
           text={@name}
-          options={sharing.names_in_use(desk.items, @kind.naming, @name)}
+          options={sharing.names_in_use(desk.items, @kind.similar_question, @name)}
           no_options=""
           on.input={keep(@kind, value, @typed_percent)}
           on.pick={keep(@kind, value, @typed_percent)}
@@ -99,7 +101,7 @@ pub fn source_advice(item: Item, problem: SourceProblem) -> Text {
         "Give {most}% at most."
       }
 
-      is_held = sharing.sources_set_aside(item).any(((naming, _)) => naming == item.naming())
+      is_held = sharing.sources_set_aside(item).any(((filing, _)) => filing == item.filing())
       held = if is_held { ", counting what's set aside" } else { "" }
       "That would leave the {source_name(item.strands[0])} under 1%{held}. {remedy}"
     }

@@ -1,15 +1,15 @@
 // The sources of a blend, as they're shown along its trail.
 import icons { Icon }
-import ../desk
 import ../place { SourceSlot }
 import ../rules/blend { Source }
-import ../rules/questions { Question }
+import ../rules/product { Filing }
 import ../rules/review { Item }
 import ./source_card { SourceCard }
 
 pub view SourceHeading(item: Item, position: Int) {
   source = item.strands.get(position)?.source else return
-  slot = SourceSlot { product: item.product.id, naming: item.naming(), subject: source.subject() }
+  filing = item.filing() else return
+  slot = SourceSlot { filing, subject: source.subject() }
 
   if place.editing == slot {
     <div class="editing"><SourceCard key={slot} item={item} slot={slot} given={source}/></div>
@@ -28,24 +28,19 @@ pub view SourceHeading(item: Item, position: Int) {
       >
         "Change"
       </button>
-      <RemoveSource product={item.product.id} naming={slot.naming} source={source}/>
+      <RemoveSource source={source} on.remove={place.remove_source(filing, source.subject())}/>
     }
   </div>
 }
 
-pub view RemoveSource(product: Int, naming: Question?, source: Source) {
-  fn remove() {
-    desk.remove_source(product, naming, source.subject())
-    place.close_source(SourceSlot { product, naming, subject: source.subject() })
-  }
-
-  <button class="link" aria-label="Remove the source: {source.name}" on.click={remove()}>
+pub view RemoveSource(source: Source, on.remove) {
+  <button class="link" aria-label="Remove the source: {source.name}" on.click={on.remove()}>
     "Remove"
   </button>
 }
 
-pub view AddSource(item: Item) {
-  slot = SourceSlot { product: item.product.id, naming: item.naming(), subject: none }
+pub view AddSource(item: Item, filing: Filing) {
+  slot = SourceSlot { filing, subject: none }
 
   if place.editing == slot {
     <SourceCard item={item} slot={slot} given={none}/>

@@ -50,7 +50,9 @@ view ProductTrail(item: Item) {
     for position, strand in item.strands key position {
       <Stops item={item} strand={strand} position={position}/>
     }
-    if item.names_a_source() { <li class="offer"><AddSource item={item}/></li> }
+    if item.filing() is some(filing) {
+      <li class="offer"><AddSource item={item} filing={filing}/></li>
+    }
     if item.standing != :unfinished {
       <li class="last is-{item.standing.name}"><Ruling item={item}/></li>
     }

@@ -1,14 +1,15 @@
 // One farm's application: what it means to sell, what it has answered and what it has handed in.
 import json { Json }
-import ./blend { Source }
+import ./blend { Blend, Source }
 import ./names
 import ./papers { Requirement }
-import ./product { Product, Sales }
-import ./questions { Answer, Blank, Question, Subject }
+import ./product { Filing, Product, Sales }
+import ./questions { Answer, Blank, Naming, Question, Subject }
 import ./ticks { Ticks }
 import ./trail { Answers, Step, Trail, follow_from }
 
-part application/farm, application/products, application/sources, proofs/application
+part application/farm, application/products, application/sources, application/unfiled
+part proofs/application
 
 pub type Application {
   pub farm: Text = "",
@@ -37,7 +38,7 @@ pub fn Application.trail(self, product: Int) -> Trail { trail.follow(@answers, p
 
 pub fn Application.answer(edit self, blank: Blank, answer: Answer) {
   claim @answers.get(blank) == answer
-  claim @products == (old @products).map(product => product.filed(@answers))
+  claim @products == (old @products).map(product => filed(product, @answers))
   claim identical(self, Application { ..old self, answers: @answers, products: @products })
 
   // Nothing else that was typed is lost.
@@ -46,11 +47,9 @@ pub fn Application.answer(edit self, blank: Blank, answer: Answer) {
   }
 
   @answers[blank] = answer
-  @file_sources()
-}
 
-pub fn Application.file_sources(edit self) {
-  @products = @products.map(product => product.filed(@answers))
+  // An earlier release's sources may have been waiting for this answer to name a first source.
+  @file_older_sources()
 }
 
 pub fn Application.set_received(edit self, shown: Requirement, is_received: Bool) {

@@ -80,11 +80,13 @@ test "a product can't be listed again by pasting its name with another kind of s
   expect application.add("Sweet{each("\u{a0}", "\u{202f}", "\u{3000}")}corn", 100) fails :taken
 }
 
+const apple_butter = Filing { product: 3, naming: :crop_name }
+
 test "a product's sources are saved, and come back with it" {
   var application = orchard()
   pears = Source { kind: :crop, name: "pears", percent: 25 }
-  application.put_source(3, :crop_name, pears)
-  expect application.put_source(3, :crop_name, Source { ..pears, name: "Apple" }) fails :repeated
+  application.put_source(apple_butter, pears)
+  expect application.put_source(apple_butter, Source { ..pears, name: "Apple" }) fails :repeated
 
   application.put_back(application.remove(3) else panic("the orchard sells apple butter"))
   saved = json.encode(application)
@@ -93,8 +95,8 @@ test "a product's sources are saved, and come back with it" {
 
 test "a saved application isn't read if it leaves a source under 1%" {
   var application = orchard()
-  application.put_source(3, :crop_name, Source { kind: :crop, name: "pears", percent: 25 })
-  application.put_source(3, :crop_name, Source { kind: :crop, name: "quinces", percent: 74 })
+  application.put_source(apple_butter, Source { kind: :crop, name: "pears", percent: 25 })
+  application.put_source(apple_butter, Source { kind: :crop, name: "quinces", percent: 74 })
   saved = json.encode(application).replace(`"percent":74`, each(`"percent":75`, `"percent":0`))
   expect json.try_decode<Application>(saved) is none
 }

@@ -3,7 +3,8 @@ import json { Json }
 import ./names
 import ./questions { Blank, Question, Subject }
 
-pub table Kind | label: Str | naming: Question {
+// An added source is offered the names that have been given for its `similar_question`.
+pub table Kind | label: Str | similar_question: Question {
   crop         | "A crop"   | :crop_name
   herd         | "Animals"  | :animal_name
 }

@@ -2,6 +2,7 @@
 import ./application { Application }
 import ./blend { Kind, Source }
 import ./leads { Lead, lead }
+import ./product { Filing }
 import ./questions { Answer }
 import ./sample { enter }
 import ./trail { first_blank, follow_from }
@@ -16,6 +17,10 @@ pub const from_voss: List<Answer> = [
   :choice(:other_land), :choice(:farm), :name("Voss Farm"), :number(9),
 ]
 
+pub fn filing_of(form: Application, id: Int) -> Filing {
+  Filing { product: id, naming: form.trail(id).naming() else panic("no first source is named") }
+}
+
 // Adds a source, and gives it as many of these answers as it's asked for.
 pub fn blend_in(
   edit form: Application,
@@ -26,7 +31,7 @@ pub fn blend_in(
   kind: Kind = :crop,
 ) {
   source = Source { kind, name, percent }
-  form.put_source(id, form.trail(id).naming(), source) catch _ { panic("the source was refused") }
+  form.put_source(filing_of(form, id), source) catch _ { panic("the source was refused") }
   for answer in answers {
     blank = follow_from(form.answers, id, source.first_blank()).open_blank() else return
     form.answer(blank, answer)

@@ -90,6 +90,9 @@ pub table Choice      | question: Question | label: Str                        |
 pub Question is Json { tender_name as "landowner_name" }
 pub Choice is Json { others_work as "owners_work" }
 
+// A question that names a product's first source.
+pub type Naming = Question where it is :crop_name | :milk_name | :animal_name
+
 pub type Answer = choice(Choice) | name(Text) | number(Int)
 
 // What a question is about. A crop, a herd or a business is known by the key of its name, so every

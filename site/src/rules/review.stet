@@ -1,8 +1,8 @@
 // The market's ruling on each product, and on the stall as a whole.
 import ./application { Application }
 import ./findings { may_be_sold }
-import ./product { Product }
-import ./questions { Blank, Question, Subject }
+import ./product { Filing, Product }
+import ./questions { Blank, Subject }
 import ./shares { Origin, Resale, Shares, is_allowed }
 import ./tracing { Strand, agree_along, outcome_of, trace, whole }
 import ./trail { Step, Trail, is_pooled }
@@ -36,9 +36,10 @@ pub fn Item.reaches(self, blank: Blank) -> Bool {
   @strands.any(strand => strand.trail.reaches(blank))
 }
 
-pub fn Item.names_a_source(self) -> Bool { @strands[0].source is not none }
-
-pub fn Item.naming(self) -> Question? { @trail().naming() }
+// Where a source that's added now would be filed. None can be, until a first is named.
+pub fn Item.filing(self) -> Filing? {
+  Filing { product: @product.id, naming: try @trail().naming() }
+}
 
 // A source that's set aside doesn't count.
 pub fn Item.has_added(self, subject: Subject) -> Bool {

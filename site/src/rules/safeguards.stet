@@ -4,6 +4,7 @@ import ./application { Application }
 import ./blend { Blend, Source }
 import ./findings { credits, is_allowed_source, may_be_sold, own_percent }
 import ./product { Product }
+import ./questions { Naming }
 import ./review { Item, is_divided_by_the_rules, review }
 import ./tracing { Strand, are_strands, is_trail_of, trace, whole }
 import ./trail { Answers, Trail, follow, is_pooled }
@@ -14,7 +15,7 @@ part proofs/safeguards
 pub proof fn no_source_gets_by(application: Application, item: Item) {
   require review(application).items.has(item) and item.standing == :approved
   require item.strands.all(has_a_key)
-  require every added in item.product.blend(item.naming()).added { added.subject() returns _ }
+  require every added in item.product.blend_along(item.trail()).added { added.subject() returns _ }
   claim has_only_allowed_sources(application.answers, item.product, item.strands[0].trail)
 
   each_is_judged(application.answers, item.product, item.strands)
@@ -24,7 +25,7 @@ pub proof fn no_source_gets_by(application: Application, item: Item) {
 spec fn has_only_allowed_sources(answers: Answers, product: Product, trail: Trail) -> Bool {
   if trail.first_source() is some(first) {
     is_allowed_source(answers, first.subject())
-      and every added in product.blend(trail.naming()).added {
+      and every added in product.blend_along(trail).added {
         is_allowed_source(answers, added.subject())
       }
   }
@@ -59,7 +60,9 @@ spec fn own_part(answers: Answers, strand: Strand) -> Int {
 pub proof fn set_aside_leaves_nothing(answers: Answers, product: Product, other: Product) {
   require other.id == product.id
   require every step in follow(answers, product.id).steps {
-    step.source() is none or other.blend(step.blank.question) == product.blend(step.blank.question)
+    if step.source() is not none and Naming.of(step.blank.question) is some(naming) {
+      other.blend(naming) == product.blend(naming)
+    }
   }
 
   claim trace(answers, other) == trace(answers, product)

@@ -1,7 +1,8 @@
 // What a trail has in common with the others, and what it has left behind.
 import ./blend { Source }
 import ./names
-import ./questions { Blank, Question, Subject }
+import ./product { Filing }
+import ./questions { Blank, Naming, Question, Subject }
 import ./review { Item }
 import ./tracing { Strand }
 import ./trail { Answers, Step }
@@ -45,14 +46,15 @@ pub fn set_aside(answers: Answers, item: Item) -> List<Step> {
   steps.sorted_by(step => Int(step.blank.question))
 }
 
-// The added sources that don't count now, each with the question that it's filed under.
-pub fn sources_set_aside(item: Item) -> List<(Question?, Source)> {
-  var listed = List<(Question?, Source)>()
-  for source in item.product.unfiled.added { listed.push((none, source)) }
-  for naming, blend in item.product.blends {
+// The added sources that don't count now, each with where it's filed.
+pub fn sources_set_aside(item: Item) -> List<(Filing, Source)> {
+  var listed = List<(Filing, Source)>()
+  for question, blend in item.product.blends {
+    naming = Naming.of(question) else continue
+    filing = Filing { product: item.product.id, naming }
     for source in blend.added {
-      if naming != item.naming() or not item.has_added(source.subject()) {
-        listed.push((naming, source))
+      if filing != item.filing() or not item.has_added(source.subject()) {
+        listed.push((filing, source))
       }
     }
   }
@@ -76,7 +78,7 @@ pub fn names_in_use(items: [Item], question: Question, typed: Str) -> List<Text>
 
 fn names_on(strand: Strand) -> List<(Question, Text)> {
   var given = List<(Question, Text)>()
-  if strand.source is some(source) { given.push((source.kind.naming, source.name)) }
+  if strand.source is some(source) { given.push((source.kind.similar_question, source.name)) }
   for step in strand.trail.steps {
     if step.answer is :name(name) { given.push((step.blank.question, name)) }
   }

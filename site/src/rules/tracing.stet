@@ -24,7 +24,7 @@ pub fn trace(answers: Answers, product: Product) -> List<Strand> {
   first = trail.first_source() else return [Strand { source: none, trail }]
 
   // An earlier release's save, or another tab, may have made an added source the first.
-  added = product.blend(trail.naming()).added.filter(source => source.subject() != first.subject())
+  added = product.blend_along(trail).added.filter(source => source.subject() != first.subject())
   rest = 100 - added.sum(source => source.percent)
   prove rest >= 1 and every source in added { source.percent >= 1 }
   others = added.map(source => Strand {
@@ -45,7 +45,7 @@ pub spec fn are_strands(strands: [Strand], answers: Answers, product: Product) -
 
   first = head.trail.first_source() else return strands.size == 1 and head.source is none
   added =
-    product.blend(head.trail.naming()).added.filter(source => source.subject() != first.subject())
+    product.blend_along(head.trail).added.filter(source => source.subject() != first.subject())
   strands.size == 1 + added.size
     and head.source is some(source)
     and source.kind == first.kind

@@ -1,6 +1,6 @@
 import json
 import ./application { Application }
-import ./fixtures { all_ours, blend_in, eggs_and_salsa, from_voss, retell }
+import ./fixtures { all_ours, blend_in, eggs_and_salsa, filing_of, from_voss, retell }
 import ./names
 import ./papers { to_bring }
 import ./questions { Answer, Choice }
@@ -110,7 +110,7 @@ test "sources that are removed or set aside leave nothing behind" (
   var plain = juice(1_001, false, first, [])
   if is_removed {
     for source in copy blended.products[0].blend(:crop_name).added {
-      blended.remove_source(1, :crop_name, source.subject())
+      blended.remove_source(filing_of(blended, 1), source.subject())
     }
   } else {
     blended.answer(first_blank(1), :choice(:bought))
@@ -158,14 +158,14 @@ test "a product has just the sources that were added under the question that nam
         source = Source { kind: :crop, name: extra.name, percent }
         if others.all(it => it.name != extra.name)
             and others.sum(it => it.percent) + percent < 100 {
-          expect form.put_source(id, form.trail(id).naming(), source) succeeds
+          expect form.put_source(filing_of(form, id), source) succeeds
           model.push(Added { asks, name: extra.name, percent })
         } else {
-          expect form.put_source(id, form.trail(id).naming(), source) fails _
+          expect form.put_source(filing_of(form, id), source) fails _
         }
       }
       :remove(extra) => if asks != "" {
-        form.remove_source(id, form.trail(id).naming(), :crop(names.stem(extra.name)))
+        form.remove_source(filing_of(form, id), :crop(names.stem(extra.name)))
         model.retain(it => (it.asks, it.name) != (asks, extra.name))
       }
     }

@@ -5,7 +5,7 @@
 // reaches has no effect, and is still there if the trail comes back to it.
 import ./blend { Source }
 import ./leads { Lead, lead }
-import ./questions { Answer, Blank, Question, Subject }
+import ./questions { Answer, Blank, Naming, Question, Subject }
 
 // Everything that has been typed, whether or not a trail now reaches it.
 pub type Answers = Map<Blank, Answer>
@@ -52,8 +52,8 @@ pub fn Trail.first_source(self) -> Source? {
   none
 }
 
-// The question that names the trail's first source.
-pub fn Trail.naming(self) -> Question? {
+// The question that names the trail's first source, or none if no source is named yet.
+pub fn Trail.naming(self) -> Naming? {
   claim (result is none) == (@first_source() is none)
   claim if result is some(question) {
     any step in @steps {
@@ -61,7 +61,8 @@ pub fn Trail.naming(self) -> Question? {
     }
   }
 
-  @steps.first_where(step => step.source() is not none)?.blank.question
+  named = try @steps.first_where(step => step.source() is not none)
+  Naming.of(named.blank.question)
 }
 
 pub fn Step.source(self) -> Source? {

@@ -53,9 +53,7 @@ proof fn first_is_judged(answers: Answers, product: Int, strand: Strand) {
 
 proof fn none_is_skipped(answers: Answers, product: Product, strands: [Strand]) {
   require are_strands(strands, answers, product)
-  require every added in product.blend(strands[0].trail.naming()).added {
-    added.subject() returns _
-  }
+  require every added in product.blend_along(strands[0].trail).added { added.subject() returns _ }
 
   require every strand in strands { is_judged(answers, strand) and may_be_sold(strand.trail) }
   claim has_only_allowed_sources(answers, product, strands[0].trail)
@@ -64,13 +62,13 @@ proof fn none_is_skipped(answers: Answers, product: Product, strands: [Strand]) 
     prove is_judged(answers, strands[0])
     prove first.subject() returns _
     prove is_allowed_source(answers, first.subject())
-    spec others = product.blend(strands[0].trail.naming()).added
+    spec others = product.blend_along(strands[0].trail).added
       .filter(source => source.subject() != first.subject())
     prove every i in 0..others.size { is_allowed_source(answers, others[i].subject()) } by {
       prove strands[i + 1].source == others[i] and is_judged(answers, strands[i + 1])
     }
 
-    prove every added in product.blend(strands[0].trail.naming()).added {
+    prove every added in product.blend_along(strands[0].trail).added {
       added.subject() == first.subject() or others.has(added)
     }
   }
