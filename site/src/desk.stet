@@ -1,8 +1,8 @@
 // The application that's on the manager's desk. It's saved in the browser at each change.
 import storage
 import widgets/toasts
+import ./drafts
 import ./older_save
-import ./place
 import ./rules/application { Application }
 import ./rules/blend { Source }
 import ./rules/papers { Requirement }
@@ -38,7 +38,7 @@ pub var outside_changes = 0
 // this one doesn't belong.
 fn hear_other_tab() {
   remove.stop()
-  place.forget_drafts()
+  drafts.forget_all()
   @outside_changes += 1
 }
 

@@ -1,5 +1,6 @@
 // Where in the form the manager and the grower are.
 import ./desk
+import ./drafts
 import ./rules/application { Application }
 import ./rules/product { Filing }
 import ./rules/questions { Answer, Blank, Subject }
@@ -24,17 +25,6 @@ pub data Spot { strand: Int, blank: Blank }
 // One of the sources that are filed in one place, or with no subject, the next to be added there.
 pub data SourceSlot { filing: Filing, subject: Subject? }
 var opened_source: SourceSlot? = none
-
-// What's been typed but not yet entered is kept while the person looks at something else.
-pub type DraftOf =
-  | answer(Blank)
-  | product_name
-  | product_sales
-  | source_kind(SourceSlot)
-  | source_name(SourceSlot)
-  | source_percent(SourceSlot)
-
-pub var drafts = Map<DraftOf, Text>()
 
 // The form is keyed by this, so that one applicant's half-filled fields aren't left for the next.
 pub var sitting = 0
@@ -82,7 +72,7 @@ pub fn begin(asked_about: Application, next: Application) {
   if not desk.begin(asked_about, next) { return }
 
   (@chosen_id, @chosen_strand, @reopened, @opened_source) = (none, 0, none, none)
-  forget_drafts()
+  drafts.forget_all()
   @sitting += 1
   turn_to(if next.products.is_empty() { :products } else { :trails })
 }
@@ -117,7 +107,7 @@ pub fn answer(product: Int, spot: Spot, given: Answer) {
 }
 
 pub fn close_question(product: Int, spot: Spot) {
-  _ = @drafts.swap_remove(:answer(spot.blank))
+  drafts.forget_text(:answer(spot.blank))
   go_to(product, strand: spot.strand)
 }
 
@@ -128,8 +118,7 @@ pub fn open_source(slot: SourceSlot) {
 
 // Goes on to the questions about the source that was `entered`, if there is one.
 pub fn close_source(slot: SourceSlot, entered: Subject? = none) {
-  fields: List<DraftOf> = [:source_kind(slot), :source_name(slot), :source_percent(slot)]
-  for field in fields { _ = @drafts.swap_remove(field) }
+  drafts.forget_source(slot)
   position = @item?.strands.find_where(strand => strand.source?.subject() == entered)
   go_to(slot.filing.product, strand: position else 0)
 }
@@ -143,7 +132,3 @@ pub fn remove_unfiled(product: Int, subject: Subject) {
   desk.remove_unfiled(product, subject)
   go_to(product)
 }
-
-pub fn keep_draft(field: DraftOf, text: Str) { @drafts[field] = text }
-
-pub fn forget_drafts() { @drafts = Map() }

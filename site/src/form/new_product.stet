@@ -1,5 +1,5 @@
 import ../desk
-import ../place
+import ../drafts
 import ../rules/application { NameProblem }
 import ../rules/product { Sales, max_sales }
 import ../words { dollars, read_number }
@@ -12,19 +12,9 @@ pub table name_advice(problem: NameProblem) -> Str {
 }
 
 pub view NewProduct() {
-  var name = place.drafts.get(:product_name) else ""
-  var typed_sales = place.drafts.get(:product_sales) else ""
+  live name = drafts.of_text(:product_name, "")
+  live sales = drafts.of_text(:product_sales, "")
   var problem: Text? = none
-
-  fn set_name(text: Str) {
-    @name = text
-    place.keep_draft(:product_name, text)
-  }
-
-  fn set_sales(text: Str) {
-    @typed_sales = text
-    place.keep_draft(:product_sales, text)
-  }
 
   fn refuse(advice: Str, field: Str) {
     @problem = advice
@@ -32,11 +22,11 @@ pub view NewProduct() {
   }
 
   fn submit() {
-    if @name.is_blank() { return refuse(name_advice(:blank), "new-name") }
-    sales = read_sales(@typed_sales) else return refuse(sales_advice, "new-sales")
-    desk.add(@name, sales) catch refusal { return refuse(name_advice(refusal), "new-name") }
-    set_name("")
-    set_sales("")
+    if @name.typed.is_blank() { return refuse(name_advice(:blank), "new-name") }
+    amount = read_sales(@sales.typed) else return refuse(sales_advice, "new-sales")
+    desk.add(@name.typed, amount) catch refusal { return refuse(name_advice(refusal), "new-name") }
+    @name.set("")
+    @sales.set("")
     @problem = none
     Window.focus("new-name")
   }
@@ -44,7 +34,7 @@ pub view NewProduct() {
   <form on.submit={submit()}>
     <label>
       "New product"
-      <input id="new-name" autocomplete="off" value={@name} on.input={set_name(value)}/>
+      <input id="new-name" autocomplete="off" value={@name.typed} on.input={@name.set(value)}/>
     </label>
     <label>
       "Season's sales, $"
@@ -52,8 +42,8 @@ pub view NewProduct() {
         id="new-sales"
         autocomplete="off"
         inputmode="numeric"
-        value={@typed_sales}
-        on.input={set_sales(value)}
+        value={@sales.typed}
+        on.input={@sales.set(value)}
       />
     </label>
     <button>"Add"</button>

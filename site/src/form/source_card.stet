@@ -1,6 +1,7 @@
 // The form that adds a source to a product, or changes one that was added.
 import widgets/combobox
 import ../desk
+import ../drafts { TypedSource }
 import ../place { SourceSlot }
 import ../rules/blend { Kind, Source, SourceProblem }
 import ../rules/names
@@ -11,26 +12,21 @@ import ../words { mid_sentence, read_number }
 
 // `given` is the source that's being changed.
 pub view SourceCard(item: Item, slot: SourceSlot, given: Source?) {
-  var kind =
-    Kind.from_name(place.drafts.get(:source_kind(slot)) else "") else given?.kind else Kind.crop
-  var name = place.drafts.get(:source_name(slot)) else given?.name else ""
-  var typed_percent =
-    place.drafts.get(:source_percent(slot)) else given.map(it => "{it.percent}") else ""
+  live draft = drafts.of_source(slot, as_typed(given))
+  live typed = @draft.typed
   var problem: Text? = none
   live product = mid_sentence(item.product.name)
 
-  fn keep(new_kind: Kind, new_name: Text, new_percent: Text) {
-    (@kind, @name, @typed_percent, @problem) = (new_kind, new_name, new_percent, none)
-    place.keep_draft(:source_kind(slot), new_kind.name)
-    place.keep_draft(:source_name(slot), new_name)
-    place.keep_draft(:source_percent(slot), new_percent)
+  fn set_typed(source: TypedSource) {
+    @draft.set(source)
+    @problem = none
   }
 
   fn refuse(reason: Str) { @problem = reason }
 
   fn submit() {
-    percent = read_percent(@typed_percent) else return refuse("Give a whole percentage.")
-    source = Source { kind: @kind, name: names.tidy(@name), percent }
+    percent = read_percent(@typed.percent) else return refuse("Give a whole percentage.")
+    source = Source { kind: @typed.kind, name: names.tidy(@typed.name), percent }
     desk.put_source(slot.filing, source, slot.subject) catch refusal {
       return refuse(source_advice(item, refusal))
     }
@@ -44,8 +40,8 @@ pub view SourceCard(item: Item, slot: SourceSlot, given: Source?) {
       for choice in Kind.all {
         <button
           type="button"
-          aria-pressed={choice == @kind}
-          on.click={keep(choice, @name, @typed_percent)}
+          aria-pressed={choice == @typed.kind}
+          on.click={set_typed(TypedSource { ..@typed, kind: choice })}
         >
           {choice.label}
         </button>
@@ -53,14 +49,14 @@ pub view SourceCard(item: Item, slot: SourceSlot, given: Source?) {
     </div>
     <div class="fields">
       <label>
-        if @kind == :crop { "Which crop?" } else { "Which animals?" }
+        if @typed.kind == :crop { "Which crop?" } else { "Which animals?" }
         <combobox.Combobox
           id="current"
-          text={@name}
-          options={sharing.names_in_use(desk.items, @kind.similar_question, @name)}
+          text={@typed.name}
+          options={sharing.names_in_use(desk.items, @typed.kind.similar_question, @typed.name)}
           no_options=""
-          on.input={keep(@kind, value, @typed_percent)}
-          on.pick={keep(@kind, value, @typed_percent)}
+          on.input={set_typed(TypedSource { ..@typed, name: value })}
+          on.pick={set_typed(TypedSource { ..@typed, name: value })}
         >
           view row(known) { {known} }
         </combobox.Combobox>
@@ -70,8 +66,8 @@ pub view SourceCard(item: Item, slot: SourceSlot, given: Source?) {
         <input
           autocomplete="off"
           inputmode="numeric"
-          value={@typed_percent}
-          on.input={keep(@kind, @name, value)}
+          value={@typed.percent}
+          on.input={set_typed(TypedSource { ..@typed, percent: value })}
         />
       </label>
     </div>
@@ -87,6 +83,11 @@ pub view SourceCard(item: Item, slot: SourceSlot, given: Source?) {
       </button>
     </div>
   </form>
+}
+
+fn as_typed(given: Source?) -> TypedSource {
+  source = given else return TypedSource {}
+  TypedSource { kind: source.kind, name: source.name, percent: "{source.percent}" }
 }
 
 pub fn source_advice(item: Item, problem: SourceProblem) -> Text {

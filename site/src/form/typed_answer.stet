@@ -1,7 +1,7 @@
 // The field for a question that's answered with a name or a number.
 import widgets/combobox
 import ../desk
-import ../place
+import ../drafts
 import ../rules/names
 import ../rules/questions { Answer, Blank, Entry, Question }
 import ../rules/review { Item }
@@ -11,13 +11,13 @@ import ../words { read_number }
 import ./source_card { source_advice }
 
 pub view TypedAnswer(item: Item, blank: Blank, label: Str, given: Answer?, on.answer: Answer) {
-  var typed = place.drafts.get(:answer(blank)) else as_typed(given) else ""
+  live draft = drafts.of_text(:answer(blank), as_typed(given) else "")
   var problem: Text? = none
   live known = sharing.names_in_use(desk.items, blank.question, "")
 
   fn set_typed(text: Str) {
-    (@typed, @problem) = (text, none)
-    place.keep_draft(:answer(blank), text)
+    @draft.set(text)
+    @problem = none
   }
 
   fn refuse(reason: Str) { @problem = reason }
@@ -32,14 +32,14 @@ pub view TypedAnswer(item: Item, blank: Blank, label: Str, given: Answer?, on.an
     on.answer(answer)
   }
 
-  <form on.submit={submit(@typed)}>
+  <form on.submit={submit(@draft.typed)}>
     if blank.question.entry == :name {
       <combobox.Combobox
         id="current"
         aria-label={label}
         aria-invalid={@problem is not none}
-        text={@typed}
-        options={sharing.names_in_use(desk.items, blank.question, @typed)}
+        text={@draft.typed}
+        options={sharing.names_in_use(desk.items, blank.question, @draft.typed)}
         no_options=""
         on.input={set_typed(value)}
         on.pick={submit(value)}
@@ -53,7 +53,7 @@ pub view TypedAnswer(item: Item, blank: Blank, label: Str, given: Answer?, on.an
         aria-invalid={@problem is not none}
         autocomplete="off"
         inputmode="numeric"
-        value={@typed}
+        value={@draft.typed}
         on.input={set_typed(value)}
       />
     }
