@@ -2,13 +2,6 @@
 
 pub fn dollars(amount: Int) -> Text { "${amount.with_commas()}" }
 
-// Reads "1500" or "1,500". A comma anywhere else may be a decimal mark, so it's refused.
-pub fn read_number(figure: Str) -> Int? {
-  number = try figure.replace(",", "").to_int()
-  if figure.has(',') and figure != number.with_commas() { return none }
-  number
-}
-
 // Gives "a", "a and b" or "a, b and c".
 pub fn series(names: [Text]) -> Text {
   last = names.last() else return ""

@@ -2,7 +2,8 @@ import ../desk
 import ../drafts
 import ../rules/application { NameProblem }
 import ../rules/product { Sales, max_sales }
-import ../words { dollars, read_number }
+import ../words { dollars }
+import ./figures { read_dollars }
 
 pub const sales_advice = "Give the sales in whole dollars, from $1 to {dollars(max_sales)}."
 
@@ -51,11 +52,7 @@ pub view NewProduct() {
   </form>
 }
 
-// Reads "1500" or "$1,500".
-pub fn read_sales(typed: Str) -> Sales? {
-  figure = typed.trim().strip_prefix("$") else typed.trim()
-  Sales.of(try read_number(figure))
-}
+pub fn read_sales(typed: Str) -> Sales? { Sales.of(try read_dollars(typed)) }
 
 expect read_sales(" $1,500") == 1500
 expect read_sales("15,50") is none

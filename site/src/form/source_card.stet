@@ -8,7 +8,8 @@ import ../rules/names
 import ../rules/review { Item }
 import ../rules/sharing
 import ../wording { source_name, source_prompt }
-import ../words { mid_sentence, read_number }
+import ../words { mid_sentence }
+import ./figures { read_percent }
 
 // `given` is the source that's being changed.
 pub view SourceCard(item: Item, slot: SourceSlot, given: Source?) {
@@ -108,12 +109,3 @@ pub fn source_advice(item: Item, problem: SourceProblem) -> Text {
     }
   }
 }
-
-fn read_percent(typed: Str) -> Int? {
-  text = names.tidy(typed)
-  read_number((text.strip_suffix("%") else text).trim())
-}
-
-expect read_percent(" 25 %") == 25
-expect read_percent("2.5") is none
-expect read_percent("2,5") is none

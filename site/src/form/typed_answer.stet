@@ -7,7 +7,7 @@ import ../rules/questions { Answer, Blank, Entry, Question }
 import ../rules/review { Item }
 import ../rules/sharing
 import ../rules/trail { Step }
-import ../words { read_number }
+import ./figures { read_miles, read_percent }
 import ./source_card { source_advice }
 
 pub view TypedAnswer(item: Item, blank: Blank, label: Str, given: Answer?, on.answer: Answer) {
@@ -80,21 +80,13 @@ fn as_typed(answer: Answer?) -> Text? {
   }
 }
 
-// Returns none if the text doesn't answer the question. A number may be followed by its unit.
+// Returns none if the text doesn't answer the question.
 fn read_answer(question: Question, typed: Str) -> Answer? {
-  text = names.tidy(typed)
-  unit = if question.entry == :percent {
-    "%"
-  } else if text.ends_with("s") {
-    "miles"
-  } else {
-    "mile"
-  }
-
-  answer = if question.entry == :name {
-    Answer.name(text)
-  } else {
-    Answer.number(try read_number((text.strip_suffix(unit) else text).trim()))
+  answer: Answer = match question.entry {
+    :name => :name(names.tidy(typed))
+    :percent => :number(try read_percent(typed))
+    :miles => :number(try read_miles(typed))
+    :choice => return none
   }
 
   if question.accepts(answer) { answer } else { none }
