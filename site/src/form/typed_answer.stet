@@ -24,9 +24,8 @@ pub view TypedAnswer(item: Item, blank: Blank, label: Str, given: Answer?, on.an
 
   fn submit(text: Str) {
     answer = read_answer(blank.question, text) else return refuse(advice(blank.question.entry))
-    named = Step { blank, answer }.source()
-    if named is some(source) and item.has_added(source.subject()) {
-      return refuse(source_advice(item, :repeated))
+    item.check_answer(Step { blank, answer }) catch refusal {
+      return refuse(source_advice(item, refusal))
     }
 
     on.answer(answer)

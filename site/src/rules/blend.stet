@@ -63,6 +63,14 @@ pub fn Blend.put(edit self, source: Source, replacing: Subject?, first: Subject?
   @added = kept
 }
 
+// Nor may the first source be renamed to one that was added. One that already has the first's name
+// is set aside, so it doesn't stop that name from being given again.
+pub fn Blend.check_renaming(self, first: Subject, renamed: Subject) {
+  if renamed != first and @added.any(source => source.subject() == renamed) {
+    fail SourceProblem.repeated
+  }
+}
+
 pub fn Blend.remove(edit self, subject: Subject) {
   claim @added == (old @added).filter(source => source.subject() != subject)
 

@@ -27,3 +27,10 @@ test "a source that's changed keeps its place, and isn't counted against itself"
   blend.put(crop("plums", 94), pears, apples)
   expect blend.added == [crop("plums", 94), crop("quinces", 5)]
 }
+
+test "the first source can't take an added one's name, unless it has that name already" {
+  expect cider().check_renaming(apples, pears) fails :repeated
+  expect cider()
+    .check_renaming(apples, each(apples, Subject.crop("plum"), Subject.herd("pear"))) succeeds
+  expect cider().check_renaming(pears, pears) succeeds
+}

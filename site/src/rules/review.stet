@@ -46,6 +46,13 @@ pub fn Item.has_added(self, subject: Subject) -> Bool {
   @strands[1..].any(strand => strand.source?.subject() == subject)
 }
 
+// Fails if this answer would rename the product's first source to one that was added.
+pub fn Item.check_answer(self, step: Step) {
+  renamed = step.source() else return
+  first = @strands[0].source else return
+  @product.blend_along(@trail()).check_renaming(first.subject(), renamed.subject())
+}
+
 pub fn Item.is_partly_bought(self) -> Bool { 0 < @bought < @product.sales }
 
 pub fn review(application: Application) -> Review {
