@@ -8,6 +8,7 @@ import ../rules/questions { Blank }
 import ../rules/review { Item }
 import ../rules/sharing
 import ../rules/tracing { Strand }
+import ../rules/trail { Step }
 import ../wording { answer_text, prompt, prompt_alone }
 import ../words { dollars, mid_sentence, series }
 import ./products { NothingListed }
@@ -65,25 +66,23 @@ view Stops(item: Item, strand: Strand, position: Int) {
 
   for i, step in steps {
     spot = Spot { strand: position, blank: step.blank }
-    <li>
-      <Signposts item={item} spot={spot} previous={steps.get(i - 1)?.blank}/>
-      if place.asking == spot {
-        <QuestionCard item={item} spot={spot} given={step.answer}/>
-      } else {
-        <ClosedQuestion item={item} spot={spot} answer={answer_text(step)}/>
-      }
-    </li>
+    <li><Stop item={item} spot={spot} previous={steps.get(i - 1)?.blank} step={step}/></li>
   }
   if strand.trail.next is :ask(blank) {
     spot = Spot { strand: position, blank }
     <li class="last is-unfinished">
-      <Signposts item={item} spot={spot} previous={steps.last()?.blank}/>
-      if place.asking == spot {
-        <QuestionCard key={blank} item={item} spot={spot} given={none}/>
-      } else {
-        <ClosedQuestion item={item} spot={spot} answer={none}/>
-      }
+      <Stop item={item} spot={spot} previous={steps.last()?.blank} step={none}/>
     </li>
+  }
+}
+
+// One question on a trail. It has no `step` until it's answered.
+view Stop(item: Item, spot: Spot, previous: Blank?, step: Step?) {
+  <Signposts item={item} spot={spot} previous={previous}/>
+  if place.asking == spot {
+    <QuestionCard key={spot.blank} item={item} spot={spot} given={step?.answer}/>
+  } else {
+    <ClosedQuestion item={item} spot={spot} answer={step.map(answer_text)}/>
   }
 }
 
