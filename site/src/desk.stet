@@ -56,13 +56,11 @@ pub fn set_received(listed: Requirement, is_received: Bool) {
   @saved.change(it => if it.is_same_farm_as(shown) { it.set_received(listed, is_received) })
 }
 
-pub fn set_farm(name: Str) { @saved.change(it => it.set_farm(name)) }
+pub fn set_farm_unasked(name: Str) { @saved.change(it => it.set_farm_unasked(name)) }
 
 // For when the manager has said that it's the same farm.
 pub fn rename_farm(asked_about: Application, name: Str) {
-  var renamed = asked_about
-  renamed.farm = name
-  _ = @saved.change(it => it.replace(asked_about, renamed))
+  @saved.change(it => it.rename_farm(asked_about, name))
 }
 
 pub fn add(name: Str, sales: Sales) { _ = @saved.change(it => it.add(name, sales)) }

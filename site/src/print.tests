@@ -106,8 +106,7 @@ test "the printed list has the name that's on the sign, above it" {
 
 // It needs no papers, so there's no count.
 fn only_resale_from_a_wholesaler() -> Application {
-  var form = Application()
-  form.farm = "Hill Farm"
+  var form = Application(farm: "Hill Farm")
   enter(edit form, "Limes", 500, [:choice(:bought), :choice(:wholesaler)])
   form
 }
@@ -135,8 +134,7 @@ test "the printout leaves out the controls, and the screen gets them back" {
 }
 
 test "a long list with long names fits the sheet, above the stall" {
-  var form = Application()
-  form.farm = "Longmeadow".repeat(12)
+  var form = Application(farm: "Longmeadow".repeat(12))
   for n in 1..=30 {
     enter(edit form, "Heirloom{"squash".repeat(n)}", 100 * n, [
       :choice(:bought),

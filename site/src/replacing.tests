@@ -4,7 +4,7 @@ import test_tabs { BrowserTab, css, open_tab }
 import ./driving { list, rename, toggle, trace_eggs }
 import ./reading { tally, text_of }
 import ./rules/application { Application }
-import ./rules/fixtures { apples_and_cider, cider_with_pears, eggs_and_salsa }
+import ./rules/fixtures { apples_and_cider, cider_with_pears, eggs_and_salsa, named }
 import ./rules/papers { to_bring }
 import ./rules/review { review }
 import ./rules/trail { first_blank }
@@ -65,7 +65,7 @@ type Change = name | sales | source | answer | tick | everything
 fn changed(change: Change) -> Application {
   var form = apples_and_cider()
   match change {
-    :name => form.farm = "Dale Farm"
+    :name => form = named(form, "Dale Farm")
     :sales => form.set_sales(1, 5)
     :source => form = cider_with_pears()
     :answer => form.answer(first_blank(1), :choice(:bought))

@@ -24,11 +24,11 @@ pub view FarmName() {
 }
 
 fn hear_typing(name: Str) {
-  if desk.form.answers.size > 0 {
+  if desk.form.belongs_to_a_farm() {
     @unsaved = name
   } else {
     @unsaved = none
-    desk.set_farm(name)
+    desk.set_farm_unasked(name)
   }
 }
 
@@ -39,7 +39,7 @@ action finish_typing() {
   shown = copy desk.form
   if not shown.may_be_another_farm(name) {
     @unsaved = none
-    return desk.set_farm(name)
+    return desk.set_farm_unasked(name)
   }
 
   is_another = await dialog.confirm(
@@ -52,10 +52,7 @@ action finish_typing() {
 
   @unsaved = none
   if not is_another { return desk.rename_farm(shown, name) }
-
-  var blank = Application()
-  blank.farm = name
-  place.begin(shown, blank)
+  place.begin(shown, Application(farm: name))
 }
 
 fn what_is_at_stake(farm: Str) -> Text {

@@ -3,7 +3,7 @@ import test_tabs { BrowserTab, css, open_tab }
 import ../driving { example_all_ticked, list, rename, reply, trace_eggs }
 import ../reading { tally, text_of }
 import ../rules/application { Application }
-import ../rules/fixtures { eggs_and_salsa }
+import ../rules/fixtures { eggs_and_salsa, named }
 import ../rules/sample { orchard }
 import ../saves { open_with, save_elsewhere, saved, saved_text }
 
@@ -52,7 +52,7 @@ test "a new name asks just when it could give one farm's answers to another" {
 
   tab = open_tab("/")
   for renaming in Renaming.all {
-    form.farm = renaming.before
+    form = named(form, renaming.before)
     save_elsewhere(tab, form)
     tab.click("1. Products")
     tab.type(field, "Half typed")
@@ -65,25 +65,20 @@ test "a new name asks just when it could give one farm's answers to another" {
 
     // Nothing is saved while the question is open, and otherwise only the name is.
     tab.reload()
-    if not should_ask { form.farm = renaming.after }
+    if not should_ask { form = named(form, renaming.after) }
     expect saved_text(tab) == json.encode(form)
   }
 }
 
 test "a tab that's behind renames nothing unasked, whatever it takes the application to be" {
   set_time_limit(120s)
-  shown = each(Application(), named(Application(), "Oak Farm"), named(orchard(), "Oak Farm"))
+  shown = each(Application(), Application(farm: "Oak Farm"), named(orchard(), "Oak Farm"))
   newest = named(eggs_and_salsa(), each("", "Dale Farm"))
   tab = open_with(shown)
   tab.click("1. Products")
   save_elsewhere(tab, newest, is_heard: false)
   rename(tab, "OAK FARM")
   expect saved(tab) == newest
-}
-
-fn named(take form: Application, name: Str) -> Application {
-  form.farm = name
-  form
 }
 
 test "the same farm keeps everything under its new name, and another begins blank" {
@@ -101,7 +96,7 @@ test "the same farm keeps everything under its new name, and another begins blan
   rename(tab, "Birch Farm")
   expect tab.has_text(css("dialog"), "That erases the products and answers of Crabtree Hill Farm.")
   tab.click("Another farm")
-  expect saved(tab) == named(Application(), "Birch Farm")
+  expect saved(tab) == Application(farm: "Birch Farm")
   expect tab.value(field) == "Birch Farm" and tab.is_visible("Nothing is listed yet.")
   expect not tab.is_visible("Undo")
 }
@@ -151,7 +146,7 @@ test "a farm that's named after its name was cleared doesn't get its ticks unask
 
   if each(true, false) {
     tab.click("Another farm")
-    expect saved(tab) == named(Application(), "Dale Farm")
+    expect saved(tab) == Application(farm: "Dale Farm")
   } else {
     tab.click("Same farm")
     tab.click("3. Papers")
@@ -165,7 +160,7 @@ test "leaving the step finishes the typing, even if the field keeps the focus" {
   tab.type(field, "Birch Farm")
   if each(true, false) { tab.click("2. Trails") } else { tab.fire_event("Trace them", "click") }
   tab.click("Another farm")
-  expect saved(tab) == named(Application(), "Birch Farm")
+  expect saved(tab) == Application(farm: "Birch Farm")
 }
 
 test "the question can't rename or erase an application that another tab has begun" {
@@ -175,7 +170,7 @@ test "the question can't rename or erase an application that another tab has beg
   rename(second, "Two Goats")
   second.click("Another farm")
   expect not first.is_visible(question) and first.value(field) == "Two Goats"
-  expect saved(first) == named(Application(), "Two Goats")
+  expect saved(first) == Application(farm: "Two Goats")
 }
 
 test "a first name that's half typed doesn't take over a farm that another tab loads" {

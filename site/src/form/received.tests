@@ -4,7 +4,7 @@ import test_tabs { BrowserTab, css, open_blank_tab, open_tab }
 import ../driving { list, pick, reply, toggle, trace_eggs }
 import ../reading { owed, shares_shown, text_of, ticks }
 import ../rules/application { Application }
-import ../rules/fixtures { apples_and_cider, eggs_and_salsa }
+import ../rules/fixtures { apples_and_cider, eggs_and_salsa, named }
 import ../rules/papers { Paper, to_bring }
 import ../rules/review { review }
 import ../rules/sample { enter, orchard }
@@ -188,8 +188,8 @@ fn set_received(edit form: Application, paper: Paper, is_received: Bool) {
 }
 
 test "a tab that hasn't heard of another farm's application can't tick or untick its papers" {
-  var shown = apples_and_cider(), next = eggs_and_salsa()
-  (shown.farm, next.farm) = each(("Hill Farm", "Dale Farm"), ("Hill Farm", ""), ("", ""))
+  (shown_farm, next_farm) = each(("Hill Farm", "Dale Farm"), ("Hill Farm", ""), ("", ""))
+  var shown = named(apples_and_cider(), shown_farm), next = named(eggs_and_salsa(), next_farm)
   was_ticked = each(false, true)
   set_received(edit shown, :farm_map, was_ticked)
   set_received(edit next, :farm_map, was_ticked)
@@ -203,8 +203,7 @@ test "a tab that hasn't heard of another farm's application can't tick or untick
 }
 
 test "nor can it tick a blank application, which any farm may take over without being asked" {
-  var blank = Application()
-  blank.farm = orchard().farm
+  blank = Application(farm: orchard().farm)
   tab = open_tab("/")
   tab.click("3. Papers")
   save_elsewhere(tab, blank, is_heard: false)

@@ -12,7 +12,7 @@ part application/farm, application/products, application/sources, application/un
 part proofs/application
 
 pub type Application {
-  pub farm: Text = "",
+  pub readonly farm: Text = "",
   pub readonly products: List<Product> = [],
   pub readonly answers: Answers = Map(),
   pub readonly ticks: Ticks = Ticks(),
@@ -28,10 +28,10 @@ pub type Application {
 // older_save.stet reads the ticks that earlier releases saved.
 pub Application is Json { removed = ["received"] }
 
-pub fn Application.new() -> Application {
+pub fn Application.new(farm: Str = "") -> Application {
   claim result.ticks == Ticks()
 
-  Application {}
+  Application { farm }
 }
 
 pub fn Application.trail(self, product: Int) -> Trail { trail.follow(@answers, product) }

@@ -84,3 +84,9 @@ pub fn eggs_and_salsa() -> Application {
   blend_in(edit form, 2, "onions", 10, all_ours)
   form
 }
+
+pub fn named(form: Application, farm: Str) -> Application {
+  var renamed = form
+  renamed.rename_farm(form, farm)
+  renamed
+}

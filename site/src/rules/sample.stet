@@ -4,8 +4,7 @@ import ./product { Sales }
 import ./questions { Answer }
 
 pub fn orchard() -> Application {
-  var form = Application()
-  form.farm = "Crabtree Hill Orchard"
+  var form = Application(farm: "Crabtree Hill Orchard")
   enter(
     edit form,
     "Apples",

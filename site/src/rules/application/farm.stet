@@ -1,13 +1,19 @@
-// Whose application this is.
+// Whose application this is. sitting.stet says where the page uses each of these rules.
+//
+// An application gets its farm's name in three ways: as it's begun, from `set_farm_unasked`, or
+// from `rename_farm` once the manager has said that it's the same farm.
 part of application
+
+// Answers belong to a farm. Until there's one, any farm may take the application over.
+pub fn Application.belongs_to_a_farm(self) -> Bool { @answers.size > 0 }
 
 // Whether the manager has to be asked before the application takes this name.
 pub fn Application.may_be_another_farm(self, name: Str) -> Bool {
-  @answers.size > 0 and names.key(name) != names.key(@farm)
+  @belongs_to_a_farm() and names.key(name) != names.key(@farm)
 }
 
 // Names the farm, unless that would need a question.
-pub fn Application.set_farm(edit self, name: Str) {
+pub fn Application.set_farm_unasked(edit self, name: Str) {
   claim @farm == if (old self).may_be_another_farm(name) { old @farm } else { name }
   claim identical(self, Application { ..old self, farm: @farm })
 
@@ -27,11 +33,22 @@ pub fn Application.replace(edit self, asked_about: Application, next: Applicatio
   true
 }
 
-// A farm that has no name is known only by its answers. An application with no answers is nobody's
-// yet, since it can be renamed without a question.
+// Keeps everything under the new name, on the same terms as `replace`.
+pub fn Application.rename_farm(edit self, asked_about: Application, name: Str) {
+  claim if old self == asked_about {
+    self == Application { ..asked_about, farm: name }
+  } else {
+    identical(self, old self)
+  }
+
+  _ = @replace(asked_about, Application { ..asked_about, farm: name })
+}
+
+// This asks less than `replace` does, so that two tabs can tick one farm's papers at once. A farm
+// that has no name is known only by its answers.
 pub fn Application.is_same_farm_as(self, other: Application) -> Bool {
   name = names.key(@farm)
-  @answers.size > 0
+  @belongs_to_a_farm()
     and name == names.key(other.farm)
     and (not name.is_empty() or @answers == other.answers)
 }
