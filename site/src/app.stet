@@ -4,11 +4,11 @@ import widgets/tooltips
 import ./desk
 import ./form/stages { Stages }
 import ./market_rules { MarketRules }
-import ./place
 import ./printer { BrowserPrinter, Printer }
 import ./rules/application { Application }
 import ./rules/market
 import ./rules/sample
+import ./sitting
 import ./stall/figure { StallFigure }
 
 with Printer = BrowserPrinter {}
@@ -29,10 +29,12 @@ view Page() {
         </i>
       </p>
       <div class="row end">
-        <button class="ghost small" on.click={start_over(sample.orchard())}>
+        <button class="ghost small" on.click={sitting.start_over(sample.orchard())}>
           "Load the example"
         </button>
-        <button class="small" on.click={start_over(Application())}>"New application"</button>
+        <button class="small" on.click={sitting.start_over(Application())}>
+          "New application"
+        </button>
       </div>
     </header>
     if desk.is_unreadable {
@@ -41,7 +43,7 @@ view Page() {
       </p>
     }
     <main>
-      <Stages key={place.sitting}/>
+      <Stages key={sitting.number}/>
       <StallFigure/>
     </main>
     <MarketRules/>
@@ -49,23 +51,4 @@ view Page() {
     <toasts.ToastList/>
     <tooltips.Tooltips/>
   </div>
-}
-
-action start_over(next: Application) {
-  skip if running
-
-  shown = copy desk.form
-  is_sure = await dialog.confirm(
-    "Replace this application?",
-    detail: "Its products and answers will be erased. To keep a record, print it from the last step first.",
-    accept: "Replace it",
-    is_destructive: true,
-  )
-  if is_sure { place.begin(shown, next) }
-}
-
-task withdraw_question {
-  restart on desk.outside_changes
-
-  start_over.stop()
 }

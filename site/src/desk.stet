@@ -1,7 +1,6 @@
 // The application that's on the manager's desk. It's saved in the browser at each change.
 import storage
 import widgets/toasts
-import ./drafts
 import ./older_save
 import ./rules/application { Application }
 import ./rules/blend { Source }
@@ -10,6 +9,7 @@ import ./rules/product { Filing, Sales }
 import ./rules/questions { Answer, Blank, Subject }
 import ./rules/review
 import ./rules/sample
+import ./sitting
 
 const save_key = "application"
 
@@ -19,7 +19,7 @@ live saved = storage.slot(
   sample.orchard(),
   from_text: older_save.read_any,
   area: :unsent,
-  on.outside_change: hear_other_tab(),
+  on.outside_change: sitting.hear_other_tab(),
 )
 
 task open_older_save { older_save.bring_forward(save_key) }
@@ -31,20 +31,8 @@ live ruling = review.review(@form)
 pub live items = @ruling.items
 pub live shares = @ruling.shares
 
-// A question that could erase the application is withdrawn whenever this goes up.
-pub var outside_changes = 0
-
-// Another tab may have begun another farm's application, where an Undo, a draft or a question from
-// this one doesn't belong.
-fn hear_other_tab() {
-  remove.stop()
-  drafts.forget_all()
-  @outside_changes += 1
-}
-
 // Returns false if another tab has changed the application, and this one had yet to hear of it.
 pub fn begin(asked_about: Application, next: Application) -> Bool {
-  remove.stop()
   @saved.change(it => it.replace(asked_about, next))
 }
 
@@ -91,3 +79,5 @@ pub action remove(id: Int) {
     }
   }
 }
+
+pub fn end_undo() { remove.stop() }

@@ -1,7 +1,6 @@
 // Where in the form the manager and the grower are.
 import ./desk
 import ./drafts
-import ./rules/application { Application }
 import ./rules/product { Filing }
 import ./rules/questions { Answer, Blank, Subject }
 import ./rules/review { Item }
@@ -25,9 +24,6 @@ pub data Spot { strand: Int, blank: Blank }
 // One of the sources that are filed in one place, or with no subject, the next to be added there.
 pub data SourceSlot { filing: Filing, subject: Subject? }
 var opened_source: SourceSlot? = none
-
-// The form is keyed by this, so that one applicant's half-filled fields aren't left for the next.
-pub var sitting = 0
 
 pub live first_unfinished = desk.items.first_where(it => it.standing == :unfinished)
 
@@ -68,13 +64,10 @@ fn question_to_put(shown: Item, first_strand: Int, wanted: Blank?) -> Spot? {
   spots.min_by(spot => (spot.blank != wanted, spot.strand != first_strand, spot.strand))
 }
 
-pub fn begin(asked_about: Application, next: Application) {
-  if not desk.begin(asked_about, next) { return }
-
+// Forgets where we were in the last application.
+pub fn start_at(first: Stage) {
   (@chosen_id, @chosen_strand, @reopened, @opened_source) = (none, 0, none, none)
-  drafts.forget_all()
-  @sitting += 1
-  turn_to(if next.products.is_empty() { :products } else { :trails })
+  turn_to(first)
 }
 
 pub fn show(next: Stage) { @stage = next }

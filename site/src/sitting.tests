@@ -3,7 +3,6 @@ import json
 import test_tabs { BrowserTab, css, open_tab }
 import ./driving { list, rename, toggle, trace_eggs }
 import ./reading { tally, text_of }
-import ./rules/application { Application }
 import ./rules/fixtures { apples_and_cider, cider_with_pears, eggs_and_salsa, named }
 import ./rules/papers { to_bring }
 import ./rules/review { review }
