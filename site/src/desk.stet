@@ -27,9 +27,9 @@ task open_older_save { older_save.bring_forward(save_key) }
 pub live form = @saved.value
 pub live is_unreadable = @saved.is_unreadable
 pub live sign: Text = if @form.farm.is_blank() { "Your farm" } else { @form.farm }
-live ruling = review.review(@form)
-pub live items = @ruling.items
-pub live shares = @ruling.shares
+live reviewed = review.review(@form)
+pub live items = @reviewed.items
+pub live shares = @reviewed.shares
 
 // Returns false if another tab has changed the application, and this one had yet to hear of it.
 pub fn begin(asked_about: Application, next: Application) -> Bool {

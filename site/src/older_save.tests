@@ -1,4 +1,4 @@
-import test_tabs { BrowserTab, css, open_tab }
+import test_tabs { css, open_tab }
 import ./driving { buy_corn_from, pick, reply }
 import ./reading { owed, shares_shown, tally, text_of, ticks }
 import ./rules/fixtures { cider_with_pears }

@@ -1,5 +1,5 @@
 import json
-import test_tabs { BrowserTab, css, open_tab }
+import test_tabs { css, open_tab }
 import ../driving { example_all_ticked, list, rename, reply, trace_eggs }
 import ../reading { tally, text_of }
 import ../rules/application { Application }

@@ -1,5 +1,5 @@
 // Which answers a tick covers, and what's still owed once they change.
-import test_tabs { BrowserTab, css, open_tab }
+import test_tabs { BrowserTab, open_tab }
 import ../driving { buy_corn_from, example_all_ticked, list, new_application, pick, reply, toggle }
 import ../reading { owed, papers, tally, text_of, ticks }
 

@@ -14,6 +14,8 @@ import ./trail {
 part proofs/findings
 
 // Nothing counts as the grower's own until they've been asked whose land or herd it came from.
+// own_is_what_the_rules_say only needs that answer to be somewhere in the application. This adds
+// that it's a step on the product's trail, where it's shown and calls for its paper.
 pub proof fn own_has_been_asked_about(answers: Answers, product: Int) {
   spec trail = follow(answers, product)
   claim if trail.next == :end(:own) {
@@ -29,6 +31,7 @@ pub spec fn claims_land_or_herd(step: Step) -> Bool {
 }
 
 // Having the land isn't enough. No crop is the grower's own until they've said that they tend it.
+// This too adds to own_is_what_the_rules_say that the answer is on the trail.
 pub proof fn own_crop_is_tended(answers: Answers, product: Int) {
   spec trail = follow(answers, product)
   claim if trail.next == :end(:own) {

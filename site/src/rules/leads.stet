@@ -87,6 +87,8 @@ fn after_number(blank: Blank, number: Int) -> Lead {
 }
 
 // Two products that name the same crop go on to the same blank, and their trails never part again.
+// findings.one_source_has_one_finding only says how they end. This adds that they're asked the same
+// questions on the way, which is how they come to share answers and papers.
 pub proof fn one_crop_has_one_trail(
   first: Int,
   second: Int,

@@ -1,7 +1,6 @@
 // What must never go wrong with a blend. These claims go from what the grower said of each crop or
 // herd to the product's ruling, so they hold whatever a trail finds. Nothing here runs.
 import ./application { Application }
-import ./blend { Blend, Source }
 import ./findings { credits, is_allowed_source, may_be_sold, own_percent }
 import ./product { Product }
 import ./questions { Naming }

@@ -2,7 +2,7 @@
 import ./blend { Source }
 import ./names
 import ./product { Filing }
-import ./questions { Blank, Naming, Question, Subject }
+import ./questions { Blank, Naming, Question }
 import ./review { Item }
 import ./tracing { Strand }
 import ./trail { Answers, Step }

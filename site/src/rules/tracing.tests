@@ -10,9 +10,9 @@ import ./sharing { sources_set_aside }
 import ./trail { first_blank }
 
 test "a blend's bought parts are added up, and then rounded up once" {
-  ruling = review(eggs_and_salsa())
-  expect ruling.shares == Shares { grown: 9_000, made: 610, bought: 391 }
-  expect ruling.items.all(item => item.standing == :approved)
+  reviewed = review(eggs_and_salsa())
+  expect reviewed.shares == Shares { grown: 9_000, made: 610, bought: 391 }
+  expect reviewed.items.all(item => item.standing == :approved)
 }
 
 type Share = Int where 1 <= it <= 100
@@ -96,8 +96,8 @@ test "a blend is ruled on as a plain model says" (
 ) {
   added = those_that_fit(offered)
   rest: Share = 100 - added.sum(it => it.1)
-  ruling = review(juice(sales, is_in_pool, first, added))
-  expect (ruling.shares, ruling.items[0].standing)
+  reviewed = review(juice(sales, is_in_pool, first, added))
+  expect (reviewed.shares, reviewed.items[0].standing)
     == modeled(sales, is_in_pool, added + [(first, rest)])
 }
 
