@@ -34,6 +34,12 @@ pub fn Product.blend(self, naming: Naming) -> Blend { @blends.get(naming) else B
 
 // The blend that this trail leads to. It's empty until the trail names a first source.
 pub fn Product.blend_along(self, trail: Trail) -> Blend {
+  claim if trail.naming() is some(named) {
+    result == @blend(named)
+  } else {
+    result.added.is_empty()
+  }
+
   naming = trail.naming() else return Blend()
   @blend(naming)
 }
