@@ -1,6 +1,6 @@
 import test_tabs { css, open_tab }
-import ../driving { pick, reply }
-import ../reading { text_of }
+import ../driving { pick, reply, toggle }
+import ../reading { papers, shares_shown, text_of }
 
 with test_tabs
 
@@ -43,10 +43,15 @@ test "a reason leads to its answer, and changing that takes the paper off the li
     == ["Home kitchen permit", "Your processor's license", "Letter from the other farm"]
 }
 
+// This is README.md's worked example, so keep the two alike.
 test "the orchard's application can be settled in one sitting" {
+  set_time_limit(120s)
   tab = open_tab("/")
+  expect shares_shown(tab)[0] == "25% $12,000"
   tab.click("We did, on our own press")
-  reply(tab, "apples")
+  tab.type(css("#current"), "apples")
+  tab.click("Continue")
+  expect text_of(tab, ".stamp") == "Approved"
   tab.click("Next, trace the peaches")
   tab.click("No, it's all ours")
   tab.click("Next, trace the cheddar")
@@ -56,6 +61,7 @@ test "the orchard's application can be settled in one sitting" {
 
   pick(tab, "Maple syrup")
   tab.click("Take it off the stall")
+  expect tab.has_text(css(".summary"), "Resale is $9,500 of $45,500")
   expect tab.has_text(css(".summary"), "Dropping $500 of it")
   pick(tab, "Sweet corn")
   tab.click("Cut it to $5,500")
@@ -68,4 +74,10 @@ test "the orchard's application can be settled in one sitting" {
   expect tab.count(css(".crate.is-approved")) == 8 and tab.count(css(".notes li")) == 0
   tab.click("See the papers to bring")
   expect tab.count(css(".paper")) == 7 and tab.count(css(".caution")) == 0
+  expect (papers(tab)[0], papers(tab)[6]) == ("Farm map", "Letter from the other farm")
+
+  toggle(tab, "Farm map")
+  tab.click("Print")
+  tab.set_printing(true)
+  expect text_of(tab, ".farm-name, .tally") == "Crabtree Hill Orchard | 1 of 7 received"
 }
